@@ -1,0 +1,103 @@
+// The kinds of wood, and how one segment of a piece heats, dries, catches and burns away.
+
+// `fuel` and `water` are what each segment starts with, and it crumbles into coals when only
+// `coal_fuel` is left. `bulk` is how slowly it heats and cools, and `flare` is how fiercely it
+// flames, as a percentage of a log.
+pub table Kind | title: Str | length: Int | fuel: Int | coal_fuel: Int | water: Int
+    | catches_at: Int | bulk: Int | flare: Int {
+  twig   | "twig"       | 3 | 24  | 6  | 6   | 160 | 6  | 150
+  log    | "split log"  | 5 | 140 | 40 | 100 | 320 | 30 | 100
+  branch | "wet branch" | 7 | 90  | 25 | 900 | 280 | 20 | 105
+}
+
+pub const night_air = 15
+pub const boiling_point = 100
+
+// A flame survives this many degrees below the heat at which its wood catches.
+const flame_margin = 30
+
+const rain_chill = 130
+const rain_water = 2
+
+// What a segment feels during one tick. `open_faces` is how many of its four sides touch open air.
+pub data Surroundings { warmth: Size, open_faces: Size, is_rained_on: Bool = false }
+
+// One cell's length of a piece of wood.
+pub type Segment {
+  pub readonly kind: Kind,
+  pub readonly fuel: Size,
+  pub readonly water: Size,
+  pub readonly heat: Int = night_air,
+  pub readonly is_burning: Bool = false,
+}
+  // Wet wood is never in flames, and nor is cool wood.
+  claim if @is_burning { @water == 0 and @heat > boiling_point }
+
+pub fn Segment.new(kind: Kind) -> Segment {
+  claim result.fuel == kind.fuel and result.water > 0 and not result.is_burning
+
+  Segment { kind, fuel: kind.fuel, water: kind.water }
+}
+
+// Whether so much has burned that it can't hold together.
+pub fn Segment.is_burned_through(self) -> Bool { @fuel <= @kind.coal_fuel }
+
+pub fn Segment.is_steaming(self) -> Bool { @water > 0 and @heat >= boiling_point }
+
+// Hot, dry wood that isn't in flames gives off smoke.
+pub fn Segment.is_smoldering(self) -> Bool { not @is_burning and @heat > 2 * boiling_point }
+
+// More air makes a hotter flame, which also eats its fuel sooner.
+data Draft { heat: Int, ticks_per_unit: Int }
+
+table draft(open_faces: Size) -> Draft {
+  0    => Draft { heat: 0, ticks_per_unit: 8 }
+  1    => Draft { heat: 190, ticks_per_unit: 7 }
+  2    => Draft { heat: 280, ticks_per_unit: 6 }
+  else => Draft { heat: 330, ticks_per_unit: 5 }
+}
+
+// The heat that its flame gives off, which is 0 if it has none.
+pub fn Segment.flame(self, open_faces: Size) -> Size {
+  if @is_burning { draft(open_faces).heat * @kind.flare / 100 } else { 0 }
+}
+
+// Runs the tick with this number.
+pub fn Segment.tick(edit self, around: Surroundings, tick: Size) {
+  // It catches exactly when it's dry, hot enough and in the air, and it goes out without air.
+  claim if not old @is_burning {
+    @is_burning == (@water == 0 and @heat >= @kind.catches_at and around.open_faces > 0)
+  }
+
+  claim if @is_burning { around.open_faces > 0 }
+
+  // Only a flame uses fuel, and it takes one unit at a time.
+  claim @fuel == old @fuel or (@is_burning and @fuel == old @fuel - 1)
+  claim @kind == old @kind
+
+  chill = if around.is_rained_on { rain_chill } else { 0 }
+  warmth = night_air + max(around.warmth - chill, 0)
+  @heat = approach(@heat, warmth, @kind.bulk)
+
+  if around.is_rained_on and not @is_burning and @water < Kind.branch.water { @water += rain_water }
+
+  // Water holds the wood at boiling point until it has all steamed off.
+  if @water > 0 and @heat >= boiling_point {
+    @heat = boiling_point
+    @water = max(@water - warmth / boiling_point, 0)
+  }
+
+  needed = @kind.catches_at - if @is_burning { flame_margin } else { 0 }
+  @is_burning = @water == 0 and @heat >= needed and around.open_faces > 0
+  if @is_burning and @fuel > 0 and tick % draft(around.open_faces).ticks_per_unit == 0 {
+    @fuel -= 1
+  }
+}
+
+// Closes a share of the gap to `target`, and at least one degree of it.
+fn approach(heat: Int, target: Int, bulk: Int) -> Int {
+  require bulk > 0
+
+  gap = target - heat
+  heat + gap.sign() * gap.abs().ceil_div(bulk)
+}
