@@ -1,0 +1,17 @@
+// The space inside the ring of stones, seen from the side. Row 0 lies on the ground.
+
+pub const columns = 15
+pub const rows = 7
+
+pub type Column = Int where 0 <= it < columns
+pub type Row = Int where 0 <= it < rows
+
+pub table Side | step: Int {
+  left         | -1
+  right        | 1
+}
+
+// A value for each cell, looked up as `grid[row][column]`.
+pub type Grid<T> = [[T; columns]; rows]
+
+pub fn is_inside(column: Int, row: Int) -> Bool { 0 <= column < columns and 0 <= row < rows }

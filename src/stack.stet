@@ -1,0 +1,101 @@
+// The pieces of wood in the ring: where they lie, and how they fall, slide and break.
+import ./ring { Column, Row, Side }
+import ./wood { Kind, Segment }
+
+// A piece lies flat, with its first segment at `column`.
+pub data Piece { column: Column, row: Row, segments: List<Segment> }
+
+// The column just past its last segment.
+pub fn Piece.end(self) -> Int { @column + @segments.size }
+
+fn Piece.overlaps(self, start: Int, end: Int, row: Int) -> Bool {
+  @row == row and @column < end and start < @end()
+}
+
+pub type Stack { pub readonly pieces: List<Piece> = [] }
+  // Wood never leaves the ring, or passes through other wood.
+  claim every piece in @pieces { 0 < piece.segments.size <= ring.columns - piece.column }
+  claim every i in 0..@pieces.size {
+    every j in 0..@pieces.size { i == j or are_apart(@pieces[i], @pieces[j]) }
+  }
+
+spec fn are_apart(a: Piece, b: Piece) -> Bool { a.row != b.row or not share_a_column(a, b) }
+
+spec fn share_a_column(a: Piece, b: Piece) -> Bool {
+  max(a.column, b.column) < min(a.column + a.segments.size, b.column + b.segments.size)
+}
+
+pub spec fn has_nothing_beneath(pieces: [Piece], piece: Piece) -> Bool {
+  piece.row > 0 and every other in pieces {
+    other.row != piece.row - 1 or not share_a_column(other, piece)
+  }
+}
+
+// Whether `after` is `before` with each piece that had nothing beneath it one row lower, and with
+// nothing else changed.
+pub spec fn has_fallen(before: [Piece], after: [Piece]) -> Bool {
+  after.size == before.size and every i, piece in before {
+    after[i].row == piece.row - (if has_nothing_beneath(before, piece) { 1 } else { 0 })
+      and after[i].column == piece.column
+      and after[i].segments == piece.segments
+  }
+}
+
+pub spec fn fuel_in(pieces: [Piece]) -> Int {
+  pieces.sum(piece => piece.segments.sum(segment => segment.fuel))
+}
+
+pub fn Stack.new() -> Stack { Stack {} }
+
+// Whether there's no wood in this row from `start` up to `end`.
+pub fn Stack.is_clear(self, start: Int, end: Int, row: Int) -> Bool {
+  not @pieces.any(piece => piece.overlaps(start, end, row))
+}
+
+pub fn Stack.segment_at(self, column: Column, row: Row) -> Segment? {
+  piece = try @pieces.first_where(each => each.overlaps(column, column + 1, row))
+  piece.segments[column - piece.column]
+}
+
+// Puts a fresh piece here. Returns false if there's no room for it.
+pub fn Stack.add(edit self, kind: Kind, column: Column, row: Row) -> Bool {
+  claim fuel_in(@pieces)
+    == fuel_in(old @pieces) + (if result { kind.length * kind.fuel } else { 0 })
+
+  end = column + kind.length
+  if end > ring.columns or not @is_clear(column, end, row) { return false }
+  @pieces.push(Piece { column, row, segments: List.filled(kind.length, Segment.new(kind)) })
+  true
+}
+
+fn Stack.is_held_up(self, piece: Piece) -> Bool {
+  piece.row == 0 or not @is_clear(piece.column, piece.end(), piece.row - 1)
+}
+
+// Drops each loose piece by one row. Whatever rested on one is loose at the next call, so a stack
+// comes down a layer at a time.
+pub fn Stack.fall(edit self) {
+  claim has_fallen(old @pieces, @pieces)
+  claim fuel_in(@pieces) == fuel_in(old @pieces)
+
+  @pieces = @pieces.map(piece => {
+    Piece { ..piece, row: if @is_held_up(piece) { piece.row } else { piece.row - 1 } }
+  })
+}
+
+pub type Nudge = moved | missed | blocked
+
+// Slides the piece in this cell one column along, unless other wood or the stones are in its way.
+pub fn Stack.nudge(edit self, column: Column, row: Row, side: Side) -> Nudge {
+  claim fuel_in(@pieces) == fuel_in(old @pieces)
+
+  index = @pieces.find_where(piece => piece.overlaps(column, column + 1, row)) else return :missed
+  ahead = match side {
+    :left => @pieces[index].column - 1
+    :right => @pieces[index].end()
+  }
+
+  if not ring.is_inside(ahead, row) or not @is_clear(ahead, ahead + 1, row) { return :blocked }
+  @pieces[index].column += side.step
+  :moved
+}
