@@ -1,0 +1,40 @@
+fn air_with_wood_at(columns: [Column]) -> Air {
+  var is_wood = [[false; ring.columns]; ring.rows]
+  for column in columns { is_wood[0][column] = true }
+  Air.around(is_wood)
+}
+
+test "banked coals are cooler than open ones, and last five times as long" {
+  air = air_with_wood_at([2])
+  var coals = Coals.new()
+  coals.add(2, 40)
+  coals.add(9, 40)
+  expect coals.glow(air, 2, false) == 170 and coals.glow(air, 9, false) == 380
+
+  for tick in 1..=320 { coals.burn(air, tick) }
+  expect coals.heaps[2] == 32 and coals.heaps[9] == 0
+}
+
+test "rain dims only the coals that it can reach" {
+  air = air_with_wood_at([2])
+  var coals = Coals.new()
+  coals.add(2, 40)
+  coals.add(9, 40)
+  expect coals.glow(air, 2, true) == 170 and coals.glow(air, 9, true) == 190
+}
+
+test "even a huge heap burns out within three minutes in the open" {
+  air = air_with_wood_at([])
+  var coals = Coals.new()
+  coals.add(7, 1000)
+  for tick in 1..=1800 { coals.burn(air, tick) }
+  expect coals.fuel() == 0
+}
+
+test "raking piles coals up, and stops at the stones" {
+  var coals = Coals.new()
+  coals.add(0, 5)
+  coals.add(1, 7)
+  expect coals.rake(1, :left) and coals.heaps[0] == 12
+  expect not coals.rake(0, :left) and not coals.rake(1, :right) and coals.heaps[0] == 12
+}
