@@ -1,6 +1,8 @@
-// The pieces of wood in the ring: where they lie, and how they fall, slide and break.
-import ./ring { Column, Row, Side }
-import ./wood { Kind, Segment }
+// The pieces of wood in the ring: where they lie, and how they fall, slide, burn and break.
+import ./air { Air }
+import ./coals { Coals }
+import ./ring { Column, Grid, Row, Side }
+import ./wood { Kind, Segment, Surroundings }
 
 // A piece lies flat, with its first segment at `column`.
 pub data Piece { column: Column, row: Row, segments: List<Segment> }
@@ -98,4 +100,105 @@ pub fn Stack.nudge(edit self, column: Column, row: Row, side: Side) -> Nudge {
   if not ring.is_inside(ahead, row) or not @is_clear(ahead, ahead + 1, row) { return :blocked }
   @pieces[index].column += side.step
   :moved
+}
+
+// Whether `around` was worked out for exactly these pieces.
+pub spec fn is_air_of(around: Air, pieces: [Piece]) -> Bool {
+  every row in 0..ring.rows {
+    every column in 0..ring.columns {
+      around.is_wood[row][column] == any piece in pieces {
+        piece.row == row and piece.column <= column < piece.column + piece.segments.size
+      }
+    }
+  }
+}
+
+pub spec fn every_flame_has_air(around: Air, pieces: [Piece]) -> Bool {
+  every piece in pieces {
+    every at, segment in piece.segments {
+      if segment.is_burning { air.touches_air(around.steps, piece.column + at, piece.row) }
+    }
+  }
+}
+
+pub fn Stack.air(self) -> Air {
+  claim is_air_of(result, @pieces)
+
+  var is_wood = [[false; ring.columns]; ring.rows]
+  for row in 0..ring.rows {
+    for column in 0..ring.columns {
+      is_wood[row][column] = not @is_clear(column, column + 1, row)
+    }
+  }
+
+  Air.around(is_wood)
+}
+
+// Runs one tick of every segment. `around` is this stack's air.
+pub fn Stack.burn(edit self, around: Air, warmth: Grid<Size>, is_raining: Bool, tick: Size) {
+  proved require is_air_of(around, @pieces)
+  claim is_air_of(around, @pieces) and every_flame_has_air(around, @pieces)
+  claim fuel_in(@pieces) <= fuel_in(old @pieces)
+
+  for edit piece in @pieces { piece.burn(around, warmth, is_raining, tick) }
+}
+
+fn Piece.burn(edit self, around: Air, warmth: Grid<Size>, is_raining: Bool, tick: Size) {
+  require @end() <= ring.columns
+  claim @column == old @column and @row == old @row and @segments.size == old @segments.size
+  claim @segments.sum(segment => segment.fuel) <= (old @segments).sum(segment => segment.fuel)
+  claim every at, segment in @segments {
+    if segment.is_burning { air.touches_air(around.steps, @column + at, @row) }
+  }
+
+  for at in 0..@segments.size {
+    column = @column + at
+    surroundings = Surroundings {
+      warmth: warmth[@row][column],
+      open_faces: around.open_faces(column, @row),
+      is_rained_on: is_raining and around.is_under_sky(column, @row),
+    }
+
+    @segments[at].tick(surroundings, tick)
+  }
+}
+
+// Turns each segment that has burned through into coals, which trickle down to the bed. What's left
+// on either side of it becomes a piece of its own. Returns the cells that crumbled.
+pub fn Stack.crumble(edit self, edit bed: Coals) -> List<(Column, Row)> {
+  claim fuel_in(@pieces) + bed.heaps.sum() == fuel_in(old @pieces) + (old bed).heaps.sum()
+
+  var cells = List<(Column, Row)>()
+  while @find_burned_through() is some((index, at)) {
+    cells.push((@pieces[index].column + at, @pieces[index].row))
+    @break_at(index, at, edit bed)
+  }
+
+  cells
+}
+
+// Returns the index of a piece, and of a segment in it.
+fn Stack.find_burned_through(self) -> (Size, Size)? {
+  for index, piece in @pieces {
+    if piece.segments.find_where(segment => segment.is_burned_through()) is some(at) {
+      return (index, at)
+    }
+  }
+
+  none
+}
+
+fn Stack.break_at(edit self, index: Size, at: Size, edit bed: Coals) {
+  require index < @pieces.size and at < @pieces[index].segments.size
+  claim fuel_in(@pieces) + bed.heaps.sum() == fuel_in(old @pieces) + (old bed).heaps.sum()
+
+  Piece { column, row, segments } = @pieces.remove(index)
+  bed.add(column + at, segments[at].fuel)
+  if at > 0 {
+    @pieces.push(Piece { column, row, segments: segments[..at] })
+  }
+
+  if at + 1 < segments.size {
+    @pieces.push(Piece { column: column + at + 1, row, segments: segments[at + 1..] })
+  }
 }

@@ -72,3 +72,41 @@ test "any heap comes to rest with wood or the ground under each piece" (
     expect is_held
   }
 }
+
+// Holds a blowtorch to one cell until something crumbles.
+fn Stack.burn_through(edit self, column: Column, row: Row, edit bed: Coals) -> List<(Column, Row)> {
+  var warmth: Grid<Size> = [[0; ring.columns]; ring.rows]
+  warmth[row][column] = 900
+  around = @air()
+  for tick in 0..2000 {
+    @burn(around, warmth, false, tick)
+    cells = @crumble(edit bed)
+    if not cells.is_empty() { return cells }
+  }
+
+  []
+}
+
+test "a log that burns through in the middle leaves coals and two pieces, and the loose one falls" {
+  var stack = stack_of([(:twig, 0, 0), (:log, 1, 1)]), bed = Coals.new()
+  expect stack.burn_through(3, 1, edit bed) == [(3, 1)]
+  expect bed.heaps[3] == 40 and bed.fuel() == 40
+  stack.fall()
+  expect stack.sketch() == """
+    .ll............
+    ttt.ll.........
+    """
+}
+
+test "a prop that burns through drops what rests on it" {
+  var stack = stack_of([(:twig, 0, 0), (:log, 2, 1)]), bed = Coals.new()
+  expect stack.burn_through(2, 0, edit bed) == [(2, 0)]
+  stack.fall()
+  expect stack.sketch() == "ttlllll........"
+}
+
+test "buried wood doesn't burn, however hot it gets" {
+  var stack = stack_of([(:log, 3, 0), (:log, 3, 1)]), bed = Coals.new()
+  expect stack.burn_through(5, 0, edit bed).is_empty()
+  expect stack.segment_at(5, 0)?.fuel == 140
+}
