@@ -1,14 +1,16 @@
 // Which gaps in the stack are connected to open air. Air comes in from the sky and from both sides
-// of the ring, and moves through empty cells that share a side. The ground lets none through.
+// of the ring, and moves between cells that share a side, unless solid wood fills them. The ground
+// lets none through.
 import ./ring { Column, Grid, Row }
 
 // `steps` numbers the cells in the order that the air reached them, and is none where it never did.
 // The order lets the claim follow the air back to where it came in.
-pub type Air { pub readonly is_wood: Grid<Bool>, pub readonly steps: Grid<Size?> }
-  // Each open cell is empty, and lies at the edge or next to one that the air reached sooner.
-  claim is_traceable(@is_wood, @steps)
-  // No empty cell that touches open air is left out.
-  claim is_complete(@is_wood, @steps)
+pub type Air { pub readonly is_solid: Grid<Bool>, pub readonly steps: Grid<Size?> }
+  // Each open cell is free of solid wood, and lies at the edge or next to one that the air reached
+  // sooner.
+  claim is_traceable(@is_solid, @steps)
+  // No such cell that touches open air is left out.
+  claim is_complete(@is_solid, @steps)
 
 pub spec fn is_outside(column: Int, row: Int) -> Bool {
   row >= 0 and (column < 0 or column >= ring.columns or row >= ring.rows)
@@ -30,11 +32,11 @@ pub spec fn touches_air(steps: Grid<Size?>, column: Int, row: Int) -> Bool {
     or is_open_in(steps, column, row + 1)
 }
 
-spec fn is_traceable(is_wood: Grid<Bool>, steps: Grid<Size?>) -> Bool {
+spec fn is_traceable(is_solid: Grid<Bool>, steps: Grid<Size?>) -> Bool {
   every row in 0..ring.rows {
     every column in 0..ring.columns {
       if steps[row][column] is some(step) {
-        not is_wood[row][column]
+        not is_solid[row][column]
           and (is_open_before(steps, column - 1, row, step)
             or is_open_before(steps, column + 1, row, step)
             or is_open_before(steps, column, row - 1, step)
@@ -44,20 +46,20 @@ spec fn is_traceable(is_wood: Grid<Bool>, steps: Grid<Size?>) -> Bool {
   }
 }
 
-spec fn is_complete(is_wood: Grid<Bool>, steps: Grid<Size?>) -> Bool {
+spec fn is_complete(is_solid: Grid<Bool>, steps: Grid<Size?>) -> Bool {
   every row in 0..ring.rows {
     every column in 0..ring.columns {
-      is_wood[row][column] or steps[row][column] is not none or not touches_air(steps, column, row)
+      is_solid[row][column] or steps[row][column] is not none or not touches_air(steps, column, row)
     }
   }
 }
 
-pub fn Air.around(is_wood: Grid<Bool>) -> Air {
-  claim result.is_wood == is_wood
+pub fn Air.around(is_solid: Grid<Bool>) -> Air {
+  claim result.is_solid == is_solid
 
   var steps: Grid<Size?> = [[none; ring.columns]; ring.rows], step: Size = 0
-  while next_to_open(is_wood, steps) is some((column, row)) {
-    invariant is_traceable(is_wood, steps)
+  while next_to_open(is_solid, steps) is some((column, row)) {
+    invariant is_traceable(is_solid, steps)
     invariant every r in 0..ring.rows {
       every c in 0..ring.columns {
         if steps[r][c] is some(reached) { reached < step }
@@ -68,20 +70,20 @@ pub fn Air.around(is_wood: Grid<Bool>) -> Air {
     step += 1
   }
 
-  Air { is_wood, steps }
+  Air { is_solid, steps }
 }
 
-// Finds an empty cell that the air is next to, but hasn't entered yet.
-fn next_to_open(is_wood: Grid<Bool>, steps: Grid<Size?>) -> (Column, Row)? {
+// Finds a gap that the air is next to, but hasn't entered yet.
+fn next_to_open(is_solid: Grid<Bool>, steps: Grid<Size?>) -> (Column, Row)? {
   claim if result is some((column, row)) {
-    not is_wood[row][column] and steps[row][column] is none and touches_air(steps, column, row)
+    not is_solid[row][column] and steps[row][column] is none and touches_air(steps, column, row)
   } else {
-    is_complete(is_wood, steps)
+    is_complete(is_solid, steps)
   }
 
   for row in 0..ring.rows {
     for column in 0..ring.columns {
-      is_new = not is_wood[row][column] and steps[row][column] is none
+      is_new = not is_solid[row][column] and steps[row][column] is none
       if is_new and count_open_faces(steps, column, row) > 0 { return (column, row) }
     }
   }
@@ -108,7 +110,7 @@ pub fn Air.is_open(self, column: Column, row: Row) -> Bool { @steps[row][column]
 
 // Whether this is a gap that wood has sealed off.
 pub fn Air.is_stale(self, column: Column, row: Row) -> Bool {
-  not @is_wood[row][column] and not @is_open(column, row)
+  not @is_solid[row][column] and not @is_open(column, row)
 }
 
 // How many of this cell's four sides touch open air.
@@ -120,5 +122,5 @@ pub fn Air.open_faces(self, column: Column, row: Row) -> Size {
 
 // Whether rain can reach this cell.
 pub fn Air.is_under_sky(self, column: Column, row: Row) -> Bool {
-  every above in row + 1..ring.rows { not @is_wood[above][column] }
+  every above in row + 1..ring.rows { not @is_solid[above][column] }
 }

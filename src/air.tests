@@ -1,11 +1,11 @@
-// The last line lies on the ground, and # is wood.
+// The last line lies on the ground, and # is solid wood.
 fn air_in(lines: [Str]) -> Air {
-  var is_wood = [[false; ring.columns]; ring.rows]
+  var is_solid = [[false; ring.columns]; ring.rows]
   for row, line in lines.reversed() {
-    for column, mark in line.bytes { is_wood[row][column] = mark == '#' }
+    for column, mark in line.bytes { is_solid[row][column] = mark == '#' }
   }
 
-  Air.around(is_wood)
+  Air.around(is_solid)
 }
 
 test "a roofed gap is stale, and a chimney opens it" {

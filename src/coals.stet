@@ -3,13 +3,13 @@ import ./air { Air }
 import ./ring { Column, Side }
 
 // A heap this large is as hot as coals get.
-const full_heap = 40
+const full_heap = 30
 
 // A banked heap has no air over it. It dries wood, but is too cool to light a log, and it lasts.
 const open_heat = 380
 const banked_heat = 170
-const open_ticks_per_unit = 8
-const banked_ticks_per_unit = 40
+const open_ticks_per_unit = 12
+const banked_ticks_per_unit = 60
 
 // Large heaps burn faster, so that only banking makes one last for hours.
 const units_per_extra_bite = 50

@@ -1,7 +1,7 @@
 fn air_with_wood_at(columns: [Column]) -> Air {
-  var is_wood = [[false; ring.columns]; ring.rows]
-  for column in columns { is_wood[0][column] = true }
-  Air.around(is_wood)
+  var is_solid = [[false; ring.columns]; ring.rows]
+  for column in columns { is_solid[0][column] = true }
+  Air.around(is_solid)
 }
 
 test "banked coals are cooler than open ones, and last five times as long" {
@@ -11,7 +11,7 @@ test "banked coals are cooler than open ones, and last five times as long" {
   coals.add(9, 40)
   expect coals.glow(air, 2, false) == 170 and coals.glow(air, 9, false) == 380
 
-  for tick in 1..=320 { coals.burn(air, tick) }
+  for tick in 1..=480 { coals.burn(air, tick) }
   expect coals.heaps[2] == 32 and coals.heaps[9] == 0
 }
 
@@ -23,11 +23,11 @@ test "rain dims only the coals that it can reach" {
   expect coals.glow(air, 2, true) == 170 and coals.glow(air, 9, true) == 190
 }
 
-test "even a huge heap burns out within three minutes in the open" {
+test "even a huge heap burns out within four minutes in the open" {
   air = air_with_wood_at([])
   var coals = Coals.new()
   coals.add(7, 1000)
-  for tick in 1..=1800 { coals.burn(air, tick) }
+  for tick in 1..=2400 { coals.burn(air, tick) }
   expect coals.fuel() == 0
 }
 

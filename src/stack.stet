@@ -106,8 +106,10 @@ pub fn Stack.nudge(edit self, column: Column, row: Row, side: Side) -> Nudge {
 pub spec fn is_air_of(around: Air, pieces: [Piece]) -> Bool {
   every row in 0..ring.rows {
     every column in 0..ring.columns {
-      around.is_wood[row][column] == any piece in pieces {
-        piece.row == row and piece.column <= column < piece.column + piece.segments.size
+      around.is_solid[row][column] == any piece in pieces {
+        piece.row == row
+          and piece.column <= column < piece.column + piece.segments.size
+          and piece.segments[column - piece.column].kind != :twig
       }
     }
   }
@@ -124,14 +126,14 @@ pub spec fn every_flame_has_air(around: Air, pieces: [Piece]) -> Bool {
 pub fn Stack.air(self) -> Air {
   claim is_air_of(result, @pieces)
 
-  var is_wood = [[false; ring.columns]; ring.rows]
+  var is_solid = [[false; ring.columns]; ring.rows]
   for row in 0..ring.rows {
     for column in 0..ring.columns {
-      is_wood[row][column] = not @is_clear(column, column + 1, row)
+      is_solid[row][column] = @segment_at(column, row) is some(found) and found.kind.is_solid
     }
   }
 
-  Air.around(is_wood)
+  Air.around(is_solid)
 }
 
 // Runs one tick of every segment. `around` is this stack's air.

@@ -1,13 +1,13 @@
 // The kinds of wood, and how one segment of a piece heats, dries, catches and burns away.
 
 // `fuel` and `water` are what each segment starts with, and it crumbles into coals when only
-// `coal_fuel` is left. `bulk` is how slowly it heats and cools, and `flare` is how fiercely it
-// flames, as a percentage of a log.
+// `coal_fuel` is left. `bulk` is how slowly it heats and cools. Twigs come in a loose bundle,
+// which isn't solid, so air passes through it.
 pub table Kind | title: Str | length: Int | fuel: Int | coal_fuel: Int | water: Int
-    | catches_at: Int | bulk: Int | flare: Int {
-  twig   | "twig"       | 3 | 24  | 6  | 6   | 160 | 6  | 150
-  log    | "split log"  | 5 | 140 | 40 | 100 | 320 | 30 | 100
-  branch | "wet branch" | 7 | 90  | 25 | 900 | 280 | 20 | 105
+    | catches_at: Int | bulk: Int | is_solid: Bool {
+  twig   | "twig"       | 3 | 36  | 10 | 6   | 150 | 6  | false
+  log    | "split log"  | 5 | 140 | 40 | 100 | 270 | 30 | true
+  branch | "wet branch" | 7 | 90  | 25 | 900 | 240 | 20 | true
 }
 
 pub const night_air = 15
@@ -52,14 +52,14 @@ data Draft { heat: Int, ticks_per_unit: Int }
 
 table draft(open_faces: Size) -> Draft {
   0    => Draft { heat: 0, ticks_per_unit: 8 }
-  1    => Draft { heat: 190, ticks_per_unit: 7 }
-  2    => Draft { heat: 280, ticks_per_unit: 6 }
-  else => Draft { heat: 330, ticks_per_unit: 5 }
+  1    => Draft { heat: 240, ticks_per_unit: 7 }
+  2    => Draft { heat: 310, ticks_per_unit: 6 }
+  else => Draft { heat: 360, ticks_per_unit: 5 }
 }
 
 // The heat that its flame gives off, which is 0 if it has none.
 pub fn Segment.flame(self, open_faces: Size) -> Size {
-  if @is_burning { draft(open_faces).heat * @kind.flare / 100 } else { 0 }
+  if @is_burning { draft(open_faces).heat } else { 0 }
 }
 
 // Runs the tick with this number.

@@ -1,0 +1,107 @@
+// The fire as a whole: the stack, the coals under it, and the air and heat that move between them.
+import ./air { Air }
+import ./coals { Coals }
+import ./heat
+import ./ring { Column, Grid, Row, Side }
+import ./stack { Nudge, Stack }
+import ./wood { Kind }
+
+// A match is enough to light a twig, but not to dry a log.
+const match_heat = 400
+const match_ticks = 25
+
+pub data Match { column: Column, row: Row, ticks_left: Size }
+
+// The fields after `coals` describe the last tick. `flames` is the heat that each cell gave off,
+// `escaping` is what left the top of the ring, and `crumbled` lists the cells that became coals.
+pub type Hearth {
+  pub readonly stack: Stack,
+  pub readonly coals: Coals,
+  pub readonly air: Air,
+  pub readonly flames: Grid<Size> = [[0; ring.columns]; ring.rows],
+  pub readonly escaping: [Size; ring.columns] = [0; ring.columns],
+  pub readonly crumbled: List<(Column, Row)> = [],
+  pub readonly lit_match: Match? = none,
+}
+
+pub spec fn Hearth.fuel(self) -> Int { stack.fuel_in(@stack.pieces) + @coals.heaps.sum() }
+
+pub fn Hearth.new(take bed: Coals) -> Hearth {
+  empty = Stack.new()
+  Hearth { air: empty.air(), stack: empty, coals: bed }
+}
+
+// Lets go of a piece in the top row. Returns false if the stack is in the way.
+pub fn Hearth.drop(edit self, kind: Kind, column: Column) -> Bool {
+  claim @fuel() == (old self).fuel() + (if result { kind.length * kind.fuel } else { 0 })
+
+  @stack.add(kind, column, ring.rows - 1)
+}
+
+pub fn Hearth.nudge(edit self, column: Column, row: Row, side: Side) -> Nudge {
+  claim @fuel() == (old self).fuel()
+
+  @stack.nudge(column, row, side)
+}
+
+pub fn Hearth.rake(edit self, column: Column, side: Side) -> Bool {
+  claim @fuel() == (old self).fuel()
+
+  @coals.rake(column, side)
+}
+
+pub fn Hearth.hold_match(edit self, column: Column, row: Row) {
+  claim @fuel() == (old self).fuel()
+
+  @lit_match = Match { column, row, ticks_left: match_ticks }
+}
+
+// Runs the tick with this number.
+pub fn Hearth.tick(edit self, is_raining: Bool, tick: Size) {
+  claim @fuel() <= (old self).fuel()
+  claim Stack.fall.calls.size == 1
+  claim stack.is_air_of(@air, @stack.pieces) and stack.every_flame_has_air(@air, @stack.pieces)
+
+  @crumbled = @stack.crumble(edit @coals)
+  @stack.fall()
+  @air = @stack.air()
+  @flames = flames_of(@stack, @air)
+
+  var glows: [Size; ring.columns] = [0; ring.columns]
+  for column in 0..ring.columns { glows[column] = @coals.glow(@air, column, is_raining) }
+  var spread = heat.spread(@air, @flames, glows)
+  @escaping = spread.escaping
+
+  if @lit_match is some(lit) {
+    spread.warmth[lit.row][lit.column] += match_heat
+    @lit_match = if lit.ticks_left > 1 {
+      Match { ..lit, ticks_left: lit.ticks_left - 1 }
+    } else {
+      none
+    }
+  }
+
+  @stack.burn(@air, spread.warmth, is_raining, tick)
+  @coals.burn(@air, tick)
+}
+
+fn flames_of(burning: Stack, around: Air) -> Grid<Size> {
+  var flames: Grid<Size> = [[0; ring.columns]; ring.rows]
+  for piece in burning.pieces {
+    for at, segment in piece.segments {
+      column = piece.column + at
+      flames[piece.row][column] = segment.flame(around.open_faces(column, piece.row))
+    }
+  }
+
+  flames
+}
+
+pub fn Hearth.count(self, is_counted: fn(wood.Segment) -> Bool) -> Int {
+  @stack.pieces.sum(piece => piece.segments.count(is_counted))
+}
+
+// How many segments are in flames.
+pub fn Hearth.flame_count(self) -> Int { @count(segment => segment.is_burning) }
+
+pub fn Hearth.has_ember(self) -> Bool { @coals.fuel() > 0 or @flame_count() > 0 }

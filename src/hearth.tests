@@ -1,0 +1,134 @@
+// Drops the pieces in turn onto coals that lie under these columns, with a second between them.
+fn laid(coal_columns: [Column], pieces: [(Kind, Column)]) -> Hearth {
+  var bed = Coals.new()
+  for column in coal_columns { bed.add(column, 60) }
+  var fire = Hearth.new(bed)
+  for (kind, column) in pieces {
+    expect fire.drop(kind, column)
+    _ = fire.run(1)
+  }
+
+  fire
+}
+
+// Returns the most segments that were in flames at once.
+fn Hearth.run(edit self, seconds: Size) -> Int {
+  var most = 0
+  for tick in 0..10 * seconds {
+    @tick(false, tick)
+    most = max(most, @flame_count())
+  }
+
+  most
+}
+
+test "a match lights a twig, which burns to coals and goes out" {
+  var fire = laid([], [(:twig, 6)])
+  fire.hold_match(6, 0)
+  expect fire.run(20) == 3
+  expect fire.stack.pieces.is_empty() and fire.has_ember()
+  expect fire.run(10) == 0 and not fire.has_ember()
+}
+
+test "a match alone lights neither a log nor a wet branch" {
+  var fire = laid([], [(each(Kind.log, Kind.branch), 4)])
+  fire.hold_match(4, 0)
+  expect fire.run(20) == 0
+}
+
+test "twigs light a log that's laid across them" {
+  var fire = laid([], [(:twig, 4), (:twig, 8), (:log, 5)])
+  fire.hold_match(4, 0)
+  _ = fire.run(3)
+  fire.hold_match(10, 0)
+  _ = fire.run(25)
+  expect fire.count(segment => segment.kind == :log and segment.is_burning) >= 3
+}
+
+test "a log laid flat on coals smothers them, but a gap beside it lets it catch" {
+  var smothered = laid([5, 6, 7, 8, 9], [(:log, 5)])
+  expect smothered.run(60) == 0 and smothered.has_ember()
+
+  var vented = laid([5, 6, 7, 8, 9], [(:log, 2), (:log, 8)])
+  expect vented.run(60) >= 4
+}
+
+test "one bundle of twigs can't dry a wet branch" {
+  var fire = laid([], [(:twig, 6)])
+  fire.hold_match(7, 0)
+  _ = fire.run(3)
+  expect fire.drop(:branch, 4)
+  _ = fire.run(30)
+  expect fire.count(segment => segment.kind == :branch and segment.water > 0) == 7
+}
+
+test "a wet branch over a good fire steams first, and then burns" {
+  var fire = laid([4, 5, 6, 7, 8, 9, 10], [(:log, 0), (:log, 10), (:log, 3), (:branch, 6)])
+  _ = fire.run(10)
+  expect fire.count(segment => segment.kind == :branch and segment.is_steaming()) > 0
+  expect fire.count(segment => segment.kind == :branch and segment.is_burning) == 0
+  _ = fire.run(30)
+  expect fire.count(segment => segment.kind == :branch and segment.is_burning) > 0
+}
+
+test "a wet branch that drops over the chimney puts the flames out" {
+  var fire = laid([5, 6, 7, 8, 9], [(:log, 2), (:log, 8)])
+  expect fire.run(20) > 0
+  expect fire.drop(:branch, 4)
+  _ = fire.run(2)
+  expect fire.flame_count() == 0 and fire.has_ember()
+}
+
+type Move = drop(Kind, Column) | nudge(Column, Row, Side) | light(Column, Row) | wait | rain
+type Moves = List<Move> where it.size <= 30
+
+// A plain search for the sky, which shares nothing with air.stet.
+fn can_breathe(wood_stack: Stack, start: (Int, Int)) -> Bool {
+  var seen = Set.of([start]), waiting: List<(Int, Int)> = [start]
+  while waiting.pop() is some((x, y)) {
+    for (column, row) in [(x - 1, y), (x + 1, y), (x, y - 1), (x, y + 1)] {
+      if row < 0 or seen.has((column, row)) { continue }
+      if column < 0 or column > 14 or row > 6 { return true }
+      if wood_stack.segment_at(column, row) is some(found) and found.kind != :twig { continue }
+      seen.add((column, row))
+      waiting.push((column, row))
+    }
+  }
+
+  false
+}
+
+test "whatever the player does, every flame can breathe and nothing hangs in the air" (
+  moves: Moves,
+) {
+  var fire = laid([4, 5, 6, 7, 8, 9, 10], [(:twig, 5), (:log, 6)])
+  for move in moves {
+    match move {
+      :drop(kind, column) => _ = fire.drop(kind, column)
+      :nudge(column, row, side) => _ = fire.nudge(column, row, side)
+      :light(column, row) => fire.hold_match(column, row)
+      :wait | :rain => {}
+    }
+
+    for tick in 0..30 {
+      before = copy fire.stack
+      fire.tick(move is :rain, tick)
+      for piece in before.pieces {
+        is_loose = piece.row > 0 and before.is_clear(piece.column, piece.end(), piece.row - 1)
+        if is_loose and fire.crumbled.is_empty() {
+          expect fire.stack.pieces.any(
+            now => (now.column, now.row + 1) == (piece.column, piece.row)
+          )
+        }
+      }
+
+      for piece in fire.stack.pieces {
+        for at, segment in piece.segments {
+          if segment.is_burning {
+            expect can_breathe(fire.stack, (piece.column + at, piece.row))
+          }
+        }
+      }
+    }
+  }
+}
