@@ -1,0 +1,106 @@
+// One night at the camp, from dusk to dawn, and all that the player can do in it.
+import ./coals { Coals }
+import ./hearth { Hearth }
+import ./hours
+import ./ring { Column, Row, Side }
+import ./wood { Kind }
+
+// How many pieces of each kind are left, in the order of `Kind`.
+type Woodpile = [Size; 3]
+
+const full_woodpile: Woodpile = [16, 9, 8]
+const full_matchbox = 3
+
+pub type Action =
+  | drop(Kind, Column)
+  | nudge(Column, Row, Side)
+  | rake(Column, Side)
+  | strike_match(Column, Row)
+
+pub table Refusal  | message: Str {
+  asleep           | "You're asleep. The fire is on its own now."
+  out_of_wood      | "There are no more of those in the woodpile."
+  no_room          | "The stack is too high there."
+  nothing_to_poke  | "The poker isn't touching any wood."
+  wedged           | "That piece is wedged, and won't go that way."
+  nothing_to_rake  | "There are no coals to rake that way."
+  out_of_matches   | "The matchbox is empty."
+  nothing_to_light | "Hold the match to some wood first. Twigs work best."
+}
+
+pub type Night {
+  pub readonly tick: Size = 0,
+  pub readonly hearth: Hearth,
+  pub readonly woodpile: Woodpile = full_woodpile,
+  pub readonly matches: Size = full_matchbox,
+}
+  // Fuel never comes back.
+  claim every method { @fuel() <= (old self).fuel() }
+
+// All the fuel in the camp: in the woodpile, in the stack and in the coals.
+pub spec fn Night.fuel(self) -> Int {
+  fuel_of(:twig, @woodpile)
+    + fuel_of(:log, @woodpile)
+    + fuel_of(:branch, @woodpile)
+    + @hearth.fuel()
+}
+
+spec fn fuel_of(kind: Kind, woodpile: Woodpile) -> Int {
+  woodpile[Int(kind)] * kind.length * kind.fuel
+}
+
+pub fn Night.new() -> Night { Night { hearth: small_fire() } }
+
+// Someone lit this before dusk: a log on two bundles of twigs, over a few coals.
+fn small_fire() -> Hearth {
+  var bed = Coals.new()
+  for column in 5..=9 { bed.add(column, 25) }
+
+  var fire = Hearth.new(bed)
+  for (kind, column) in [(Kind.twig, 4), (:twig, 8), (:log, 5)] {
+    if not fire.drop(kind, column) { panic("the last piece should have left the top row") }
+    for tick in 0..20 { fire.tick(false, tick) }
+  }
+
+  fire
+}
+
+pub fn Night.stock(self, kind: Kind) -> Size { @woodpile[Int(kind)] }
+
+pub fn Night.is_asleep(self) -> Bool { @tick >= hours.bedtime }
+
+pub fn Night.is_over(self) -> Bool { @tick >= hours.dawn }
+
+// Fails with a Refusal if it can't be done.
+pub fn Night.act(edit self, action: Action) {
+  // The player only moves fuel around. None is lost, even when an action is refused.
+  claim @fuel() == (old self).fuel()
+
+  if @is_asleep() { fail Refusal.asleep }
+  match action {
+    :drop(kind, column) => {
+      if @stock(kind) == 0 { fail Refusal.out_of_wood }
+      if not @hearth.drop(kind, column) { fail Refusal.no_room }
+      @woodpile[Int(kind)] -= 1
+    }
+    :nudge(column, row, side) => match @hearth.nudge(column, row, side) {
+      :moved => {}
+      :missed => fail Refusal.nothing_to_poke
+      :blocked => fail Refusal.wedged
+    }
+    :rake(column, side) => if not @hearth.rake(column, side) { fail Refusal.nothing_to_rake }
+    :strike_match(column, row) => {
+      if @matches == 0 { fail Refusal.out_of_matches }
+      if @hearth.stack.segment_at(column, row) is none { fail Refusal.nothing_to_light }
+      @hearth.hold_match(column, row)
+      @matches -= 1
+    }
+  }
+}
+
+// Runs one tick. Time stops at dawn.
+pub fn Night.advance(edit self) {
+  if @is_over() { return }
+  @tick += 1
+  @hearth.tick(false, @tick)
+}
