@@ -1,0 +1,112 @@
+// A picture made of square pixels, which the terminal shows as half blocks, two to a cell.
+import extra/tui { Frame, Style }
+
+// Each channel runs from 0 to 255. Brighter values are allowed, and show as 255.
+pub data Rgb { red: F64, green: F64, blue: F64 }
+
+pub fn rgb(hex: u32) -> Rgb {
+  Rgb { red: F64(hex >> 16), green: F64((hex >> 8) & 255), blue: F64(hex & 255) }
+}
+
+// Goes from this color, at an `amount` of 0 or less, to the other, at 1 or more.
+pub fn Rgb.mix(self, other: Rgb, amount: F64) -> Rgb {
+  share = amount.clamp(0.0, 1.0)
+  Rgb {
+    red: @red + (other.red - @red) * share,
+    green: @green + (other.green - @green) * share,
+    blue: @blue + (other.blue - @blue) * share,
+  }
+}
+
+// How this color looks under that light. White light leaves it as it is.
+pub fn Rgb.under(self, light: Rgb) -> Rgb {
+  Rgb {
+    red: @red * light.red / 255.0,
+    green: @green * light.green / 255.0,
+    blue: @blue * light.blue / 255.0,
+  }
+}
+
+// Picks from evenly spaced colors, with the first at 0 and the last at 1.
+pub fn gradient(stops: [u32], position: F64) -> Rgb {
+  require stops.size >= 2
+
+  scaled = position * F64(stops.size - 1)
+  index = scaled.floor().to_int_clamped(0, stops.size - 2)
+  rgb(stops[index]).mix(rgb(stops[index + 1]), scaled - F64(index))
+}
+
+// Rounding to steps of four saves redrawing the cells whose flicker is too faint to see.
+fn channel(value: F64) -> u8 { u8((value / 4.0).to_int_clamped(0, 63) * 4) }
+
+pub fn Rgb.color(self) -> tui.Color { :rgb(channel(@red), channel(@green), channel(@blue)) }
+
+// A number from 0 to 1 that looks random, but is always the same for these arguments.
+pub fn noise(a: Int, b: Int = 0, c: Int = 0) -> F64 {
+  var hash = u32.wrap(a) *% 0x9e3779b1 +% u32.wrap(b) *% 0x85ebca77 +% u32.wrap(c) *% 0xc2b2ae3d
+  hash = (hash ^ (hash >> 15)) *% 0x2c1b3c6d
+  hash = (hash ^ (hash >> 13)) *% 0x297a2d39
+  F64(hash >> 16) / 65536.0
+}
+
+// Noise that changes smoothly with `position`.
+pub fn wave(position: F64, seed: Int) -> F64 {
+  step = position.floor().to_int() else panic("positions are finite")
+  from = noise(step, seed)
+  from + (noise(step + 1, seed) - from) * (position - position.floor())
+}
+
+// x runs right from `left`, and y runs up from `bottom`. Drawing outside the picture does nothing.
+pub type Picture {
+  pub readonly left: Int,
+  pub readonly right: Int,
+  pub readonly bottom: Int,
+  pub readonly top: Int,
+  pixels: List<Rgb>,
+}
+
+// Makes a black picture with x = 0 in the middle. `right` and `top` are just outside it.
+pub fn Picture.new(width: Size, height: Size, bottom: Int) -> Picture {
+  left = -(width / 2)
+  pixels = List.filled(width * height, rgb(0))
+  Picture { left, right: left + width, bottom, top: bottom + height, pixels }
+}
+
+fn Picture.index(self, x: Int, y: Int) -> Int? {
+  if not (@left <= x < @right and @bottom <= y < @top) { return none }
+  (y - @bottom) * (@right - @left) + x - @left
+}
+
+pub fn Picture.get(self, x: Int, y: Int) -> Rgb? { @pixels[try @index(x, y)] }
+
+pub fn Picture.paint(edit self, x: Int, y: Int, color: Rgb, opacity: F64 = 1.0) {
+  if @index(x, y) is some(at) { @pixels[at] = @pixels[at].mix(color, opacity) }
+}
+
+// From dark to bright, for a terminal that has no colors.
+const shades = " .:-=+*#%@"
+
+// Fills the frame from its bottom left, with each pixel `zoom` cells wide.
+pub fn Picture.show(self, edit frame: Frame, zoom: Int, has_color: Bool) {
+  require zoom > 0
+
+  for row in 0..frame.rows {
+    halves_below = 2 * (frame.rows - 1 - row)
+    for column in 0..frame.columns {
+      x = @left + column / zoom
+      upper = @get(x, @bottom + (halves_below + 1) / zoom) else continue
+      lower = @get(x, @bottom + halves_below / zoom) else continue
+      if has_color {
+        frame.put(column, row, "▀", Style { color: upper.color(), background: lower.color() })
+      } else {
+        frame.put(column, row, shade(upper.mix(lower, 0.5)), Style {})
+      }
+    }
+  }
+}
+
+fn shade(color: Rgb) -> Str {
+  brightness = (0.5 * color.red + 0.4 * color.green + 0.1 * color.blue) / 255.0
+  level = (brightness * 11.0 - 0.7).to_int_clamped(0, shades.size - 1)
+  shades[level..level + 1]
+}
