@@ -1,0 +1,53 @@
+// What the player is holding, and where. It turns key presses into the night's actions.
+import ./night { Action }
+import ./ring { Column, Side }
+import ./wood { Kind }
+
+pub type Tool = wood(Kind) | poker | matches
+
+// The poker reaches one row below the stack, into the coals.
+pub const in_coals = -1
+type Reach = Int where in_coals <= it < ring.rows
+
+// A piece of wood is held by its middle, so `column` stops short of the stones.
+pub type Hand {
+  pub readonly tool: Tool = :wood(:log),
+  pub readonly column: Column = 7,
+  pub readonly row: Reach = 0,
+}
+
+pub fn Hand.new() -> Hand { Hand {} }
+
+pub fn Hand.pick_up(edit self, tool: Tool) {
+  @tool = tool
+  @move_to(@column, @row)
+}
+
+pub fn Hand.move(edit self, side: Side) { @move_to(@column + side.step, @row) }
+
+// Wood is always dropped from the top, so reaching up or down with it picks up the poker instead.
+pub fn Hand.reach(edit self, step: Int) {
+  if @tool is :wood(_) { @tool = :poker } else { @move_to(@column, @row + step) }
+}
+
+fn Hand.move_to(edit self, column: Int, row: Int) {
+  overhang = if @tool is :wood(kind) { kind.length / 2 } else { 0 }
+  @column = column.clamp(overhang, ring.columns - 1 - overhang)
+  @row = row.clamp(if @tool is :poker { in_coals } else { 0 }, ring.rows - 1)
+}
+
+// Where the first segment of this kind of piece is, when it's in the hand.
+pub fn Hand.start_of(self, kind: Kind) -> Column { @column - kind.length / 2 }
+
+// Drops the wood or strikes the match. The poker needs a direction, so it has `push` instead.
+pub fn Hand.use_tool(self) -> Action? {
+  match @tool {
+    :wood(kind) => :drop(kind, @start_of(kind))
+    :matches => :strike_match(@column, @row)
+    :poker => none
+  }
+}
+
+pub fn Hand.push(self, side: Side) -> Action {
+  if @row == in_coals { :rake(@column, side) } else { :nudge(@column, @row, side) }
+}
