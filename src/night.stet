@@ -62,6 +62,8 @@ fn small_fire() -> Hearth {
     for tick in 0..20 { fire.tick(false, tick) }
   }
 
+  // By now the log has just caught.
+  for tick in 0..60 { fire.tick(false, tick) }
   fire
 }
 

@@ -59,6 +59,15 @@ pub fn Stack.segment_at(self, column: Column, row: Row) -> Segment? {
   piece.segments[column - piece.column]
 }
 
+// The row in which a piece that's dropped over these columns would come to rest.
+pub fn Stack.landing_row(self, start: Int, end: Int) -> Int {
+  for row in reverse 0..ring.rows {
+    if not @is_clear(start, end, row) { return row + 1 }
+  }
+
+  0
+}
+
 // Puts a fresh piece here. Returns false if there's no room for it.
 pub fn Stack.add(edit self, kind: Kind, column: Column, row: Row) -> Bool {
   claim fuel_in(@pieces)
