@@ -1,0 +1,41 @@
+// Puts the whole camp together in one picture, from back to front.
+import extra/tui { Frame }
+import ./fire_art
+import ./hand { Hand }
+import ./night { Night }
+import ./picture { Picture }
+import ./scenery { Light }
+
+// The camp fits in this many cells. A larger terminal shows more of the woods, or zooms in.
+pub const min_columns = 80
+pub const min_rows = 16
+
+pub fn draw(edit frame: Frame, now: Night, held: Hand, has_color: Bool) {
+  zoom = max(1, min(frame.columns / min_columns, frame.rows / 20))
+  height = (2 * frame.rows).ceil_div(zoom)
+
+  // The ground takes an even number of pixels, so that each row of wood fills one row of text.
+  ground = 6 + max(height - 40, 0) / 10 * 2
+  var canvas = Picture.new(frame.columns.ceil_div(zoom), height, -ground)
+  light = Light {
+    daylight: scenery.daylight(now.tick),
+    firelight: fire_art.brightness(now.hearth, now.tick),
+  }
+
+  scenery.draw_backdrop(edit canvas, light, now.tick)
+  scenery.draw_stones(edit canvas, light)
+  fire_art.draw(edit canvas, now.hearth, now.tick, 0.0)
+  if not now.is_asleep() {
+    fire_art.draw_hand(edit canvas, held, now.hearth, has_stock(now, held))
+  }
+
+  canvas.show(edit frame, zoom, has_color)
+}
+
+fn has_stock(now: Night, held: Hand) -> Bool {
+  match held.tool {
+    :wood(kind) => now.stock(kind) > 0
+    :poker => true
+    :matches => now.matches > 0
+  }
+}
