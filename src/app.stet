@@ -18,7 +18,7 @@ pub type App {
   notice: Notice? = none,
 }
 
-pub fn App.new(has_color: Bool) -> App { App { night: Night.new(), has_color } }
+pub fn App.new(seed: Int, has_color: Bool) -> App { App { night: Night.new(seed), has_color } }
 
 pub fn App.notice_text(self) -> Str? { (try @notice).text }
 

@@ -1,13 +1,10 @@
-// Draws the fire: its wood, coals and flames, and what the player holds over it. A cell of the ring
-// is two pixels each way, x = 0 is in the middle of the ring, and y = 0 is just above the ground.
+// Draws the fire: its wood, coals and flames, and what the player holds over it.
 import ./coals
 import ./hand { Hand }
 import ./hearth { Hearth }
 import ./picture { Picture, Rgb, gradient, noise, rgb, wave }
-import ./ring
+import ./ring { x_of }
 import ./wood { Kind, Segment }
-
-pub fn x_of(column: Int) -> Int { 2 * column - ring.columns }
 
 const flame_colors: [u32; 5] = [0x8a1408, 0xe03c0c, 0xff8818, 0xffcc40, 0xfff6c0]
 const ember_colors: [u32; 4] = [0x2a1210, 0x8c1808, 0xe8480c, 0xffb040]

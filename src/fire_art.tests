@@ -9,7 +9,7 @@ fn drawn(fire: Hearth) -> Picture {
 fn pixel(canvas: Picture, x: Int, y: Int) -> Rgb { canvas.get(x, y) else panic("it's outside") }
 
 test "flames rise over burning wood, and a cold ring is dark" {
-  expect pixel(drawn(Night.new().hearth), 0, 4).red > 150.0
+  expect pixel(drawn(Night.new(1).hearth), 0, 4).red > 150.0
   expect pixel(drawn(Hearth.new(coals.Coals.new())), 0, 4) == rgb(0)
 }
 
@@ -23,6 +23,6 @@ test "wet wood looks bluer than dry wood" {
 
 test "a shadow shows where the piece in the hand would land" {
   var canvas = Picture.new(40, 30, -4)
-  draw_hand(edit canvas, Hand.new(), Night.new().hearth, true)
+  draw_hand(edit canvas, Hand.new(), Night.new(1).hearth, true)
   expect pixel(canvas, 0, 4) != rgb(0) and pixel(canvas, 0, 6) == rgb(0)
 }

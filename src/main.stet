@@ -32,7 +32,8 @@ fn run_on_screen(edit app: App) -> ui.Ending {
 
 fn main() -> u8 {
   _ = cli.read<Options>("campfire") catch e { return cli.report(e) }
-  var app = App.new(has_color: terminal.palette(:output) is :ansi256 | :true_color)
+  var app =
+    App.new(Random.below(1 << 32), has_color: terminal.palette(:output) is :ansi256 | :true_color)
   ending = run_on_screen(edit app) catch e {
     return io.report(1, "campfire: can't use the terminal: {e}")
   }

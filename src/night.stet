@@ -1,8 +1,11 @@
 // One night at the camp, from dusk to dawn, and all that the player can do in it.
+import random { Rng }
 import ./coals { Coals }
 import ./hearth { Hearth }
 import ./hours
 import ./ring { Column, Row, Side }
+import ./smoke { Smoke }
+import ./weather { Wind }
 import ./wood { Kind }
 
 // How many pieces of each kind are left, in the order of `Kind`.
@@ -33,6 +36,9 @@ pub type Night {
   pub readonly hearth: Hearth,
   pub readonly woodpile: Woodpile = full_woodpile,
   pub readonly matches: Size = full_matchbox,
+  pub readonly wind: Wind = Wind.new(),
+  pub readonly smoke: Smoke = Smoke.new(),
+  rng: Rng,
 }
   // Fuel never comes back.
   claim every method { @fuel() <= (old self).fuel() }
@@ -49,7 +55,8 @@ spec fn fuel_of(kind: Kind, woodpile: Woodpile) -> Int {
   woodpile[Int(kind)] * kind.length * kind.fuel
 }
 
-pub fn Night.new() -> Night { Night { hearth: small_fire() } }
+// The seed decides the wind and the smoke.
+pub fn Night.new(seed: Int) -> Night { Night { hearth: small_fire(), rng: random.new(seed) } }
 
 // Someone lit this before dusk: a log on two bundles of twigs, over a few coals.
 fn small_fire() -> Hearth {
@@ -104,5 +111,7 @@ pub fn Night.act(edit self, action: Action) {
 pub fn Night.advance(edit self) {
   if @is_over() { return }
   @tick += 1
-  @hearth.tick(false, @tick)
+  @hearth.tick(weather.is_raining(@tick), @tick)
+  @wind.tick(edit @rng)
+  @smoke.tick(@hearth, @wind.speed, edit @rng)
 }

@@ -15,3 +15,7 @@ pub table Side | step: Int {
 pub type Grid<T> = [[T; columns]; rows]
 
 pub fn is_inside(column: Int, row: Int) -> Bool { 0 <= column < columns and 0 <= row < rows }
+
+// In the scene, a cell is two pixels each way, x = 0 is in the middle of the ring, and y = 0 is
+// just above the ground. This returns the left edge of a column.
+pub fn x_of(column: Int) -> Int { 2 * column - columns }

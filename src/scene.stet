@@ -5,6 +5,8 @@ import ./hand { Hand }
 import ./night { Night }
 import ./picture { Picture }
 import ./scenery { Light }
+import ./weather
+import ./weather_art
 
 // The camp fits in this many cells. A larger terminal shows more of the woods, or zooms in.
 pub const min_columns = 80
@@ -24,7 +26,9 @@ pub fn draw(edit frame: Frame, now: Night, held: Hand, has_color: Bool) {
 
   scenery.draw_backdrop(edit canvas, light, now.tick)
   scenery.draw_stones(edit canvas, light)
-  fire_art.draw(edit canvas, now.hearth, now.tick, 0.0)
+  fire_art.draw(edit canvas, now.hearth, now.tick, 0.35 * now.wind.speed)
+  weather_art.draw_smoke(edit canvas, now.smoke, light)
+  if weather.is_raining(now.tick) { weather_art.draw_rain(edit canvas, now.tick) }
   if not now.is_asleep() {
     fire_art.draw_hand(edit canvas, held, now.hearth, has_stock(now, held))
   }

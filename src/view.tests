@@ -5,7 +5,7 @@ const down = "\x1b[B"
 type Player { game: App, session: ui.Session }
 
 fn Player.new(size: (Int, Int) = (80, 24)) -> Player {
-  var player = Player { game: App.new(true), session: ui.Session.new(size) }
+  var player = Player { game: App.new(1, true), session: ui.Session.new(size) }
   _ = player.screen()
   player
 }
