@@ -1,5 +1,7 @@
 // One night at the camp, from dusk to dawn, and all that the player can do in it.
+import arrays
 import random { Rng }
+import ./campers { Party }
 import ./coals { Coals }
 import ./hearth { Hearth }
 import ./hours
@@ -38,6 +40,7 @@ pub type Night {
   pub readonly matches: Size = full_matchbox,
   pub readonly wind: Wind = Wind.new(),
   pub readonly smoke: Smoke = Smoke.new(),
+  pub readonly party: Party = Party.new(),
   rng: Rng,
 }
   // Fuel never comes back.
@@ -114,4 +117,11 @@ pub fn Night.advance(edit self) {
   @hearth.tick(weather.is_raining(@tick), @tick)
   @wind.tick(edit @rng)
   @smoke.tick(@hearth, @wind.speed, edit @rng)
+
+  // Sleepers don't notice smoke.
+  @party.tick(arrays.map(campers.seat_x, x => if @is_asleep() {
+    0
+  } else {
+    @smoke.thickness_at(x)
+  }))
 }

@@ -54,3 +54,12 @@ test "the shower soaks wood that lies in the open, but not the wood under it" {
   expect night.hearth.stack.segment_at(0, 3)?.water == 900
   expect night.hearth.stack.segment_at(0, 1)?.water == 100
 }
+
+test "a wet branch on the fire drives campers to the upwind seats" {
+  var night = Night.new(each(1..=4))
+  night.act(:drop(:branch, 4))
+  night.wait_until(hours.at(20, 24))
+  downwind =
+    night.party.campers.count(camper => F64(campers.seat_x[camper.seat]) * night.wind.speed > 0.0)
+  expect downwind == 1
+}

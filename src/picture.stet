@@ -56,6 +56,8 @@ pub fn wave(position: F64, seed: Int) -> F64 {
   from + (noise(step + 1, seed) - from) * (position - position.floor())
 }
 
+data Caption { x: Int, y: Int, text: Text }
+
 // x runs right from `left`, and y runs up from `bottom`. Drawing outside the picture does nothing.
 pub type Picture {
   pub readonly left: Int,
@@ -63,6 +65,7 @@ pub type Picture {
   pub readonly bottom: Int,
   pub readonly top: Int,
   pixels: List<Rgb>,
+  captions: List<Caption> = [],
 }
 
 // Makes a black picture with x = 0 in the middle. `right` and `top` are just outside it.
@@ -83,6 +86,11 @@ pub fn Picture.paint(edit self, x: Int, y: Int, color: Rgb, opacity: F64 = 1.0) 
   if @index(x, y) is some(at) { @pixels[at] = @pixels[at].mix(color, opacity) }
 }
 
+// Puts ASCII text over the pixels, starting at this one.
+pub fn Picture.write(edit self, x: Int, y: Int, text: Str) {
+  @captions.push(Caption { x, y, text })
+}
+
 // From dark to bright, for a terminal that has no colors.
 const shades = " .:-=+*#%@"
 
@@ -101,6 +109,20 @@ pub fn Picture.show(self, edit frame: Frame, zoom: Int, has_color: Bool) {
       } else {
         frame.put(column, row, shade(upper.mix(lower, 0.5)), Style {})
       }
+    }
+  }
+
+  for caption in @captions {
+    row = frame.rows - 1 - (caption.y - @bottom) * zoom / 2
+    for at in 0..caption.text.size {
+      behind = @get(caption.x + at / zoom, caption.y) else continue
+      style = if has_color {
+        Style { color: :rgb(232, 232, 240), background: behind.color() }
+      } else {
+        Style {}
+      }
+
+      frame.put((caption.x - @left) * zoom + at, row, caption.text[at..at + 1], style)
     }
   }
 }

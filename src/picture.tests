@@ -27,3 +27,9 @@ test "a gradient blends its neighbors, and stops at its ends" {
 }
 
 test "noise stays between 0 and 1" (a: Int, b: Int) { expect 0.0 <= noise(a, b) < 1.0 }
+
+test "a caption is written in the cell that holds its pixel" {
+  var picture = Picture.new(4, 4, -2)
+  picture.write(-1, 1, "hi")
+  expect shown(picture, (4, 2), 1, true).text().lines() == ["▀hi▀", "▀▀▀▀"]
+}

@@ -1,5 +1,6 @@
 // Puts the whole camp together in one picture, from back to front.
 import extra/tui { Frame }
+import ./camper_art
 import ./fire_art
 import ./hand { Hand }
 import ./night { Night }
@@ -25,6 +26,7 @@ pub fn draw(edit frame: Frame, now: Night, held: Hand, has_color: Bool) {
   }
 
   scenery.draw_backdrop(edit canvas, light, now.tick)
+  camper_art.draw(edit canvas, now.party, light, now.tick, now.is_asleep())
   scenery.draw_stones(edit canvas, light)
   fire_art.draw(edit canvas, now.hearth, now.tick, 0.35 * now.wind.speed)
   weather_art.draw_smoke(edit canvas, now.smoke, light)

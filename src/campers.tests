@@ -1,0 +1,35 @@
+fn Party.breathe(edit self, gusts: Haze, ticks: Size) {
+  for _ in 0..ticks { @tick(gusts) }
+}
+
+fn Party.seats(self) -> List<Int> { @campers.map(camper => Int(camper.seat)) }
+
+test "a passing whiff moves nobody" {
+  var party = Party.new()
+  party.breathe([0, 0, 0, 300, 300, 0], 6)
+  expect not party.is_settled()
+  party.breathe([0; 6], 100)
+  expect party.is_settled() and party.seats() == [1, 2, 3, 4]
+}
+
+test "a camper shuffles to the nearest clear seat" {
+  var party = Party.new()
+  party.breathe([0, 0, 0, 0, 300, 0], 100)
+  expect party.is_settled() and party.seats() == [1, 2, 3, 5]
+}
+
+test "campers cross to the upwind side, and cross back when the smoke turns" {
+  var party = Party.new()
+  party.breathe([0, 0, 0, 400, 300, 150], 300)
+  expect party.seats().sorted() == [0, 1, 2, 5]
+  expect party.campers.count(camper => camper.is_coughing()) == 1
+
+  party.breathe([150, 300, 400, 0, 0, 0], 300)
+  expect party.seats().sorted() == [0, 3, 4, 5]
+}
+
+test "if every seat is as smoky, they stay and cough" {
+  var party = Party.new()
+  party.breathe([300; 6], 200)
+  expect party.seats() == [1, 2, 3, 4] and party.campers.all(camper => camper.is_coughing())
+}
