@@ -105,3 +105,13 @@ pub fn Hearth.count(self, is_counted: fn(wood.Segment) -> Bool) -> Int {
 pub fn Hearth.flame_count(self) -> Int { @count(segment => segment.is_burning) }
 
 pub fn Hearth.has_ember(self) -> Bool { @coals.fuel() > 0 or @flame_count() > 0 }
+
+// The heat of all the coals that aren't banked, leaving rain aside.
+pub fn Hearth.open_glow(self) -> Size {
+  var total = 0
+  for column in 0..ring.columns {
+    if not coals.is_banked(@air, column) { total += @coals.glow(@air, column, false) }
+  }
+
+  total
+}

@@ -3,6 +3,7 @@ import arrays
 import random { Rng }
 import ./campers { Party }
 import ./coals { Coals }
+import ./goals { Conditions, Progress }
 import ./hearth { Hearth }
 import ./hours
 import ./ring { Column, Row, Side }
@@ -41,6 +42,7 @@ pub type Night {
   pub readonly wind: Wind = Wind.new(),
   pub readonly smoke: Smoke = Smoke.new(),
   pub readonly party: Party = Party.new(),
+  pub readonly progress: Progress = Progress.new(),
   rng: Rng,
 }
   // Fuel never comes back.
@@ -119,9 +121,18 @@ pub fn Night.advance(edit self) {
   @smoke.tick(@hearth, @wind.speed, edit @rng)
 
   // Sleepers don't notice smoke.
-  @party.tick(arrays.map(campers.seat_x, x => if @is_asleep() {
-    0
-  } else {
-    @smoke.thickness_at(x)
-  }))
+  haze = arrays.map(campers.seat_x, x => @smoke.thickness_at(x))
+  @party.tick(if @is_asleep() { [0; campers.seat_count] } else { haze })
+  @progress.tick(@conditions(), @tick)
+}
+
+// The kettle hangs over the three middle columns.
+pub fn Night.conditions(self) -> Conditions {
+  Conditions {
+    kettle_heat: @hearth.escaping[6..9].sum(),
+    flames: @hearth.flame_count(),
+    open_glow: @hearth.open_glow(),
+    is_settled: @party.is_settled(),
+    has_ember: @hearth.has_ember(),
+  }
 }

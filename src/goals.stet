@@ -1,0 +1,96 @@
+// The night's five goals. Each has its own stretch of the night, and is met by earning points in
+// it.
+import ./hours { at }
+import ./weather
+
+const minutes = hours.ticks_per_minute
+
+// A goal is open for the ticks after `start`, up to and including `end`.
+pub table Goal | title: Str                  | start: Int           | end: Int             | needed: Int {
+  kettle       | "Boil the kettle"           | 0                    | at(21, 30)           | 3000
+  marshmallows | "Toast marshmallows"        | at(21, 30)           | at(23)               | 20 * minutes
+  story        | "Tell a ghost story"        | at(23)               | weather.shower_start | 30 * minutes
+  shower       | "Outlast the shower"        | weather.shower_start | weather.shower_end   | 35 * minutes
+  ember        | "Keep one ember until dawn" | weather.shower_end   | hours.dawn           | 1
+}
+
+// The goal whose turn it is. This is the first one at dusk, and the last one at dawn.
+pub fn current(tick: Size) -> Goal { Goal.all.first_where(goal => tick <= goal.end) else :ember }
+
+// The state of the camp in one tick. `kettle_heat` is the heat that reaches the kettle, `flames`
+// counts the burning segments, and `open_glow` is the heat of the coals that aren't banked.
+pub data Conditions {
+  kettle_heat: Size = 0,
+  flames: Size = 0,
+  open_glow: Size = 0,
+  is_settled: Bool = true,
+  has_ember: Bool = false,
+}
+
+// It takes this much heat just to keep the kettle from cooling.
+const kettle_loss = 200
+const heat_per_point = 100
+
+const toasting_glow = 900
+const most_toasting_flames = 4
+const story_flames = 3
+
+// What stands between the player and the goal just now.
+pub table Obstacle | advice: Str {
+  kettle_cooling   | "The kettle needs tall flames right under it. Lay logs on twigs."
+  scorching        | "The flames would scorch the marshmallows. Let them die down."
+  too_few_coals    | "Toasting takes a wide, open bed of coals. Let some logs burn down."
+  too_dark         | "It's too dark for a story. Get some flames going."
+  restless         | "The story waits until everyone is seated and out of the smoke."
+  no_flame         | "Keep a flame alive in the rain. Wood on top makes a roof."
+  no_ember         | "There isn't an ember left."
+}
+
+pub fn Goal.obstacle(self, now: Conditions) -> Obstacle? {
+  match self {
+    :kettle if now.kettle_heat < kettle_loss + heat_per_point => :kettle_cooling
+    :marshmallows if now.flames > most_toasting_flames => :scorching
+    :marshmallows if now.open_glow < toasting_glow => :too_few_coals
+    :story if now.flames < story_flames => :too_dark
+    :story if not now.is_settled => :restless
+    :shower if now.flames == 0 => :no_flame
+    :ember if not now.has_ember => :no_ember
+    else => none
+  }
+}
+
+// Only the kettle can lose points, as it cools.
+fn Goal.points_for(self, now: Conditions, tick: Size) -> Int {
+  match self {
+    :kettle => (now.kettle_heat - kettle_loss) / heat_per_point
+    :marshmallows | :story | :shower => if @obstacle(now) is none { 1 } else { 0 }
+    :ember => if @obstacle(now) is none and tick == hours.dawn { 1 } else { 0 }
+  }
+}
+
+pub type Progress { points: [Size; 5] = [0; 5] }
+
+pub fn Progress.new() -> Progress { Progress {} }
+
+pub fn Progress.is_met(self, goal: Goal) -> Bool { @points[Int(goal)] >= goal.needed }
+
+pub fn Progress.met_count(self) -> Int { Goal.all.count(goal => @is_met(goal)) }
+
+// How near the goal is, from 0 to 1.
+pub fn Progress.share(self, goal: Goal) -> F64 { F64(@points[Int(goal)]) / F64(goal.needed) }
+
+pub fn Progress.tick(edit self, now: Conditions, tick: Size) {
+  // A goal that's met stays met, and none is met outside its own hours.
+  claim every goal: Goal {
+    if (old self).is_met(goal) { @is_met(goal) }
+  }
+
+  claim every goal: Goal {
+    if @is_met(goal) and not (old self).is_met(goal) { goal.start < tick <= goal.end }
+  }
+
+  goal = current(tick)
+  if @is_met(goal) or tick <= goal.start or tick > goal.end { return }
+  edit points = @points[Int(goal)]
+  points = (points + goal.points_for(now, tick)).clamp(0, goal.needed)
+}

@@ -1,0 +1,47 @@
+fn Progress.hold(edit self, now: Conditions, from: Size, to: Size) {
+  for tick in from + 1..=to { @tick(now, tick) }
+}
+
+test current {
+  0              => :kettle
+  at(21, 30)     => :kettle
+  at(21, 30) + 1 => :marshmallows
+  at(0, 30)      => :shower
+  hours.dawn     => :ember
+}
+
+test "the kettle cools when the heat drops, unless it has boiled" {
+  var progress = Progress.new()
+  progress.hold(Conditions { kettle_heat: 1700 }, 0, 100)
+  expect progress.share(:kettle) == 0.5
+  progress.hold(Conditions {}, 100, 250)
+  expect progress.share(:kettle) == 0.4
+  progress.hold(Conditions { kettle_heat: 1700 }, 250, 400)
+  progress.hold(Conditions {}, 400, 800)
+  expect progress.is_met(:kettle)
+}
+
+test "marshmallows need open coals and low flames" {
+  expect Goal.marshmallows.obstacle(Conditions { open_glow: 900, flames: 4 }) is none
+  expect Goal.marshmallows.obstacle(Conditions { open_glow: 900, flames: 5 }) == :scorching
+  expect Goal.marshmallows.obstacle(Conditions { open_glow: 899 }) == :too_few_coals
+}
+
+test "a story picks up where smoke interrupted it" {
+  var progress = Progress.new()
+  progress.hold(Conditions { flames: 3 }, at(23), at(23, 15))
+  progress.hold(Conditions { flames: 3, is_settled: false }, at(23, 15), at(23, 45))
+  expect progress.share(:story) == 0.5
+  progress.hold(Conditions { flames: 3 }, at(23, 45), at(0))
+  expect progress.is_met(:story) and progress.met_count() == 1
+}
+
+test "an ember counts only if it's still there at dawn" {
+  var progress = Progress.new()
+  progress.hold(Conditions { has_ember: true }, at(1), hours.dawn - 1)
+  expect not progress.is_met(:ember)
+
+  has_ember = each(false, true)
+  progress.tick(Conditions { has_ember }, hours.dawn)
+  expect progress.is_met(:ember) == has_ember
+}
