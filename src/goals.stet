@@ -1,5 +1,4 @@
-// The night's five goals. Each has its own stretch of the night, and is met by earning points in
-// it.
+// The night's five goals. Each has its own hours, and is met by earning enough points in them.
 import ./hours { at }
 import ./weather
 
@@ -8,7 +7,7 @@ const minutes = hours.ticks_per_minute
 // A goal is open for the ticks after `start`, up to and including `end`.
 pub table Goal | title: Str                  | start: Int           | end: Int             | needed: Int {
   kettle       | "Boil the kettle"           | 0                    | at(21, 30)           | 3000
-  marshmallows | "Toast marshmallows"        | at(21, 30)           | at(23)               | 20 * minutes
+  marshmallows | "Toast marshmallows"        | at(21, 30)           | at(23)               | 30 * minutes
   story        | "Tell a ghost story"        | at(23)               | weather.shower_start | 30 * minutes
   shower       | "Outlast the shower"        | weather.shower_start | weather.shower_end   | 35 * minutes
   ember        | "Keep one ember until dawn" | weather.shower_end   | hours.dawn           | 1
@@ -31,7 +30,7 @@ pub data Conditions {
 const kettle_loss = 200
 const heat_per_point = 100
 
-const toasting_glow = 900
+const toasting_glow = 1200
 const most_toasting_flames = 4
 const story_flames = 3
 

@@ -22,9 +22,9 @@ test "the kettle cools when the heat drops, unless it has boiled" {
 }
 
 test "marshmallows need open coals and low flames" {
-  expect Goal.marshmallows.obstacle(Conditions { open_glow: 900, flames: 4 }) is none
-  expect Goal.marshmallows.obstacle(Conditions { open_glow: 900, flames: 5 }) == :scorching
-  expect Goal.marshmallows.obstacle(Conditions { open_glow: 899 }) == :too_few_coals
+  expect Goal.marshmallows.obstacle(Conditions { open_glow: 1200, flames: 4 }) is none
+  expect Goal.marshmallows.obstacle(Conditions { open_glow: 1200, flames: 5 }) == :scorching
+  expect Goal.marshmallows.obstacle(Conditions { open_glow: 1199 }) == :too_few_coals
 }
 
 test "a story picks up where smoke interrupted it" {

@@ -11,7 +11,7 @@ type Reach = Int where in_coals <= it < ring.rows
 
 // A piece of wood is held by its middle, so `column` stops short of the stones.
 pub type Hand {
-  pub readonly tool: Tool = :wood(:log),
+  pub readonly tool: Tool = :wood(:twig),
   pub readonly column: Column = 7,
   pub readonly row: Reach = 0,
 }

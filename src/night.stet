@@ -14,7 +14,8 @@ import ./wood { Kind }
 // How many pieces of each kind are left, in the order of `Kind`.
 type Woodpile = [Size; 3]
 
-const full_woodpile: Woodpile = [16, 9, 8]
+// There are too few logs to last the night, so some wet branches have to be dried.
+const full_woodpile: Woodpile = [16, 7, 8]
 const full_matchbox = 3
 
 pub type Action =
@@ -66,7 +67,7 @@ pub fn Night.new(seed: Int) -> Night { Night { hearth: small_fire(), rng: random
 // Someone lit this before dusk: a log on two bundles of twigs, over a few coals.
 fn small_fire() -> Hearth {
   var bed = Coals.new()
-  for column in 5..=9 { bed.add(column, 25) }
+  for column in 5..=9 { bed.add(column, 45) }
 
   var fire = Hearth.new(bed)
   for (kind, column) in [(Kind.twig, 4), (:twig, 8), (:log, 5)] {

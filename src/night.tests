@@ -14,12 +14,12 @@ test "wood comes out of the woodpile, unless there's no room for it" {
   night.act(:drop(:log, 0))
   expect night.act(:drop(:log, 2)) fails Refusal.no_room
   expect night.act(:drop(:log, 11)) fails Refusal.no_room
-  expect night.stock(:log) == 8
+  expect night.stock(:log) == 6
 }
 
 test "the woodpile runs out" {
   var night = Night.new(1)
-  for index in 0..9 {
+  for index in 0..7 {
     night.act(:drop(:log, index % 2 * 10))
     night.wait_until(night.tick + 10)
   }
@@ -62,4 +62,75 @@ test "a wet branch on the fire drives campers to the upwind seats" {
   downwind =
     night.party.campers.count(camper => F64(campers.seat_x[camper.seat]) * night.wind.speed > 0.0)
   expect downwind == 1
+}
+
+fn Night.goals_met(self) -> List<goals.Goal> {
+  goals.Goal.all.filter(goal => @progress.is_met(goal))
+}
+
+// Lays a bundle of twigs in the middle, with this piece over it.
+fn Night.feed(edit self, kind: Kind) {
+  @act(:drop(:twig, 6))
+  @wait_until(@tick + 10)
+  @act(:drop(kind, 7 - kind.length / 2))
+}
+
+// Plays until just before bedtime, at a person's pace, and only by what the screen shows.
+fn Night.tend_carefully(edit self) {
+  while @tick < hours.at(1, 40) {
+    goal = goals.current(@tick + 10 * hours.ticks_per_minute)
+    flames = @hearth.flame_count()
+    wanted = match goal {
+      _ if @progress.is_met(goal) => 0
+      :kettle => 8
+      :story | :shower => 3
+      :marshmallows | :ember => 0
+    }
+
+    if flames < wanted or (flames == 0 and @hearth.coals.fuel() < 100) {
+      has_time_to_dry = wanted == 0 or @stock(:log) == 0
+      @feed(if has_time_to_dry { :branch } else { :log })
+      @wait_until(@tick + 130)
+    }
+
+    @wait_until(@tick + 10)
+  }
+}
+
+// Rakes the coals into one heap, and covers it with a wet branch.
+fn Night.bank(edit self) {
+  for column in 0..7 {
+    if @hearth.coals.heaps[column] > 0 { @act(:rake(column, :right)) }
+  }
+
+  for column in reverse 8..15 {
+    if @hearth.coals.heaps[column] > 0 { @act(:rake(column, :left)) }
+  }
+
+  @act(:drop(:branch, 4))
+}
+
+test "a careful player meets all five goals" (seed: u32) {
+  set_time_limit(120s)
+  var night = Night.new(seed)
+  night.tend_carefully()
+  night.bank()
+  night.wait_until(hours.dawn)
+  expect night.goals_met() == goals.Goal.all
+}
+
+test "a player who does nothing meets no goal" {
+  var night = Night.new(1)
+  night.wait_until(hours.dawn)
+  expect night.goals_met().is_empty()
+}
+
+test "coals that are left in the open don't last until dawn" {
+  var bed = Coals.new()
+  for column in 5..=9 { bed.add(column, 60) }
+  var night = Night { ..Night.new(1), tick: hours.bedtime - 1, hearth: Hearth.new(bed) }
+  is_banked = each(false, true)
+  if is_banked { night.bank() }
+  night.wait_until(hours.dawn)
+  expect night.progress.is_met(:ember) == is_banked
 }
