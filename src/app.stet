@@ -1,4 +1,5 @@
 // The state of the game around the night itself: the hand, and what the player is being told.
+import ./goals { Goal }
 import ./hand { Hand }
 import ./night { Action, Night }
 import ./ring { Side }
@@ -9,16 +10,36 @@ const notice_beats = 30
 // Time runs this many times as fast while the player sleeps.
 const sleep_speed = 10
 
+// And this many while they hurry it along.
+const hurry_speed = 4
+
+// Time only passes while the player is tending the fire.
+pub type Screen = help | tending | paused | sunrise
+
 data Notice { text: Text, beats_left: Size }
 
 pub type App {
   pub readonly night: Night,
   pub hand: Hand = Hand.new(),
   pub readonly has_color: Bool,
+  pub readonly screen: Screen = :help,
+  pub readonly is_hurrying: Bool = false,
   notice: Notice? = none,
 }
 
 pub fn App.new(seed: Int, has_color: Bool) -> App { App { night: Night.new(seed), has_color } }
+
+pub fn App.show_help(edit self) { @screen = :help }
+
+pub fn App.pause(edit self) { @screen = :paused }
+
+pub fn App.resume(edit self) { @screen = :tending }
+
+pub fn App.toggle_hurry(edit self) { @is_hurrying = not @is_hurrying }
+
+pub fn App.start_new_night(edit self, seed: Int) {
+  self = App { ..App.new(seed, @has_color), screen: :tending }
+}
 
 pub fn App.notice_text(self) -> Str? { (try @notice).text }
 
@@ -52,6 +73,38 @@ pub fn App.beat(edit self) {
     if shown.beats_left > 0 { shown.beats_left -= 1 } else { @notice = none }
   }
 
-  speed = if @night.is_asleep() { sleep_speed } else { 1 }
-  for _ in 0..speed { @night.advance() }
+  speed = if @night.is_asleep() { sleep_speed } else if @is_hurrying { hurry_speed } else { 1 }
+  for _ in 0..speed { @advance() }
+  if @night.is_over() { @screen = :sunrise }
+}
+
+// Runs one tick of the night, and announces a goal that it settles. Hurrying stops when a new goal
+// begins, so that the player doesn't rush past it.
+fn App.advance(edit self) {
+  if @night.is_over() { return }
+  goal = goals.current(@night.tick + 1)
+  was_met = @night.progress.is_met(goal)
+  @night.advance()
+  if @night.tick == goal.end { @is_hurrying = false }
+  if @night.progress.is_met(goal) {
+    if not was_met { @announce(success(goal)) }
+  } else if @night.tick == goal.end {
+    @announce(failure(goal))
+  }
+}
+
+table success(goal: Goal) -> Str {
+  :kettle       => "The kettle sings. Cocoa all round!"
+  :marshmallows => "Golden outside and molten inside. Perfect!"
+  :story        => "“…and it was RIGHT BEHIND YOU!” Everyone shrieks."
+  :shower       => "The fire has outlasted the worst of the rain!"
+  :ember        => "Under the ash, an ember is still glowing."
+}
+
+table failure(goal: Goal) -> Str {
+  :kettle       => "The kettle never boiled. It's lukewarm cocoa tonight."
+  :marshmallows => "The marshmallows are eaten raw."
+  :story        => "Nobody will ever know how the story ends."
+  :shower       => "The rain got the better of the fire."
+  :ember        => "The ashes are cold."
 }

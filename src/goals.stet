@@ -30,13 +30,16 @@ pub data Conditions {
 const kettle_loss = 200
 const heat_per_point = 100
 
+// With less heat than this the kettle may still warm, but too slowly to count on.
+const brisk_heat = 800
+
 const toasting_glow = 1200
 const most_toasting_flames = 4
 const story_flames = 3
 
 // What stands between the player and the goal just now.
 pub table Obstacle | advice: Str {
-  kettle_cooling   | "The kettle needs tall flames right under it. Lay logs on twigs."
+  kettle_slow      | "The kettle needs tall flames right under it. Lay logs on twigs."
   scorching        | "The flames would scorch the marshmallows. Let them die down."
   too_few_coals    | "Toasting takes a wide, open bed of coals. Let some logs burn down."
   too_dark         | "It's too dark for a story. Get some flames going."
@@ -47,7 +50,7 @@ pub table Obstacle | advice: Str {
 
 pub fn Goal.obstacle(self, now: Conditions) -> Obstacle? {
   match self {
-    :kettle if now.kettle_heat < kettle_loss + heat_per_point => :kettle_cooling
+    :kettle if now.kettle_heat < brisk_heat => :kettle_slow
     :marshmallows if now.flames > most_toasting_flames => :scorching
     :marshmallows if now.open_glow < toasting_glow => :too_few_coals
     :story if now.flames < story_flames => :too_dark

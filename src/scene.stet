@@ -1,7 +1,9 @@
 // Puts the whole camp together in one picture, from back to front.
 import extra/tui { Frame }
+import ./advice
 import ./camper_art
 import ./fire_art
+import ./goal_art
 import ./hand { Hand }
 import ./night { Night }
 import ./picture { Picture }
@@ -29,10 +31,14 @@ pub fn draw(edit frame: Frame, now: Night, held: Hand, has_color: Bool) {
   camper_art.draw(edit canvas, now.party, light, now.tick, now.is_asleep())
   scenery.draw_stones(edit canvas, light)
   fire_art.draw(edit canvas, now.hearth, now.tick, 0.35 * now.wind.speed)
+  goal_art.draw(edit canvas, now, light)
   weather_art.draw_smoke(edit canvas, now.smoke, light)
   if weather.is_raining(now.tick) { weather_art.draw_rain(edit canvas, now.tick) }
   if not now.is_asleep() {
     fire_art.draw_hand(edit canvas, held, now.hearth, has_stock(now, held))
+    if advice.inspect(now.hearth, held) is some(text) {
+      canvas.write(-(text.size / (2 * zoom)), 23, text)
+    }
   }
 
   canvas.show(edit frame, zoom, has_color)

@@ -4,8 +4,10 @@ const down = "\x1b[B"
 
 type Player { game: App, session: ui.Session }
 
+// Starts a night, and closes the help that it opens with.
 fn Player.new(size: (Int, Int) = (80, 24)) -> Player {
   var player = Player { game: App.new(1, true), session: ui.Session.new(size) }
+  player.game.resume()
   _ = player.screen()
   player
 }
@@ -63,4 +65,95 @@ test "the night waits while the terminal is too small" {
   player.session.resize((80, 20))
   player.wait(5)
   expect player.game.night.tick > 0
+}
+
+test "the top line follows the goals, and a miss is announced" {
+  var player = Player.new()
+  expect player.screen()
+    .starts_with("  8:00 pm   · · · · ·   Boil the kettle by 9:30 pm  ░░░░░░░░░░░░")
+  for _ in 0..hours.at(21, 31) { player.game.beat() }
+  expect player.screen().starts_with("  9:31 pm   ✗ · · · ·   Toast marshmallows by 11:00 pm")
+  expect player.screen().contains("The kettle never boiled.")
+}
+
+test "twigs and a log boil the kettle, which is announced" {
+  var player = Player.new()
+  for keys in ["1 ", "2 ", "1 ", "2 "] {
+    player.press(keys)
+    for _ in 0..50 { player.game.beat() }
+  }
+
+  while not player.game.night.progress.is_met(:kettle) and player.game.night.tick < 900 {
+    player.game.beat()
+  }
+
+  expect player.screen().contains("✓ · · · ·") and player.screen().contains("The kettle sings.")
+  player.wait(31)
+  expect player.screen().contains("Next, at 9:30 pm: Toast marshmallows.")
+}
+
+test "the poker says what it's touching" {
+  var player = Player.new()
+  player.press(down.repeat(2))
+  expect player.screen().contains("coals, in the open")
+}
+
+test "the game opens on its help, and the night waits until that's closed" {
+  var player = Player { game: App.new(1, true), session: ui.Session.new((80, 20)) }
+  player.wait(5)
+  expect help.lines().all(text => player.screen().contains(text)) and player.game.night.tick == 0
+  player.press(" ")
+  player.wait(5)
+  expect player.game.night.tick == 5 and player.game.night.stock(:twig) == 16
+}
+
+test "nothing moves during a pause, and n starts a new night from there" {
+  var player = Player.new()
+  player.press(" np")
+  player.wait(5)
+  expect player.game.night.tick == 0 and player.screen().contains("twig ×15")
+  player.press("n")
+  player.wait(5)
+  expect player.game.night.tick == 5 and player.screen().contains("twig ×16")
+}
+
+test "f hurries time along, until the next goal begins" {
+  var player = Player.new()
+  player.press("f")
+  player.wait(5)
+  expect player.game.night.tick == 20
+  for _ in 0..230 { player.game.beat() }
+  expect player.game.night.tick == hours.at(21, 31)
+}
+
+test "the night ends at dawn, with its results" {
+  var player = Player.new()
+  for _ in 0..hours.bedtime + 240 { player.game.beat() }
+  expect player.screen().contains("6:00 am")
+    and player.screen().contains("✗ Keep one ember until dawn")
+  expect player.screen().contains("A cold night.")
+  player.press("n")
+  expect player.screen().contains("8:00 pm")
+}
+
+test "q quits from every screen" {
+  var player = Player.new(each((80, 24), (30, 5)))
+  player.press(each("", "p", "?"))
+  player.press("q")
+  expect player.session.has_quit()
+}
+
+type Choices = List<u8> where it.size <= 40
+
+test "no keys or size of terminal break the screen" (choices: Choices, columns: u8, rows: u8) {
+  set_time_limit(120s)
+  var player = Player.new()
+  for choice in choices {
+    events = player.session.active_events()
+    player.session.send_event(events[choice % events.size])
+    player.wait(1)
+  }
+
+  player.session.resize((Int(columns), Int(rows)))
+  expect player.screen().contains(" pm ") == (columns >= 80 and rows >= 20)
 }

@@ -28,7 +28,9 @@ fn main() {
   :started(child) = exec.start(program, options) else panic("it didn't start")
   terminal = Exec.stream(child, :input) else panic("it has no terminal")
   var screen = tui.Pane.new(80, 24, 0)
-  wait_for(terminal, edit screen, "twig ×16")
+  wait_for(terminal, edit screen, "Keep the Campfire Going")
+  terminal.add(" ".bytes)
+  wait_for(terminal, edit screen, "8:01 pm")
   terminal.add(" ".bytes)
   wait_for(terminal, edit screen, "twig ×15")
   terminal.add("q".bytes)

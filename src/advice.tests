@@ -1,0 +1,52 @@
+fn night_at(tick: Size) -> Night {
+  var now = Night.new(1)
+  while now.tick < tick { now.advance() }
+  now
+}
+
+fn poker_at(row: Int) -> Hand {
+  var held = Hand.new()
+  held.pick_up(:poker)
+  for _ in 0..row.abs() { held.reach(row.sign()) }
+  held
+}
+
+test "the advice follows an untended fire as it dies" {
+  expect next_step(night_at(10)).starts_with("The kettle is heating")
+  expect next_step(night_at(hours.at(21, 20))).starts_with("The kettle needs tall flames")
+  expect next_step(night_at(hours.at(23))).starts_with("The fire is out. Drop some twigs")
+  expect next_step(night_at(hours.at(3))) == "Everyone sleeps. The ring is cold."
+}
+
+test "it says when the coals are smothered" {
+  var now = night_at(hours.at(21, 20))
+  now.act(:drop(:branch, 4))
+  for _ in 0..10 { now.advance() }
+  expect next_step(now).starts_with("The coals are smothered")
+  expect inspect(now.hearth, poker_at(-1)) is some(text) and text.ends_with("coals, banked")
+  expect inspect(now.hearth, poker_at(0)) == "wet branch: steaming dry, 90 fuel"
+}
+
+test "a heap that's called lasting does last, and a smaller one isn't praised" {
+  heap = each(lasting_heap - 1, lasting_heap)
+  var bed = coals.Coals.new()
+  bed.add(7, heap)
+  var fire = Hearth.new(bed)
+  expect fire.drop(:branch, 4)
+  for _ in 0..7 { fire.tick(false, 1) }
+  expect banking_advice(fire).starts_with("That heap should last") == (heap == lasting_heap)
+
+  for tick in Goal.ember.start + 1..=hours.dawn { fire.tick(false, tick) }
+  expect fire.has_ember()
+}
+
+test "only the poker and the match inspect what they touch" {
+  fire = Night.new(1).hearth
+  expect inspect(fire, poker_at(1)) is some(text) and text.starts_with("split log: burning")
+  expect inspect(fire, poker_at(5)) is none and inspect(fire, Hand.new()) is none
+}
+
+test "every piece of advice fits on a line" {
+  expect each(goals.Obstacle.all).advice.char_count() < 79
+  expect going_well(each(Goal.all)).char_count() < 79
+}
