@@ -24,6 +24,10 @@ pub fn next_step(now: Night) -> Text {
 
   if not fire.has_ember() {
     if now.matches == 0 { return "The fire is out for good." }
+    if now.stock(:twig) == 0 {
+      return "The fire is out. Try a match (5) on whatever is dry."
+    }
+
     return "The fire is out. Drop some twigs (1), and hold a match to them (5)."
   }
 

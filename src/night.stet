@@ -31,6 +31,7 @@ pub table Refusal  | message: Str {
   nothing_to_poke  | "The poker isn't touching any wood."
   wedged           | "That piece is wedged, and won't go that way."
   nothing_to_rake  | "There are no coals to rake that way."
+  match_is_lit     | "The last match is still burning."
   out_of_matches   | "The matchbox is empty."
   nothing_to_light | "Hold the match to some wood first. Twigs work best."
 }
@@ -105,6 +106,7 @@ pub fn Night.act(edit self, action: Action) {
     }
     :rake(column, side) => if not @hearth.rake(column, side) { fail Refusal.nothing_to_rake }
     :strike_match(column, row) => {
+      if @hearth.lit_match is not none { fail Refusal.match_is_lit }
       if @matches == 0 { fail Refusal.out_of_matches }
       if @hearth.stack.segment_at(column, row) is none { fail Refusal.nothing_to_light }
       @hearth.hold_match(column, row)

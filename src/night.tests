@@ -27,11 +27,18 @@ test "the woodpile runs out" {
   expect night.act(:drop(:log, 5)) fails Refusal.out_of_wood
 }
 
-test "there are three matches, and none is wasted on thin air" {
+test "there are three matches, and none is wasted on thin air or by a double press" {
   var night = Night.new(1)
+  night.act(:drop(:twig, 0))
+  night.wait_until(10)
   expect night.act(:strike_match(0, 3)) fails Refusal.nothing_to_light
-  for _ in 0..3 { night.act(:strike_match(7, 1)) }
-  expect night.act(:strike_match(7, 1)) fails Refusal.out_of_matches
+  for _ in 0..3 {
+    night.act(:strike_match(0, 0))
+    expect night.act(:strike_match(0, 0)) fails Refusal.match_is_lit
+    night.wait_until(night.tick + 25)
+  }
+
+  expect night.act(:strike_match(0, 0)) fails Refusal.out_of_matches
 }
 
 test "nothing can be done after bedtime, and time stops at dawn" (action: Action) {
