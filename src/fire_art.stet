@@ -118,7 +118,7 @@ fn weathered(fresh: Rgb, segment: Segment, flicker: F64) -> Rgb {
   burned = F64(kind.fuel - segment.fuel) / F64(kind.fuel - kind.coal_fuel)
   color = fresh.mix(rgb(0x2c6c74), wetness).mix(rgb(0x302622), 1.3 * burned)
   if segment.is_burning {
-    return color.mix(rgb(0x401008), 0.55).mix(rgb(0xe03808), flicker * flicker)
+    return color.mix(rgb(0x281410), 0.6).mix(rgb(0xe03808), flicker.powi(4))
   }
 
   color.mix(rgb(0xa02810), 0.5 * F64(segment.heat - wood.boiling_point) / F64(kind.catches_at))
@@ -131,7 +131,7 @@ pub fn draw_hand(edit canvas: Picture, held: Hand, fire: Hearth, has_stock: Bool
       start = held.start_of(kind)
       landing = fire.stack.landing_row(start, start + kind.length)
       for column in start..start + kind.length {
-        fill_cell(edit canvas, column, landing, rgb(0xc0d0ff), 0.22)
+        canvas.paint(x_of(column), 2 * landing, rgb(0xa0c8ff), 0.6)
       }
 
       if has_stock {

@@ -21,8 +21,8 @@ test "wet wood looks bluer than dry wood" {
   expect branch.blue > branch.red and log.red > log.blue
 }
 
-test "a shadow shows where the piece in the hand would land" {
+test "a dotted line shows where the piece in the hand would land" {
   var canvas = Picture.new(40, 30, -4)
   draw_hand(edit canvas, Hand.new(), Night.new(1).hearth, true)
-  expect pixel(canvas, 0, 4) != rgb(0) and pixel(canvas, 0, 6) == rgb(0)
+  expect pixel(canvas, x_of(7), 4) != rgb(0) and pixel(canvas, x_of(7), 6) == rgb(0)
 }

@@ -1,6 +1,7 @@
 // Draws the clearing: the sky, the pines, the ground and the ring of stones.
 import ./hours
 import ./picture { Picture, Rgb, gradient, noise, rgb, wave }
+import ./weather
 
 const horizon = 5
 
@@ -24,6 +25,7 @@ pub fn Light.on(self, color: u32, x: Int, y: Int) -> Rgb {
 pub fn draw_backdrop(edit canvas: Picture, light: Light, tick: Size) {
   draw_sky(edit canvas, light, tick)
   draw_moon(edit canvas, light, tick)
+  draw_clouds(edit canvas, tick)
   draw_pines(edit canvas, light)
 
   for x in canvas.left..canvas.right {
@@ -66,6 +68,15 @@ fn draw_moon(edit canvas: Picture, light: Light, tick: Size) {
       if is_lit {
         canvas.paint(center_x + x, center_y + y, rgb(0xf0ecd0), 1.0 - 0.6 * light.daylight)
       }
+    }
+  }
+}
+
+fn draw_clouds(edit canvas: Picture, tick: Size) {
+  for y in horizon..canvas.top {
+    for x in canvas.left..canvas.right {
+      billow = wave(F64(x) / 12.0 + F64(tick) / 60.0, y / 2)
+      canvas.paint(x, y, rgb(0x181c2c).mix(rgb(0x282c40), billow), weather.cloud_cover(tick))
     }
   }
 }

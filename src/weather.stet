@@ -7,6 +7,14 @@ pub const shower_end = hours.at(1)
 
 pub fn is_raining(tick: Size) -> Bool { shower_start <= tick < shower_end }
 
+const clouding_time = 15 * hours.ticks_per_minute
+
+// From 0 for a clear sky to 1 during the shower.
+pub fn cloud_cover(tick: Size) -> F64 {
+  ticks_from_rain = max(shower_start - tick, tick - shower_end)
+  (1.0 - F64(ticks_from_rain) / F64(clouding_time)).clamp(0.0, 1.0)
+}
+
 // How much the wind's speed can change in one tick.
 const easing = 0.02
 
@@ -37,4 +45,9 @@ test "the wind blows both ways within an hour and a half, and never jumps" (seed
   }
 
   expect -0.9 <= lowest <= -0.5 and 0.5 <= highest <= 0.9
+}
+
+test "clouds gather before the shower, and clear after it" {
+  expect cloud_cover(each(0, hours.at(0), hours.at(1, 15), hours.dawn)) == 0.0
+  expect cloud_cover(each(shower_start, shower_end)) == 1.0
 }
