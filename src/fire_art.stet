@@ -157,3 +157,30 @@ fn draw_rod(edit canvas: Picture, held: Hand, length: Int, shaft: Rgb, tip: Rgb)
 
   fill_cell(edit canvas, held.column, held.row, tip, 0.8)
 }
+
+table letters(kind: Kind) -> Str {
+  :twig   => "xx"
+  :log    => "OO"
+  :branch => "WW"
+}
+
+// Shades alone can't tell wood from flame, so a terminal with no colors gets letters over them.
+pub fn label_fire(edit canvas: Picture, fire: Hearth) {
+  for piece in fire.stack.pieces {
+    for at, segment in piece.segments {
+      canvas.write(x_of(piece.column + at), 2 * piece.row, letters(segment.kind))
+    }
+  }
+
+  for column, heap in fire.coals.heaps {
+    canvas.write(x_of(column), 2 * hand.in_coals, if heap > 0 { "oo" } else { "__" })
+  }
+}
+
+pub fn label_hand(edit canvas: Picture, held: Hand) {
+  if held.tool is :wood(kind) {
+    canvas.write(x_of(held.start_of(kind)), 2 * (ring.rows - 1), letters(kind).repeat(kind.length))
+  } else {
+    canvas.write(x_of(held.column), 2 * held.row, "[]")
+  }
+}

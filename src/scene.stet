@@ -16,7 +16,8 @@ pub const min_columns = 80
 pub const min_rows = 16
 
 pub fn draw(edit frame: Frame, now: Night, held: Hand, has_color: Bool) {
-  zoom = max(1, min(frame.columns / min_columns, frame.rows / 20))
+  // Without color the fire is drawn in letters, which can't be enlarged.
+  zoom = if has_color { max(1, min(frame.columns / min_columns, frame.rows / 20)) } else { 1 }
   height = (2 * frame.rows).ceil_div(zoom)
 
   // The ground takes an even number of pixels, so that each row of wood fills one row of text.
@@ -27,15 +28,17 @@ pub fn draw(edit frame: Frame, now: Night, held: Hand, has_color: Bool) {
     firelight: fire_art.brightness(now.hearth, now.tick),
   }
 
-  scenery.draw_backdrop(edit canvas, light, now.tick)
+  if has_color { scenery.draw_backdrop(edit canvas, light, now.tick) }
   camper_art.draw(edit canvas, now.party, light, now.tick, now.is_asleep())
   scenery.draw_stones(edit canvas, light)
   fire_art.draw(edit canvas, now.hearth, now.tick, 0.35 * now.wind.speed)
+  if not has_color { fire_art.label_fire(edit canvas, now.hearth) }
   goal_art.draw(edit canvas, now, light)
   weather_art.draw_smoke(edit canvas, now.smoke, light)
   if weather.is_raining(now.tick) { weather_art.draw_rain(edit canvas, now.tick) }
   if not now.is_asleep() {
     fire_art.draw_hand(edit canvas, held, now.hearth, has_stock(now, held))
+    if not has_color { fire_art.label_hand(edit canvas, held) }
     if advice.inspect(now.hearth, held) is some(text) {
       canvas.write(-(text.size / (2 * zoom)), 23, text)
     }

@@ -157,3 +157,10 @@ test "no keys or size of terminal break the screen" (choices: Choices, columns: 
   player.session.resize((Int(columns), Int(rows)))
   expect player.screen().contains(" pm ") == (columns >= 80 and rows >= 20)
 }
+
+test "without color, the wood, the coals and the poker are drawn in letters" {
+  var player = Player { game: App.new(1, false), session: ui.Session.new((80, 24)) }
+  player.press(" 4")
+  expect player.screen().contains("OOOOOOOOOO") and player.screen().contains("xxxxxx[]xxxxxx")
+  expect player.screen().contains("__________oooooooooo__________")
+}
