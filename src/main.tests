@@ -36,3 +36,14 @@ test "it says so if there's no terminal" {
   Terminal.attached = false
   expect main() == 1 and Log.lines.any(line => line.contains("can't use the terminal"))
 }
+
+test "a whole night is played through to the results at dawn" {
+  set_time_limit(120s)
+  run_as_written()
+  Stdin.after(1s, " ")
+
+  // Hurrying stops at each new goal, so it's turned on again every half minute.
+  for round in 0..5 { Stdin.after(2s + 30s * round, "f") }
+  Stdin.after(200s, "q")
+  expect main() == 0 and Stdout.out.contains("Dawn")
+}

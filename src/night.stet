@@ -1,5 +1,4 @@
 // One night at the camp, from dusk to dawn, and all that the player can do in it.
-import arrays
 import random { Rng }
 import ./campers { Party }
 import ./coals { Coals }
@@ -117,6 +116,8 @@ pub fn Night.act(edit self, action: Action) {
 
 // Runs one tick. Time stops at dawn.
 pub fn Night.advance(edit self) {
+  claim if old @tick < hours.dawn { Hearth.tick.calls.size == 1 }
+
   if @is_over() { return }
   @tick += 1
   @hearth.tick(weather.is_raining(@tick), @tick)
@@ -124,8 +125,12 @@ pub fn Night.advance(edit self) {
   @smoke.tick(@hearth, @wind.speed, edit @rng)
 
   // Sleepers don't notice smoke.
-  haze = arrays.map(campers.seat_x, x => @smoke.thickness_at(x))
-  @party.tick(if @is_asleep() { [0; campers.seat_count] } else { haze })
+  var haze: campers.Haze = [0; campers.seat_count]
+  if not @is_asleep() {
+    for seat, x in campers.seat_x { haze[seat] = @smoke.thickness_at(x) }
+  }
+
+  @party.tick(haze)
   @progress.tick(@conditions(), @tick)
 }
 
