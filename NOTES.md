@@ -14,3 +14,25 @@
 4. Wood never passes through other wood, or leaves the ring.
 5. Two campers never take the same seat, and nobody moves into thicker smoke.
 6. A goal that I've met stays met, and a careful player can meet them all in one night.
+
+## Other rules
+- Pieces lie flat and never tip, so one segment with wood under it holds up a whole piece.
+- A loose piece falls one row in each tenth of a second, and what rested on it follows.
+- A segment that burns through trickles down to the coals, even past other wood. What's left on
+  each side of it is a piece of its own.
+- Air comes from the sky and both sides of the ring, and doesn't pass between corners. A sealed
+  gap is drawn gray.
+- Coals take up no room. They're banked when the cell above them has no air, and then they give less
+  than half the heat and last five times as long. Large heaps burn faster.
+- A flame survives 30 degrees below the heat at which its wood catches.
+- Rain wets and cools whatever has no log or branch above it, and dims open coals.
+- The woodpile has 16 bundles of twigs, 7 logs and 8 branches, and there are 3 matches. A match can
+  only be struck on wood, and only once the last one has gone out.
+- The poker moves one piece by one column, and can't push it into other wood or the stones.
+- The kettle cools if it hasn't boiled yet. Progress on the other goals is kept when it's interrupted.
+- A flame at dawn counts as an ember.
+- From 2:00 am the player can do nothing to the fire, and time runs ten times as fast. Hurrying runs
+  it four times as fast, and stops when the next goal begins.
+- Time stands still in the help, in a pause and while the terminal is too small.
+- `n` starts a new night from a pause or at dawn. Nights differ only in their wind and smoke, and
+  nothing is saved.
