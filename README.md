@@ -26,12 +26,12 @@ Twigs light at once and let air through, so start by laying a log on twigs. Wet 
 | 6:00 am | Keep one ember until dawn | Coals that are raked together and covered before you go to bed at 2:00 |
 
 ## What's proved
-- Wood catches exactly when it's dry, hot enough and touching open air, and no flame lasts through a tick without air. A gap counts as open exactly when a path leads from it to the sky or the side of the ring.
+- Wood catches only when it's dry, hot enough and touching open air, and no flame lasts through a tick without air. A gap counts as open exactly when a path leads from it to the sky or the side of the ring.
 - Fuel is counted in whole units, and the camp's total never rises during a night. Nothing that the player does changes that total, and nor does falling or crumbling into coals.
 - The stack gets one fall in every tick, in which each piece that had nothing beneath it drops a row, and no other piece moves.
 - Wood never overlaps other wood, or leaves the ring.
-- No two campers take the same seat. A camper only gives up a smoky seat, and for one that's less smoky at that moment.
+- No two campers take the same seat. A camper only gives up a smoky seat, and for one that has had less smoke lately. Measuring the smoke is only tested.
 - A goal that's met stays met, and none is met outside its own hours.
 
 ## What's only tested
-How heat spreads, how fast things dry and burn, the smoke, the weather, that campers do move, what each goal takes, the keys and the drawing. A scripted player meets all five goals under many winds, and an idle one meets none. Indexes and arithmetic that the compiler couldn't prove safe are checked as the game runs.
+That wood does catch, how heat spreads, how fast things dry and burn, the smoke, the weather, that campers do move, what each goal takes, the keys and the drawing. A scripted player meets all five goals under many winds, and an idle one meets none. Indexes and arithmetic that the compiler couldn't prove safe are checked as the game runs.
