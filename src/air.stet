@@ -59,6 +59,8 @@ pub fn Air.around(is_solid: Grid<Bool>) -> Air {
 
   var steps: Grid<Size?> = [[none; ring.columns]; ring.rows], step: Size = 0
   while next_to_open(is_solid, steps) is some((column, row)) {
+    // Each cell is opened from one with a lower number, so following the numbers down leads
+    // outside.
     invariant is_traceable(is_solid, steps)
     invariant every r in 0..ring.rows {
       every c in 0..ring.columns {
