@@ -25,7 +25,8 @@
 - Coals take up no room. They're banked when the cell above them has no air, and then they give less
   than half the heat and last five times as long. Large heaps burn faster.
 - A flame survives 30 degrees below the heat at which its wood catches.
-- Rain wets and cools whatever has no log or branch above it, and dims open coals.
+- Rain reaches whatever has no log or branch above it. It wets and cools wood, and halves the glow
+  of open coals.
 - The woodpile has 16 bundles of twigs, 7 logs and 8 branches, and there are 3 matches. A match can
   only be struck on wood, and only once the last one has gone out.
 - The poker moves one piece by one column, and can't push it into other wood or the stones.

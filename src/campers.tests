@@ -18,6 +18,15 @@ test "a camper shuffles to the nearest clear seat" {
   expect party.is_settled() and party.seats() == [1, 2, 3, 5]
 }
 
+test "the party isn't settled while someone walks, even in clear air" {
+  var party = Party.new()
+  while party.seats() == [1, 2, 3, 4] { party.tick([0, 0, 0, 0, 300, 0]) }
+  party.breathe([0; 6], 6)
+  expect not party.is_settled() and party.campers.all(camper => not camper.is_coughing())
+  party.tick([0; 6])
+  expect party.is_settled()
+}
+
 test "campers cross to the upwind side, and cross back when the smoke turns" {
   var party = Party.new()
   party.breathe([0, 0, 0, 400, 300, 150], 300)

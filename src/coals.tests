@@ -23,6 +23,16 @@ test "rain dims only the coals that it can reach" {
   expect coals.glow(air, 2, true) == 170 and coals.glow(air, 9, true) == 190
 }
 
+test "a roof keeps the rain off coals that still have air" {
+  var is_solid = [[false; ring.columns]; ring.rows]
+  is_solid[each(1..ring.rows)][2] = true
+  air = Air.around(is_solid)
+  var coals = Coals.new()
+  coals.add(2, 40)
+  coals.add(3, 40)
+  expect coals.glow(air, 2, true) == 380 and coals.glow(air, 3, true) == 190
+}
+
 test "even a huge heap burns out within four minutes in the open" {
   air = air_with_wood_at([])
   var coals = Coals.new()

@@ -36,6 +36,18 @@ test "a story picks up where smoke interrupted it" {
   expect progress.is_met(:story) and progress.met_count() == 1
 }
 
+test "the shower takes a flame for 35 of its minutes, and coals won't do" {
+  coals_only = Conditions { open_glow: 2000, has_ember: true }
+  one_flame = Conditions { flames: 1, has_ember: true }
+  var progress = Progress.new()
+  progress.hold(coals_only, at(0, 15), at(0, 25))
+  expect progress.share(:shower) == 0.0 and Goal.shower.obstacle(coals_only) == :no_flame
+  progress.hold(one_flame, at(0, 25), at(1) - 1)
+  expect not progress.is_met(:shower)
+  progress.tick(one_flame, at(1))
+  expect progress.is_met(:shower)
+}
+
 test "an ember counts only if it's still there at dawn" {
   var progress = Progress.new()
   progress.hold(Conditions { has_ember: true }, at(1), hours.dawn - 1)

@@ -30,6 +30,14 @@ test "a match lights a twig, which burns to coals and goes out" {
   expect fire.run(10) == 0 and not fire.has_ember()
 }
 
+test "a flame counts as an ember before it has left any coals" {
+  var fire = laid([], [(:twig, 6)])
+  expect not fire.has_ember()
+  fire.hold_match(6, 0)
+  expect fire.run(2) > 0
+  expect fire.coals.fuel() == 0 and fire.has_ember()
+}
+
 test "a match alone lights neither a log nor a wet branch" {
   var fire = laid([], [(each(Kind.log, Kind.branch), 4)])
   fire.hold_match(4, 0)

@@ -71,6 +71,33 @@ test "a wet branch on the fire drives campers to the upwind seats" {
   expect downwind == 1
 }
 
+test "the story stops while anyone coughs or changes seats" {
+  var night = Night { ..Night.new(each(1..=4)), tick: goals.Goal.story.start }
+  night.act(:drop(:branch, 4))
+  var told = 0, interrupted = 0
+  while night.tick < hours.at(23, 30) {
+    before = night.progress.share(:story)
+    night.advance()
+    if night.hearth.flame_count() < 3 { continue }
+
+    is_walking = night.party.campers.any(camper => camper.x != campers.seat_x[camper.seat])
+    is_coughing = night.party.campers.any(camper => camper.coughs > 0)
+    expect (night.progress.share(:story) > before) == not (is_walking or is_coughing)
+    if is_walking or is_coughing { interrupted += 1 } else { told += 1 }
+  }
+
+  expect told > 0 and interrupted > 0
+}
+
+test "a flame with no coals under it is an ember at dawn" {
+  var fire = Hearth.new(Coals.new())
+  expect fire.drop(:twig, 6)
+  fire.hold_match(6, 0)
+  var night = Night { ..Night.new(1), tick: hours.dawn - 20, hearth: fire }
+  night.wait_until(hours.dawn)
+  expect night.hearth.coals.fuel() == 0 and night.progress.is_met(:ember)
+}
+
 fn Night.goals_met(self) -> List<goals.Goal> {
   goals.Goal.all.filter(goal => @progress.is_met(goal))
 }
