@@ -27,6 +27,14 @@ spec fn share_a_column(a: Piece, b: Piece) -> Bool {
   max(a.column, b.column) < min(a.column + a.segments.size, b.column + b.segments.size)
 }
 
+spec fn covers(piece: Piece, column: Int, row: Int) -> Bool {
+  piece.row == row and piece.column <= column < piece.column + piece.segments.size
+}
+
+pub spec fn has_wood_at(pieces: [Piece], column: Int, row: Int) -> Bool {
+  any piece in pieces { covers(piece, column, row) }
+}
+
 pub spec fn has_nothing_beneath(pieces: [Piece], piece: Piece) -> Bool {
   piece.row > 0 and every other in pieces {
     other.row != piece.row - 1 or not share_a_column(other, piece)
@@ -41,6 +49,68 @@ pub spec fn has_fallen(before: [Piece], after: [Piece]) -> Bool {
       and after[i].column == piece.column
       and after[i].segments == piece.segments
   }
+}
+
+// Whether `part` is a stretch of `whole`, unchanged and where it was, and ends on each side only
+// where `whole` ends or has burned through.
+spec fn is_cut_from(part: Piece, whole: Piece) -> Bool {
+  start = part.column - whole.column
+  end = start + part.segments.size
+  part.row == whole.row
+    and 0 <= start <= end <= whole.segments.size
+    and (every at, segment in part.segments { segment == whole.segments[start + at] })
+    and (start == 0 or whole.segments[start - 1].is_burned_through())
+    and (end == whole.segments.size or whole.segments[end].is_burned_through())
+}
+
+spec fn are_cut_from(parts: [Piece], wholes: [Piece]) -> Bool {
+  every part in parts {
+    any whole in wholes { is_cut_from(part, whole) }
+  }
+}
+
+spec fn keeps_sound_wood(before: [Piece], after: [Piece]) -> Bool {
+  every piece in before {
+    every at, segment in piece.segments {
+      segment.is_burned_through() or has_wood_at(after, piece.column + at, piece.row)
+    }
+  }
+}
+
+// Whether `after` is `before` without the segments that had burned through, and with all the rest
+// where it was. Each unbroken stretch is one piece.
+pub spec fn has_crumbled(before: [Piece], after: [Piece]) -> Bool {
+  are_cut_from(after, before) and keeps_sound_wood(before, after) and every piece in after {
+    every segment in piece.segments { not segment.is_burned_through() }
+  }
+}
+
+// Whether `after` is `before` with the piece in this cell one column along, and with nothing else
+// changed.
+pub spec fn has_slid(before: [Piece], after: [Piece], column: Int, row: Int, side: Side) -> Bool {
+  after.size == before.size and every i, piece in before {
+    after[i].column == piece.column + (if covers(piece, column, row) { side.step } else { 0 })
+      and after[i].row == piece.row
+      and after[i].segments == piece.segments
+  }
+}
+
+// Whether `after` is `before` with a fresh piece here, and with nothing else changed.
+pub spec fn has_added(before: [Piece], after: [Piece], kind: Kind, column: Int, row: Int) -> Bool {
+  added = after.last() else return false
+  after[..after.size - 1] == before
+    and (added.column, added.row, added.segments.size) == (column, row, kind.length)
+    and every segment in added.segments { segment == Segment.new(kind) }
+}
+
+// The fuel in this column that's about to become coals.
+pub spec fn crumbling_in(pieces: [Piece], column: Int) -> Int {
+  pieces.sum(piece => crumbling_of(piece, column))
+}
+
+spec fn crumbling_of(piece: Piece, column: Int) -> Int {
+  segment = piece.segments.get(column - piece.column) else return 0
+  if segment.is_burned_through() { segment.fuel } else { 0 }
 }
 
 pub spec fn fuel_in(pieces: [Piece]) -> Int {
@@ -72,6 +142,18 @@ pub fn Stack.landing_row(self, start: Int, end: Int) -> Int {
 pub fn Stack.add(edit self, kind: Kind, column: Column, row: Row) -> Bool {
   claim fuel_in(@pieces)
     == fuel_in(old @pieces) + (if result { kind.length * kind.fuel } else { 0 })
+  claim if result {
+    has_added(old @pieces, @pieces, kind, column, row)
+  } else {
+    @pieces == old @pieces
+  }
+
+  claim result
+    == (column + kind.length <= ring.columns and every piece in old @pieces {
+      piece.row != row
+        or piece.column >= column + kind.length
+        or piece.column + piece.segments.size <= column
+    })
 
   end = column + kind.length
   if end > ring.columns or not @is_clear(column, end, row) { return false }
@@ -94,11 +176,28 @@ pub fn Stack.fall(edit self) {
   })
 }
 
+spec fn has_room_to_slide(pieces: [Piece], piece: Piece, side: Side) -> Bool {
+  ahead = if side == :left { piece.column - 1 } else { piece.column + piece.segments.size }
+  0 <= ahead < ring.columns and not has_wood_at(pieces, ahead, piece.row)
+}
+
 pub type Nudge = moved | missed | blocked
 
 // Slides the piece in this cell one column along, unless other wood or the stones are in its way.
 pub fn Stack.nudge(edit self, column: Column, row: Row, side: Side) -> Nudge {
   claim fuel_in(@pieces) == fuel_in(old @pieces)
+  claim if result == :moved {
+    has_slid(old @pieces, @pieces, column, row, side)
+  } else {
+    @pieces == old @pieces
+  }
+
+  claim (result == :missed) == not has_wood_at(old @pieces, column, row)
+  claim every piece in old @pieces {
+    if covers(piece, column, row) {
+      (result == :moved) == has_room_to_slide(old @pieces, piece, side)
+    }
+  }
 
   index = @pieces.find_where(piece => piece.overlaps(column, column + 1, row)) else return :missed
   ahead = match side {
@@ -178,9 +277,20 @@ fn Piece.burn(edit self, around: Air, warmth: Grid<Size>, is_raining: Bool, tick
 // on either side of it becomes a piece of its own. Returns the cells that crumbled.
 pub fn Stack.crumble(edit self, edit bed: Coals) -> List<(Column, Row)> {
   claim fuel_in(@pieces) + bed.heaps.sum() == fuel_in(old @pieces) + (old bed).heaps.sum()
+  claim has_crumbled(old @pieces, @pieces)
+  claim every column in 0..ring.columns {
+    bed.heaps[column] == (old bed).heaps[column] + crumbling_in(old @pieces, column)
+  }
 
   var cells = List<(Column, Row)>()
   while @find_burned_through() is some((index, at)) {
+    invariant are_cut_from(@pieces, old @pieces)
+    invariant keeps_sound_wood(old @pieces, @pieces)
+    invariant every column in 0..ring.columns {
+      bed.heaps[column] + crumbling_in(@pieces, column)
+        == (old bed).heaps[column] + crumbling_in(old @pieces, column)
+    }
+
     cells.push((@pieces[index].column + at, @pieces[index].row))
     @break_at(index, at, edit bed)
   }
@@ -190,6 +300,16 @@ pub fn Stack.crumble(edit self, edit bed: Coals) -> List<(Column, Row)> {
 
 // Returns the index of a piece, and of a segment in it.
 fn Stack.find_burned_through(self) -> (Size, Size)? {
+  claim if result is some((index, at)) {
+    index < @pieces.size
+      and at < @pieces[index].segments.size
+      and @pieces[index].segments[at].is_burned_through()
+  } else {
+    every piece in @pieces {
+      every segment in piece.segments { not segment.is_burned_through() }
+    }
+  }
+
   for index, piece in @pieces {
     if piece.segments.find_where(segment => segment.is_burned_through()) is some(at) {
       return (index, at)
@@ -201,7 +321,14 @@ fn Stack.find_burned_through(self) -> (Size, Size)? {
 
 fn Stack.break_at(edit self, index: Size, at: Size, edit bed: Coals) {
   require index < @pieces.size and at < @pieces[index].segments.size
+  proved require @pieces[index].segments[at].is_burned_through()
   claim fuel_in(@pieces) + bed.heaps.sum() == fuel_in(old @pieces) + (old bed).heaps.sum()
+  claim are_cut_from(@pieces, old @pieces)
+  claim keeps_sound_wood(old @pieces, @pieces)
+  claim every each in 0..ring.columns {
+    bed.heaps[each] + crumbling_in(@pieces, each)
+      == (old bed).heaps[each] + crumbling_in(old @pieces, each)
+  }
 
   Piece { column, row, segments } = @pieces.remove(index)
   bed.add(column + at, segments[at].fuel)
