@@ -52,6 +52,7 @@ pub fn Coals.glow(self, air: Air, column: Column, is_raining: Bool) -> Size {
 
 pub fn Coals.burn(edit self, air: Air, tick: Size) {
   claim @heaps.sum() <= (old @heaps).sum()
+  claim every column in 0..ring.columns { @heaps[column] <= (old @heaps)[column] }
 
   for column in 0..ring.columns {
     period = if is_banked(air, column) { banked_ticks_per_unit } else { open_ticks_per_unit }

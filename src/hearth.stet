@@ -3,7 +3,7 @@ import ./air { Air }
 import ./coals { Coals }
 import ./heat
 import ./ring { Column, Grid, Row, Side }
-import ./stack { Nudge, Stack }
+import ./stack { Nudge, Piece, Stack }
 import ./wood { Kind }
 
 // A match is enough to light a twig, but not to dry a log.
@@ -56,11 +56,43 @@ pub fn Hearth.hold_match(edit self, column: Column, row: Row) {
   @lit_match = Match { column, row, ticks_left: match_ticks }
 }
 
+// All that a tick does to the wood: what has burned through crumbles, what's then loose falls a
+// row, and each segment burns where it has come to lie.
+pub spec fn has_ticked(before: Hearth, after: Hearth) -> Bool {
+  stack.is_air_of(after.air, after.stack.pieces) and any standing: Stack {
+    stack.has_crumbled(before.stack.pieces, standing.pieces) and any fallen: Stack {
+      stack.has_fallen(standing.pieces, fallen.pieces)
+        and stack.has_burned(fallen.pieces, after.stack.pieces, after.air)
+    }
+  }
+}
+
+// The rule of falling, without the steps in between: a piece that doesn't break comes down a row
+// exactly when there's nothing left beneath it, even in the tick in which its prop gives way.
+pub spec fn loose_pieces_fell(before: [Piece], after: [Piece]) -> Bool {
+  every piece in before {
+    drop = if stack.has_nothing_left_beneath(before, piece) { 1 } else { 0 }
+    not stack.is_sound(piece) or any now in after {
+      now.column == piece.column
+        and now.row == piece.row - drop
+        and now.segments.size == piece.segments.size
+    }
+  }
+}
+
 // Runs the tick with this number.
 pub fn Hearth.tick(edit self, is_raining: Bool, tick: Size) {
   claim @fuel() <= (old self).fuel()
   claim Stack.fall.calls.size == 1
   claim stack.is_air_of(@air, @stack.pieces) and stack.every_flame_has_air(@air, @stack.pieces)
+  claim has_ticked(old self, self)
+  claim loose_pieces_fell((old @stack).pieces, @stack.pieces)
+
+  // Coals gain only what crumbles right above them.
+  claim every column in 0..ring.columns {
+    @coals.heaps[column]
+      <= (old @coals).heaps[column] + stack.crumbling_in((old @stack).pieces, column)
+  }
 
   @crumbled = @stack.crumble(edit @coals)
   @stack.fall()

@@ -41,6 +41,18 @@ pub spec fn has_nothing_beneath(pieces: [Piece], piece: Piece) -> Bool {
   }
 }
 
+pub spec fn is_sound(piece: Piece) -> Bool {
+  every segment in piece.segments { not segment.is_burned_through() }
+}
+
+pub spec fn has_nothing_left_beneath(pieces: [Piece], piece: Piece) -> Bool {
+  piece.row > 0 and every other in pieces {
+    every at, segment in other.segments {
+      segment.is_burned_through() or not covers(piece, other.column + at, other.row + 1)
+    }
+  }
+}
+
 // Whether `after` is `before` with each piece that had nothing beneath it one row lower, and with
 // nothing else changed.
 pub spec fn has_fallen(before: [Piece], after: [Piece]) -> Bool {
@@ -77,12 +89,16 @@ spec fn keeps_sound_wood(before: [Piece], after: [Piece]) -> Bool {
   }
 }
 
+spec fn keeps_sound_pieces(before: [Piece], after: [Piece]) -> Bool {
+  every piece in before { not is_sound(piece) or after.has(piece) }
+}
+
 // Whether `after` is `before` without the segments that had burned through, and with all the rest
 // where it was. Each unbroken stretch is one piece.
 pub spec fn has_crumbled(before: [Piece], after: [Piece]) -> Bool {
-  are_cut_from(after, before) and keeps_sound_wood(before, after) and every piece in after {
-    every segment in piece.segments { not segment.is_burned_through() }
-  }
+  are_cut_from(after, before)
+    and keeps_sound_wood(before, after)
+    and every piece in after { is_sound(piece) }
 }
 
 // Whether `after` is `before` with the piece in this cell one column along, and with nothing else
@@ -231,6 +247,22 @@ pub spec fn every_flame_has_air(around: Air, pieces: [Piece]) -> Bool {
   }
 }
 
+// Whether `after` is `before` with each segment one tick on, and with no piece moved.
+pub spec fn has_burned(before: [Piece], after: [Piece], around: Air) -> Bool {
+  after.size == before.size
+    and every i, piece in before { has_burned_in_place(piece, after[i], around) }
+}
+
+spec fn has_burned_in_place(before: Piece, after: Piece, around: Air) -> Bool {
+  after.column == before.column
+    and after.row == before.row
+    and after.segments.size == before.segments.size
+    and every at, segment in before.segments {
+      has_air = air.touches_air(around.steps, before.column + at, before.row)
+      wood.is_one_tick_on(segment, after.segments[at], has_air)
+    }
+}
+
 pub fn Stack.air(self) -> Air {
   claim is_air_of(result, @pieces)
 
@@ -249,12 +281,14 @@ pub fn Stack.burn(edit self, around: Air, warmth: Grid<Size>, is_raining: Bool, 
   proved require is_air_of(around, @pieces)
   claim is_air_of(around, @pieces) and every_flame_has_air(around, @pieces)
   claim fuel_in(@pieces) <= fuel_in(old @pieces)
+  claim has_burned(old @pieces, @pieces, around)
 
   for edit piece in @pieces { piece.burn(around, warmth, is_raining, tick) }
 }
 
 fn Piece.burn(edit self, around: Air, warmth: Grid<Size>, is_raining: Bool, tick: Size) {
   require @end() <= ring.columns
+  claim has_burned_in_place(old self, self, around)
   claim @column == old @column and @row == old @row and @segments.size == old @segments.size
   claim @segments.sum(segment => segment.fuel) <= (old @segments).sum(segment => segment.fuel)
   claim every at, segment in @segments {
@@ -278,6 +312,11 @@ fn Piece.burn(edit self, around: Air, warmth: Grid<Size>, is_raining: Bool, tick
 pub fn Stack.crumble(edit self, edit bed: Coals) -> List<(Column, Row)> {
   claim fuel_in(@pieces) + bed.heaps.sum() == fuel_in(old @pieces) + (old bed).heaps.sum()
   claim has_crumbled(old @pieces, @pieces)
+  claim keeps_sound_pieces(old @pieces, @pieces)
+  claim every piece in @pieces {
+    has_nothing_beneath(@pieces, piece) == has_nothing_left_beneath(old @pieces, piece)
+  }
+
   claim every column in 0..ring.columns {
     bed.heaps[column] == (old bed).heaps[column] + crumbling_in(old @pieces, column)
   }
@@ -286,6 +325,7 @@ pub fn Stack.crumble(edit self, edit bed: Coals) -> List<(Column, Row)> {
   while @find_burned_through() is some((index, at)) {
     invariant are_cut_from(@pieces, old @pieces)
     invariant keeps_sound_wood(old @pieces, @pieces)
+    invariant keeps_sound_pieces(old @pieces, @pieces)
     invariant every column in 0..ring.columns {
       bed.heaps[column] + crumbling_in(@pieces, column)
         == (old bed).heaps[column] + crumbling_in(old @pieces, column)
@@ -305,9 +345,7 @@ fn Stack.find_burned_through(self) -> (Size, Size)? {
       and at < @pieces[index].segments.size
       and @pieces[index].segments[at].is_burned_through()
   } else {
-    every piece in @pieces {
-      every segment in piece.segments { not segment.is_burned_through() }
-    }
+    every piece in @pieces { is_sound(piece) }
   }
 
   for index, piece in @pieces {
@@ -325,6 +363,7 @@ fn Stack.break_at(edit self, index: Size, at: Size, edit bed: Coals) {
   claim fuel_in(@pieces) + bed.heaps.sum() == fuel_in(old @pieces) + (old bed).heaps.sum()
   claim are_cut_from(@pieces, old @pieces)
   claim keeps_sound_wood(old @pieces, @pieces)
+  claim keeps_sound_pieces(old @pieces, @pieces)
   claim every each in 0..ring.columns {
     bed.heaps[each] + crumbling_in(@pieces, each)
       == (old bed).heaps[each] + crumbling_in(old @pieces, each)

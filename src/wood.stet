@@ -62,6 +62,15 @@ pub fn Segment.flame(self, open_faces: Size) -> Size {
   if @is_burning { draft(open_faces).heat } else { 0 }
 }
 
+// Whether one tick could turn `before` into `after`, under the rules for catching and for fuel.
+pub spec fn is_one_tick_on(before: Segment, after: Segment, has_air: Bool) -> Bool {
+  needed = before.kind.catches_at - if before.is_burning { flame_margin } else { 0 }
+  after.kind == before.kind
+    and after.is_burning == (after.water == 0 and after.heat >= needed and has_air)
+    and (after.water >= before.water or after.heat == boiling_point)
+    and (after.fuel == before.fuel or (after.is_burning and after.fuel == before.fuel - 1))
+}
+
 // Runs the tick with this number.
 pub fn Segment.tick(edit self, around: Surroundings, tick: Size) {
   // It catches exactly when it's dry, hot enough and in the air, and it goes out without air.
@@ -74,6 +83,7 @@ pub fn Segment.tick(edit self, around: Surroundings, tick: Size) {
   // Only a flame uses fuel, and it takes one unit at a time.
   claim @fuel == old @fuel or (@is_burning and @fuel == old @fuel - 1)
   claim @kind == old @kind
+  claim is_one_tick_on(old self, self, around.open_faces > 0)
 
   chill = if around.is_rained_on { rain_chill } else { 0 }
   warmth = night_air + max(around.warmth - chill, 0)
