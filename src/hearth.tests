@@ -106,6 +106,81 @@ fn can_breathe(wood_stack: Stack, start: (Int, Int)) -> Bool {
   false
 }
 
+// A piece's row, its first column, and the kind of each segment.
+type Placed = (Int, Int, List<Int>)
+
+fn layout(wood_stack: Stack) -> List<Placed> {
+  wood_stack.pieces
+    .map(
+      piece => (Int(piece.row), Int(piece.column), piece.segments.map(segment => Int(segment.kind)))
+    )
+    .sorted()
+}
+
+fn is_spent(segment: wood.Segment) -> Bool { segment.fuel <= segment.kind.coal_fuel }
+
+// A plain model of crumbling and falling, which shares nothing with stack.stet.
+fn layout_after_tick(wood_stack: Stack) -> List<Placed> {
+  var sound_cells = Set<(Int, Int)>(), stretches = List<Placed>()
+  for piece in wood_stack.pieces {
+    var is_broken = true
+    for at, segment in piece.segments {
+      if not is_spent(segment) {
+        if is_broken { stretches.push((piece.row, piece.column + at, [])) }
+        stretches[stretches.size - 1].2.push(Int(segment.kind))
+        sound_cells.add((piece.row, piece.column + at))
+      }
+
+      is_broken = is_spent(segment)
+    }
+  }
+
+  stretches
+    .map(((row, column, kinds)) => {
+      is_held = row == 0 or any at in 0..kinds.size { sound_cells.has((row - 1, column + at)) }
+      (if is_held { row } else { row - 1 }, column, kinds)
+    })
+    .sorted()
+}
+
+// Runs one tick and checks it. Returns whether wood both crumbled and fell in it.
+fn Hearth.checked_tick(edit self, is_raining: Bool, tick: Size) -> Bool {
+  before = copy @stack
+  @tick(is_raining, tick)
+  expect layout(@stack) == layout_after_tick(before)
+
+  var spent_cells = List<(Column, Row)>()
+  for piece in before.pieces {
+    for at, segment in piece.segments {
+      if is_spent(segment) { spent_cells.push((piece.column + at, piece.row)) }
+    }
+  }
+
+  expect @crumbled.sorted() == spent_cells.sorted()
+
+  var has_fallen = false
+  for piece in @stack.pieces {
+    for at, segment in piece.segments {
+      if segment.is_burning { expect can_breathe(@stack, (piece.column + at, piece.row)) }
+      was = before.segment_at(piece.column + at, piece.row)
+      if was.map(found => is_spent(found)) else true { has_fallen = true }
+    }
+  }
+
+  has_fallen and not spent_cells.is_empty()
+}
+
+test "a stack collapses in the very tick in which its props crumble" {
+  var fire =
+    laid([4, 5, 6, 7, 8, 9, 10], [(:twig, 4), (:twig, 8), (:log, 5), (:twig, 6), (:branch, 4)])
+  var collapses = 0
+  for tick in 0..2000 {
+    if fire.checked_tick(false, tick) { collapses += 1 }
+  }
+
+  expect collapses >= 2
+}
+
 test "whatever the player does, every flame can breathe and nothing hangs in the air" (
   moves: Moves,
 ) {
@@ -118,25 +193,9 @@ test "whatever the player does, every flame can breathe and nothing hangs in the
       :wait | :rain => {}
     }
 
-    for tick in 0..30 {
-      before = copy fire.stack
-      fire.tick(move is :rain, tick)
-      for piece in before.pieces {
-        is_loose = piece.row > 0 and before.is_clear(piece.column, piece.end(), piece.row - 1)
-        if is_loose and fire.crumbled.is_empty() {
-          expect fire.stack.pieces.any(
-            now => (now.column, now.row + 1) == (piece.column, piece.row)
-          )
-        }
-      }
-
-      for piece in fire.stack.pieces {
-        for at, segment in piece.segments {
-          if segment.is_burning {
-            expect can_breathe(fire.stack, (piece.column + at, piece.row))
-          }
-        }
-      }
-    }
+    for tick in 0..30 { _ = fire.checked_tick(move is :rain, tick) }
   }
+
+  // However few the moves were, go on until the first twigs have given way.
+  for tick in 0..200 { _ = fire.checked_tick(false, tick) }
 }
