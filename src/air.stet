@@ -16,13 +16,16 @@ pub spec fn is_outside(column: Int, row: Int) -> Bool {
   row >= 0 and (column < 0 or column >= ring.columns or row >= ring.rows)
 }
 
+// The claims don't use `ring.is_inside`, so that a slip there can't change them too.
+spec fn is_in_ring(column: Int, row: Int) -> Bool { row >= 0 and not is_outside(column, row) }
+
 spec fn is_open_before(steps: Grid<Size?>, column: Int, row: Int, step: Int) -> Bool {
   is_outside(column, row)
-    or (ring.is_inside(column, row) and steps[row][column] is some(reached) and reached < step)
+    or (is_in_ring(column, row) and steps[row][column] is some(reached) and reached < step)
 }
 
 spec fn is_open_in(steps: Grid<Size?>, column: Int, row: Int) -> Bool {
-  is_outside(column, row) or (ring.is_inside(column, row) and steps[row][column] is not none)
+  is_outside(column, row) or (is_in_ring(column, row) and steps[row][column] is not none)
 }
 
 pub spec fn touches_air(steps: Grid<Size?>, column: Int, row: Int) -> Bool {

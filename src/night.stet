@@ -7,6 +7,7 @@ import ./hearth { Hearth }
 import ./hours
 import ./ring { Column, Row, Side }
 import ./smoke { Smoke }
+import ./stack { Piece }
 import ./weather { Wind }
 import ./wood { Kind }
 
@@ -86,10 +87,46 @@ pub fn Night.is_asleep(self) -> Bool { @tick >= hours.bedtime }
 
 pub fn Night.is_over(self) -> Bool { @tick >= hours.dawn }
 
+spec fn Night.allows(self, action: Action) -> Bool {
+  pieces = @hearth.stack.pieces
+  @tick < hours.bedtime and match action {
+    :drop(kind, column) =>
+      @woodpile[Int(kind)] > 0 and stack.has_room_for(pieces, kind, column, ring.rows - 1)
+    :nudge(column, row, side) => stack.can_slide(pieces, column, row, side)
+    :rake(column, side) =>
+      @hearth.coals.heaps[column] > 0 and 0 <= column + side.step < ring.columns
+    :strike_match(column, row) =>
+      @hearth.lit_match is none and @matches > 0 and stack.has_wood_at(pieces, column, row)
+  }
+}
+
+// All that an action does to the wood in the ring. None of them lights, dries or mends it.
+spec fn has_handled(before: [Piece], after: [Piece], action: Action) -> Bool {
+  match action {
+    :drop(kind, column) => stack.has_added(before, after, kind, column, ring.rows - 1)
+    :nudge(column, row, side) => stack.has_slid(before, after, column, row, side)
+    :rake(_, _) | :strike_match(_, _) => after == before
+  }
+}
+
 // Fails with a Refusal if it can't be done.
 pub fn Night.act(edit self, action: Action) {
   // The player only moves fuel around. None is lost, even when an action is refused.
   claim @fuel() == (old self).fuel()
+
+  // An action is refused only for a reason, and then it changes nothing.
+  claim succeeds == (old self).allows(action)
+  claim if fails { identical(self, old self) }
+  claim if succeeds {
+    has_handled((old @hearth).stack.pieces, @hearth.stack.pieces, action)
+  }
+
+  claim identical(self, Night {
+    ..old self,
+    hearth: @hearth,
+    woodpile: @woodpile,
+    matches: @matches,
+  })
 
   if @is_asleep() { fail Refusal.asleep }
   match action {
@@ -117,6 +154,13 @@ pub fn Night.act(edit self, action: Action) {
 // Runs one tick. Time stops at dawn.
 pub fn Night.advance(edit self) {
   claim if old @tick < hours.dawn { Hearth.tick.calls.size == 1 }
+  claim if old @tick < hours.dawn {
+    @tick == old @tick + 1
+      and hearth.has_ticked(old @hearth, @hearth)
+      and hearth.loose_pieces_fell((old @hearth).stack.pieces, @hearth.stack.pieces)
+  } else {
+    identical(self, old self)
+  }
 
   if @is_over() { return }
   @tick += 1

@@ -154,6 +154,13 @@ pub fn Stack.landing_row(self, start: Int, end: Int) -> Int {
   0
 }
 
+pub spec fn has_room_for(pieces: [Piece], kind: Kind, column: Int, row: Int) -> Bool {
+  end = column + kind.length
+  end <= ring.columns and every piece in pieces {
+    piece.row != row or piece.column >= end or piece.column + piece.segments.size <= column
+  }
+}
+
 // Puts a fresh piece here. Returns false if there's no room for it.
 pub fn Stack.add(edit self, kind: Kind, column: Column, row: Row) -> Bool {
   claim fuel_in(@pieces)
@@ -164,12 +171,7 @@ pub fn Stack.add(edit self, kind: Kind, column: Column, row: Row) -> Bool {
     @pieces == old @pieces
   }
 
-  claim result
-    == (column + kind.length <= ring.columns and every piece in old @pieces {
-      piece.row != row
-        or piece.column >= column + kind.length
-        or piece.column + piece.segments.size <= column
-    })
+  claim result == has_room_for(old @pieces, kind, column, row)
 
   end = column + kind.length
   if end > ring.columns or not @is_clear(column, end, row) { return false }
@@ -192,9 +194,12 @@ pub fn Stack.fall(edit self) {
   })
 }
 
-spec fn has_room_to_slide(pieces: [Piece], piece: Piece, side: Side) -> Bool {
-  ahead = if side == :left { piece.column - 1 } else { piece.column + piece.segments.size }
-  0 <= ahead < ring.columns and not has_wood_at(pieces, ahead, piece.row)
+// Whether there's a piece in this cell, with a free cell past its end on this side.
+pub spec fn can_slide(pieces: [Piece], column: Int, row: Int, side: Side) -> Bool {
+  any piece in pieces {
+    ahead = if side == :left { piece.column - 1 } else { piece.column + piece.segments.size }
+    covers(piece, column, row) and 0 <= ahead < ring.columns and not has_wood_at(pieces, ahead, row)
+  }
 }
 
 pub type Nudge = moved | missed | blocked
@@ -209,11 +214,7 @@ pub fn Stack.nudge(edit self, column: Column, row: Row, side: Side) -> Nudge {
   }
 
   claim (result == :missed) == not has_wood_at(old @pieces, column, row)
-  claim every piece in old @pieces {
-    if covers(piece, column, row) {
-      (result == :moved) == has_room_to_slide(old @pieces, piece, side)
-    }
-  }
+  claim (result == :moved) == can_slide(old @pieces, column, row, side)
 
   index = @pieces.find_where(piece => piece.overlaps(column, column + 1, row)) else return :missed
   ahead = match side {
