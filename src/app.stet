@@ -26,6 +26,13 @@ pub type App {
   pub readonly is_hurrying: Bool = false,
   notice: Notice? = none,
 }
+  // Short of starting a new night, no key brings fuel back, takes a goal away or turns the clock
+  // back.
+  claim every method except [start_new_night] {
+    @night.fuel() <= (old @night).fuel()
+      and goals.keeps_met_goals((old @night).progress, @night.progress)
+      and @night.tick >= (old @night).tick
+  }
 
 pub fn App.new(seed: Int, has_color: Bool) -> App { App { night: Night.new(seed), has_color } }
 

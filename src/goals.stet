@@ -74,7 +74,17 @@ pub type Progress { points: [Size; 5] = [0; 5] }
 
 pub fn Progress.new() -> Progress { Progress {} }
 
-pub fn Progress.is_met(self, goal: Goal) -> Bool { @points[Int(goal)] >= goal.needed }
+pub spec fn Progress.earned(self, goal: Goal) -> Int { @points[Int(goal)] }
+
+pub fn Progress.is_met(self, goal: Goal) -> Bool {
+  claim result == (@earned(goal) >= goal.needed)
+
+  @points[Int(goal)] >= goal.needed
+}
+
+pub spec fn keeps_met_goals(before: Progress, after: Progress) -> Bool {
+  every goal: Goal { after.is_met(goal) or not before.is_met(goal) }
+}
 
 pub fn Progress.met_count(self) -> Int { Goal.all.count(goal => @is_met(goal)) }
 
@@ -83,10 +93,7 @@ pub fn Progress.share(self, goal: Goal) -> F64 { F64(@points[Int(goal)]) / F64(g
 
 pub fn Progress.tick(edit self, now: Conditions, tick: Size) {
   // A goal that's met stays met, and none is met outside its own hours.
-  claim every goal: Goal {
-    if (old self).is_met(goal) { @is_met(goal) }
-  }
-
+  claim keeps_met_goals(old self, self)
   claim every goal: Goal {
     if @is_met(goal) and not (old self).is_met(goal) { goal.start < tick <= goal.end }
   }

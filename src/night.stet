@@ -2,7 +2,7 @@
 import random { Rng }
 import ./campers { Party }
 import ./coals { Coals }
-import ./goals { Conditions, Progress }
+import ./goals { Conditions, Goal, Progress }
 import ./hearth { Hearth }
 import ./hours
 import ./ring { Column, Row, Side }
@@ -49,6 +49,8 @@ pub type Night {
 }
   // Fuel never comes back.
   claim every method { @fuel() <= (old self).fuel() }
+  // A goal that's met stays met.
+  claim every method { goals.keeps_met_goals(old @progress, @progress) }
 
 // All the fuel in the camp: in the woodpile, in the stack and in the coals.
 pub spec fn Night.fuel(self) -> Int {
@@ -63,7 +65,11 @@ spec fn fuel_of(kind: Kind, woodpile: Woodpile) -> Int {
 }
 
 // The seed decides the wind and the smoke.
-pub fn Night.new(seed: Int) -> Night { Night { hearth: small_fire(), rng: random.new(seed) } }
+pub fn Night.new(seed: Int) -> Night {
+  claim result.tick == 0 and every goal: Goal { result.progress.earned(goal) == 0 }
+
+  Night { hearth: small_fire(), rng: random.new(seed) }
+}
 
 // Someone lit this before dusk: a log on two bundles of twigs, over a few coals.
 fn small_fire() -> Hearth {
@@ -151,6 +157,21 @@ pub fn Night.act(edit self, action: Action) {
   }
 }
 
+// What each goal takes, in terms of the camp itself. The numbers are written out again here, so
+// that a slip in goals.stet or in `conditions` can't change this too.
+spec fn Night.serves(self, goal: Goal) -> Bool {
+  flames = @hearth.stack.pieces.sum(piece => piece.segments.count(segment => segment.is_burning))
+  match goal {
+    :kettle => @hearth.escaping[6..9].sum() >= 300
+    :marshmallows => flames <= 4 and @hearth.open_glow() >= 1200
+    :story => flames >= 3 and every camper in @party.campers {
+      camper.x == campers.seat_x[camper.seat] and camper.coughs == 0
+    }
+    :shower => flames > 0
+    :ember => @tick == hours.dawn and (flames > 0 or @hearth.coals.heaps.sum() > 0)
+  }
+}
+
 // Runs one tick. Time stops at dawn.
 pub fn Night.advance(edit self) {
   claim if old @tick < hours.dawn { Hearth.tick.calls.size == 1 }
@@ -160,6 +181,19 @@ pub fn Night.advance(edit self) {
       and hearth.loose_pieces_fell((old @hearth).stack.pieces, @hearth.stack.pieces)
   } else {
     identical(self, old self)
+  }
+
+  // A goal comes nearer exactly when it's open and the camp has what it takes.
+  claim if old @tick < hours.dawn {
+    every goal: Goal {
+      is_open = goal.start < @tick <= goal.end and not (old @progress).is_met(goal)
+      (@progress.earned(goal) > (old @progress).earned(goal)) == (is_open and @serves(goal))
+    }
+  }
+
+  // Apart from the kettle, a goal gains one point in a tick at most, and never loses any.
+  claim every goal: Goal {
+    goal == :kettle or 0 <= @progress.earned(goal) - (old @progress).earned(goal) <= 1
   }
 
   if @is_over() { return }
