@@ -37,12 +37,51 @@ pub fn Party.is_settled(self) -> Bool {
   @campers.all(camper => not camper.is_walking() and not camper.is_coughing())
 }
 
+spec fn is_taken(everyone: [Camper], seat: Int) -> Bool {
+  any camper in everyone { camper.seat == seat }
+}
+
+spec fn has_had_enough(camper: Camper, haze: Haze) -> Bool {
+  camper.x == seat_x[camper.seat]
+    and haze[camper.seat] > bearable_haze
+    and camper.coughs >= patience
+}
+
 // `gusts` is the smoke at each seat just now. The campers go by its recent average.
 pub fn Party.tick(edit self, gusts: Haze) {
   // Nobody leaves a seat that's clear, or moves into smoke that's as thick as what they left.
   claim every i in 0..4 {
     if @campers[i].seat != (old @campers)[i].seat {
       @haze[(old @campers)[i].seat] > max(bearable_haze, @haze[@campers[i].seat])
+    }
+  }
+
+  // What they go by follows the real smoke, closing a twelfth of the gap in each tick.
+  claim every seat in 0..seat_count {
+    gap = gusts[seat] - (old @haze)[seat]
+    @haze[seat] == (old @haze)[seat] + gap.floor_div(12)
+  }
+
+  // Someone who has coughed for long enough only stays if no free seat is much better.
+  claim every i, was in old @campers {
+    if has_had_enough(was, @haze) and @campers[i].seat == was.seat {
+      every seat in 0..seat_count {
+        is_taken(old @campers, seat)
+          or is_taken(@campers, seat)
+          or 3 * @haze[seat] >= 2 * @haze[was.seat]
+      }
+    }
+  }
+
+  // Someone who's on their way gets a step nearer, and someone who stays coughs exactly in smoke.
+  claim every i, was in old @campers {
+    now = @campers[i]
+    if was.x != seat_x[was.seat] {
+      now.seat == was.seat
+        and (now.x - seat_x[was.seat]).abs() == (was.x - seat_x[was.seat]).abs() - 1
+    } else {
+      is_in_smoke = now.seat == was.seat and @haze[was.seat] > bearable_haze
+      now.x == was.x and now.coughs == if is_in_smoke { was.coughs + 1 } else { 0 }
     }
   }
 
@@ -67,6 +106,8 @@ fn next(camper: Camper, everyone: [Camper], haze: Haze) -> Camper {
 fn better_seat(from: Seat, everyone: [Camper], haze: Haze) -> Seat? {
   claim if result is some(seat) {
     haze[seat] < haze[from] and every other in everyone { other.seat != seat }
+  } else {
+    every seat in 0..seat_count { is_taken(everyone, seat) or 3 * haze[seat] >= 2 * haze[from] }
   }
 
   var best: Seat? = none
