@@ -16,6 +16,11 @@ test "a roofed gap is stale, and a chimney opens it" {
   expect vented.is_open(2, 0) and vented.open_faces(2, 1) == 3
 }
 
+test "neither wood nor an open gap is stale" {
+  air = air_in([".###.", ".###.", ".###."])
+  expect not air.is_stale(2, 1) and not air.is_stale(0, 0)
+}
+
 test "air doesn't squeeze between corners" { expect air_in(["..#..", ".#.#."]).is_stale(2, 0) }
 
 test "air comes in from the side of the ring, and follows a winding gap" {

@@ -15,6 +15,15 @@ test "banked coals are cooler than open ones, and last five times as long" {
   expect coals.heaps[2] == 32 and coals.heaps[9] == 0
 }
 
+test "coals under a sealed gap are banked, though no wood lies on them" {
+  var is_solid = [[false; ring.columns]; ring.rows]
+  for (column, row) in [(1, 0), (2, 1), (3, 0)] { is_solid[row][column] = true }
+  air = Air.around(is_solid)
+  var coals = Coals.new()
+  coals.add(2, 40)
+  expect is_banked(air, 2) and coals.glow(air, 2, false) == 170
+}
+
 test "rain dims only the coals that it can reach" {
   air = air_with_wood_at([2])
   var coals = Coals.new()

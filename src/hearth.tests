@@ -44,6 +44,26 @@ test "a match alone lights neither a log nor a wet branch" {
   expect fire.run(20) == 0
 }
 
+test "a match lights the wood that it's held to, and burns for two and a half seconds" {
+  var fire = laid([], [(:log, 4), (:log, 4), (:log, 4), (:twig, 5)])
+  fire.hold_match(6, 3)
+  for tick in 0..24 { fire.tick(false, tick) }
+  expect fire.stack.segment_at(6, 3)?.is_burning == true and fire.lit_match is not none
+  expect fire.stack.segment_at(6, 0)?.heat == wood.night_air
+  fire.tick(false, 24)
+  expect fire.lit_match is none
+}
+
+test "rain takes heat from the hearth's coals, unless they have a roof" {
+  is_roofed = each(false, true)
+  var dry = if is_roofed { laid([7], [(:twig, 2), (:branch, 4)]) } else { laid([7], []) }
+  var wet = copy dry
+  dry.tick(false, 1)
+  wet.tick(true, 1)
+  expect dry.open_glow() == 380
+  expect (wet.escaping.sum() < dry.escaping.sum()) == not is_roofed
+}
+
 test "twigs light a log that's laid across them" {
   var fire = laid([], [(:twig, 4), (:twig, 8), (:log, 5)])
   fire.hold_match(4, 0)

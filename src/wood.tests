@@ -44,10 +44,30 @@ test "a flame goes out when it loses its air or its warmth" {
   expect not after(log, Surroundings { ..blaze, warmth: 0 }, 30).is_burning
 }
 
+test "each kind catches at its own heat, and its flame survives 30 degrees below that" {
+  (kind, catches_at) = each((Kind.twig, 150), (Kind.log, 270), (Kind.branch, 240))
+  held_at = Surroundings { warmth: catches_at - night_air, open_faces: 1 }
+  too_cool = Surroundings { ..held_at, warmth: held_at.warmth - 1 }
+  expect not after(Segment.new(kind), too_cool, 2000).is_burning
+
+  lit = after(Segment.new(kind), held_at, 2000)
+  expect lit.is_burning
+  expect after(lit, Surroundings { ..held_at, warmth: held_at.warmth - 30 }, 100).is_burning
+  expect not after(lit, Surroundings { ..held_at, warmth: held_at.warmth - 31 }, 100).is_burning
+}
+
 test "more air burns hotter and faster" {
   cramped = after(Segment.new(:log), Surroundings { ..blaze, open_faces: 1 }, 300)
   airy = after(Segment.new(:log), Surroundings { ..blaze, open_faces: 3 }, 300)
   expect airy.flame(3) > cramped.flame(1) and airy.fuel < cramped.fuel
+}
+
+test "each further open face, up to three, makes a flame hotter and hungrier" {
+  faces = each(1, 2)
+  log = after(Segment.new(:log), blaze, 100)
+  cramped = after(log, Surroundings { ..blaze, open_faces: faces }, 210)
+  airy = after(log, Surroundings { ..blaze, open_faces: faces + 1 }, 210)
+  expect airy.flame(faces + 1) > cramped.flame(faces) and airy.fuel < cramped.fuel
 }
 
 test "rain soaks cold wood and puts out a weak flame, but not a strong one" {
