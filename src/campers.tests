@@ -18,6 +18,20 @@ test "a camper shuffles to the nearest clear seat" {
   expect party.is_settled() and party.seats() == [1, 2, 3, 5]
 }
 
+test "with a clear seat on each side, a camper takes the nearer" {
+  var party = Party.new()
+  party.breathe([0, 300, 0, 0, 0, 0], 100)
+  expect party.seats() == [0, 2, 3, 4]
+}
+
+test "a camper coughs for two seconds before getting up" {
+  var party = Party.new()
+  party.breathe([0, 0, 0, 0, 3000, 0], 20)
+  expect party.seats() == [1, 2, 3, 4]
+  party.breathe([0, 0, 0, 0, 3000, 0], 1)
+  expect party.seats() == [1, 2, 3, 5]
+}
+
 test "the party isn't settled while someone walks, even in clear air" {
   var party = Party.new()
   while party.seats() == [1, 2, 3, 4] { party.tick([0, 0, 0, 0, 300, 0]) }
@@ -41,4 +55,10 @@ test "if every seat is as smoky, they stay and cough" {
   var party = Party.new()
   party.breathe([300; 6], 200)
   expect party.seats() == [1, 2, 3, 4] and party.campers.all(camper => camper.is_coughing())
+}
+
+test "a seat that's only a little better isn't worth the walk" {
+  var party = Party.new()
+  party.breathe([250, 300, 300, 300, 300, 250], 200)
+  expect party.seats() == [1, 2, 3, 4]
 }

@@ -10,6 +10,23 @@ test current {
   hours.dawn     => :ember
 }
 
+test "the goals follow each other from dusk to dawn, at the times in the README" {
+  expect Goal.all.map(goal => hours.clock_text(goal.end)).join(", ")
+    == "9:30 pm, 11:00 pm, 12:15 am, 1:00 am, 6:00 am"
+  expect Goal.kettle.start == 0
+  for index in 1..Goal.all.size { expect Goal.all[index].start == Goal.all[index - 1].end }
+}
+
+test "marshmallows and the story each take half an hour" {
+  goal = each(Goal.marshmallows, Goal.story)
+  now = Conditions { flames: 3, open_glow: 1200 }
+  var progress = Progress.new()
+  progress.hold(now, goal.start, goal.start + 299)
+  expect not progress.is_met(goal)
+  progress.tick(now, goal.start + 300)
+  expect progress.is_met(goal)
+}
+
 test "the kettle cools when the heat drops, unless it has boiled" {
   var progress = Progress.new()
   progress.hold(Conditions { kettle_heat: 1700 }, 0, 100)

@@ -134,6 +134,14 @@ pub fn Night.act(edit self, action: Action) {
     matches: @matches,
   })
 
+  claim if succeeds and action is :strike_match(column, row) {
+    @matches == old @matches - 1
+      and @hearth.lit_match is some(lit)
+      and (lit.column, lit.row) == (column, row)
+  } else {
+    @matches == old @matches and @hearth.lit_match == (old @hearth).lit_match
+  }
+
   if @is_asleep() { fail Refusal.asleep }
   match action {
     :drop(kind, column) => {

@@ -17,6 +17,27 @@ test "wood comes out of the woodpile, unless there's no room for it" {
   expect night.stock(:log) == 6
 }
 
+test "the camp starts with 16 bundles of twigs, 7 logs and 8 branches" {
+  expect Kind.all.map(kind => Int(Night.new(1).stock(kind))) == [16, 7, 8]
+}
+
+test "the poker says why it did nothing" {
+  var night = Night.new(1)
+  night.act(:drop(:twig, 0))
+  night.wait_until(10)
+  expect night.act(:nudge(0, 0, :left)) fails Refusal.wedged
+  expect night.act(:nudge(0, 1, :left)) fails Refusal.nothing_to_poke
+  expect night.act(:rake(0, :right)) fails Refusal.nothing_to_rake
+}
+
+test "nights differ in their wind, but not in their fire" {
+  var first = Night.new(1), second = Night.new(2)
+  first.wait_until(300)
+  second.wait_until(300)
+  expect first.wind.speed != second.wind.speed
+  expect first.hearth.stack.pieces == second.hearth.stack.pieces
+}
+
 test "the woodpile runs out" {
   var night = Night.new(1)
   for index in 0..7 {
@@ -48,6 +69,13 @@ test "nothing can be done after bedtime, and time stops at dawn" (action: Action
   expect night.is_over() and night.tick == hours.dawn
 }
 
+test "bedtime is at 2:00 am sharp" {
+  var night = Night { ..Night.new(1), tick: hours.at(2) - 1 }
+  night.act(:drop(:twig, 0))
+  night.advance()
+  expect night.act(:drop(:twig, 12)) fails Refusal.asleep
+}
+
 test "the shower soaks wood that lies in the open, but not the wood under it" {
   var night = Night { ..Night.new(1), tick: weather.shower_start - 20 }
   for _ in 0..2 {
@@ -69,6 +97,13 @@ test "a wet branch on the fire drives campers to the upwind seats" {
   downwind =
     night.party.campers.count(camper => F64(campers.seat_x[camper.seat]) * night.wind.speed > 0.0)
   expect downwind == 1
+}
+
+test "sleepers stay where they are, however the fire smokes" {
+  var night = Night { ..Night.new(each(1..=4)), tick: hours.bedtime - 1 }
+  night.act(:drop(:branch, 4))
+  night.wait_until(hours.at(2, 24))
+  expect night.party.campers == Party.new().campers
 }
 
 test "the story stops while anyone coughs or changes seats" {

@@ -30,3 +30,22 @@ test "a wet branch smokes far more than dry logs, and bare coals don't smoke" {
     > 2 * smoke_from([(:log, 2), (:log, 8)], 0.7, seed).1
   expect smoke_from([], 0.7, seed) == (0, 0)
 }
+
+fn thickness_of(fume: Fume, x: F64, y: F64) -> Size {
+  Smoke { puffs: [Puff { fume, x, y, lift: 0.0 }] }.thickness_at(23)
+}
+
+test "only smoke that's around someone's head bothers them" {
+  expect thickness_of(:thick, 23.0, 10.0) == 100 and thickness_of(:clean, 23.0, 10.0) == 50
+  expect thickness_of(:thick, 30.0, 10.0) == 0 and thickness_of(:thick, 23.0, 20.0) == 0
+  expect thickness_of(:spark, 23.0, 10.0) == 0
+}
+
+test "hot, dry wood with no air gives off thick smoke" {
+  var segment = Segment.new(:log)
+  for tick in 0..200 {
+    segment.tick(wood.Surroundings { warmth: 900, open_faces: 0 }, tick)
+  }
+
+  expect segment.water == 0 and chance_of(:thick, segment) > 0.0
+}

@@ -47,6 +47,13 @@ test "the wind blows both ways within an hour and a half, and never jumps" (seed
   expect -0.9 <= lowest <= -0.5 and 0.5 <= highest <= 0.9
 }
 
+test is_raining {
+  hours.at(0, 15) - 1 => false
+  hours.at(0, 15)     => true
+  hours.at(1) - 1     => true
+  hours.at(1)         => false
+}
+
 test "clouds gather before the shower, and clear after it" {
   expect cloud_cover(each(0, hours.at(0), hours.at(1, 15), hours.dawn)) == 0.0
   expect cloud_cover(each(shower_start, shower_end)) == 1.0
