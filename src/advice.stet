@@ -23,6 +23,7 @@ pub fn next_step(now: Night) -> Text {
   }
 
   if not fire.has_ember() {
+    if fire.lit_match is not none { return "The match is burning. Will it catch?" }
     if now.matches == 0 { return "The fire is out for good." }
     if now.stock(:twig) == 0 {
       return "The fire is out. Try a match (5) on whatever is dry."

@@ -40,6 +40,39 @@ test "a heap that's called lasting does last, and a smaller one isn't praised" {
   expect fire.has_ember()
 }
 
+test "a large heap isn't called lasting until it's covered" {
+  var bed = coals.Coals.new()
+  bed.add(7, 2 * lasting_heap)
+  expect banking_advice(Hearth.new(bed)).starts_with("Before bed")
+}
+
+test "a dead fire is out for good only once the last match has gone" {
+  var now = night_at(hours.at(23))
+  now.act(:drop(:branch, 0))
+  for _ in 0..3 {
+    for _ in 0..30 { now.advance() }
+    expect next_step(now).starts_with("The fire is out. Drop some twigs")
+    now.act(:strike_match(0, 0))
+  }
+
+  for _ in 0..30 { now.advance() }
+  expect next_step(now) == "The fire is out for good."
+}
+
+test "the fire isn't called out for good while the last match is still burning" {
+  var now = night_at(hours.at(23))
+  now.act(:drop(:branch, 0))
+  now.act(:drop(:twig, 10))
+  for column in [0, 0, 10] {
+    for _ in 0..30 { now.advance() }
+    now.act(:strike_match(column, 0))
+  }
+
+  expect now.matches == 0 and next_step(now) == "The match is burning. Will it catch?"
+  for _ in 0..30 { now.advance() }
+  expect now.hearth.flame_count() > 0
+}
+
 test "only the poker and the match inspect what they touch" {
   fire = Night.new(1).hearth
   expect inspect(fire, poker_at(1)) is some(text) and text.starts_with("split log: burning")

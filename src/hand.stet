@@ -15,22 +15,23 @@ pub type Hand {
   pub readonly column: Column = 7,
   pub readonly row: Reach = 0,
 }
+  // Held wood is always over the ring, and only the poker reaches into the coals.
+  claim if @tool is :wood(kind) { kind.length / 2 <= @column < ring.columns - kind.length / 2 }
+  claim @tool == :poker or @row >= 0
 
 pub fn Hand.new() -> Hand { Hand {} }
 
-pub fn Hand.pick_up(edit self, tool: Tool) {
-  @tool = tool
-  @move_to(@column, @row)
-}
+pub fn Hand.pick_up(edit self, tool: Tool) { @hold(tool, @column, @row) }
 
-pub fn Hand.move(edit self, side: Side) { @move_to(@column + side.step, @row) }
+pub fn Hand.move(edit self, side: Side) { @hold(@tool, @column + side.step, @row) }
 
 // Wood is always dropped from the top, so reaching up or down with it picks up the poker instead.
 pub fn Hand.reach(edit self, step: Int) {
-  if @tool is :wood(_) { @tool = :poker } else { @move_to(@column, @row + step) }
+  if @tool is :wood(_) { @tool = :poker } else { @hold(@tool, @column, @row + step) }
 }
 
-fn Hand.move_to(edit self, column: Int, row: Int) {
+fn Hand.hold(edit self, tool: Tool, column: Int, row: Int) {
+  @tool = tool
   overhang = if @tool is :wood(kind) { kind.length / 2 } else { 0 }
   @column = column.clamp(overhang, ring.columns - 1 - overhang)
   @row = row.clamp(if @tool is :poker { in_coals } else { 0 }, ring.rows - 1)
@@ -41,6 +42,8 @@ pub fn Hand.start_of(self, kind: Kind) -> Column { @column - kind.length / 2 }
 
 // Drops the wood or strikes the match. The poker needs a direction, so it has `push` instead.
 pub fn Hand.use_tool(self) -> Action? {
+  claim never panics
+
   match @tool {
     :wood(kind) => :drop(kind, @start_of(kind))
     :matches => :strike_match(@column, @row)

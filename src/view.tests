@@ -1,5 +1,7 @@
 // A Session runs the view with no terminal.
 const left = "\x1b[D"
+const right = "\x1b[C"
+const up = "\x1b[A"
 const down = "\x1b[B"
 
 type Player { game: App, session: ui.Session }
@@ -48,6 +50,40 @@ test "the poker follows the piece that it pushes" {
   player.press("{down}{left.repeat(3)}aaaa")
   expect player.game.hand.column == 0
   expect player.game.night.hearth.stack.segment_at(0, 0)?.kind == :twig
+}
+
+test "each number key takes its own tool" {
+  var player = Player.new()
+  tools: [Tool; 5] = [:wood(:twig), :wood(:log), :wood(:branch), :poker, :matches]
+  for index, tool in reverse tools {
+    player.press("{index + 1}")
+    expect player.game.hand.tool == tool
+  }
+}
+
+test "the first push only picks up the poker, and it stays put when a piece is wedged" {
+  var player = Player.new()
+  player.press("{right}d")
+  expect player.game.hand.tool == :poker and player.game.hand.column == 8
+  expect player.game.night.hearth.stack.segment_at(8, 0)?.kind == :twig
+
+  player.press("ddddd")
+  expect player.game.hand.column == 12 and player.screen().contains("That piece is wedged")
+  expect player.game.night.hearth.stack.segment_at(14, 0)?.kind == :twig
+}
+
+test "a match is aimed with the arrows, and struck where it's held" {
+  var player = Player.new()
+  player.press("5{up}{right} ")
+  expect player.game.night.hearth.lit_match is some(lit) and (lit.column, lit.row) == (8, 1)
+  expect player.screen().contains("match ×2")
+}
+
+test "? shows the help again, and time stands still there" {
+  var player = Player.new()
+  player.press("?")
+  player.wait(5)
+  expect player.screen().contains("Meet the goals on the top line") and player.game.night.tick == 0
 }
 
 test "a refusal is explained for a few seconds" {
@@ -124,6 +160,21 @@ test "f hurries time along, until the next goal begins" {
   expect player.game.night.tick == 20
   for _ in 0..230 { player.game.beat() }
   expect player.game.night.tick == hours.at(21, 31)
+}
+
+test "from bedtime, time runs ten times as fast, hurried or not" {
+  var player = Player.new()
+  for _ in 0..hours.at(2) { player.game.beat() }
+  player.press(each("", "f"))
+  player.wait(3)
+  expect player.game.night.tick == hours.at(2) + 30
+}
+
+test verdict {
+  5 => "A perfect night. You keep the fire."
+  4 => "A good night. They'll camp again."
+  1 => "A smoky night, but it had its moments."
+  0 => "A cold night. Try more twigs and gaps."
 }
 
 test "the night ends at dawn, with its results" {
