@@ -29,7 +29,10 @@
   of open coals.
 - The woodpile has 16 bundles of twigs, 7 logs and 8 branches, and there are 3 matches. A match can
   only be struck on wood, and only once the last one has gone out.
+- The hint says that the fire is out for good only once the last match has burned out.
 - The poker moves one piece by one column, and can't push it into other wood or the stones.
+- A camper coughs for two seconds in smoke, and then takes the nearest free seat that has less than
+  two thirds as much. Sleepers don't notice new smoke.
 - The kettle cools if it hasn't boiled yet. Progress on the other goals is kept when it's interrupted.
 - A flame at dawn counts as an ember.
 - From 2:00 am the player can do nothing to the fire, and time runs ten times as fast. Hurrying runs
