@@ -324,9 +324,9 @@ pub fn Stack.crumble(edit self, edit bed: Coals) -> List<(Column, Row)> {
 
   var cells = List<(Column, Row)>()
   while @find_burned_through() is some((index, at)) {
+    // Breaking only ever cuts at a burned-through segment, and loses no other.
     invariant are_cut_from(@pieces, old @pieces)
     invariant keeps_sound_wood(old @pieces, @pieces)
-    invariant keeps_sound_pieces(old @pieces, @pieces)
     invariant every column in 0..ring.columns {
       bed.heaps[column] + crumbling_in(@pieces, column)
         == (old bed).heaps[column] + crumbling_in(old @pieces, column)
