@@ -52,7 +52,9 @@ pub fn Coals.glow(self, air: Air, column: Column, is_raining: Bool) -> Size {
 
 pub fn Coals.burn(edit self, air: Air, tick: Size) {
   claim @heaps.sum() <= (old @heaps).sum()
-  claim every column in 0..ring.columns { @heaps[column] <= (old @heaps)[column] }
+  claim every column, heap in old @heaps {
+    heap - 1 - heap / units_per_extra_bite <= @heaps[column] <= heap
+  }
 
   for column in 0..ring.columns {
     period = if is_banked(air, column) { banked_ticks_per_unit } else { open_ticks_per_unit }

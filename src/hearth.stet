@@ -80,6 +80,15 @@ pub spec fn loose_pieces_fell(before: [Piece], after: [Piece]) -> Bool {
   }
 }
 
+// Whether each heap of coals gained just what crumbled above it, and then lost no more than one
+// unit and a fiftieth.
+pub spec fn coals_are_fed(before: Hearth, after: Hearth) -> Bool {
+  every column in 0..ring.columns {
+    fed = before.coals.heaps[column] + stack.crumbling_in(before.stack.pieces, column)
+    fed - 1 - fed / 50 <= after.coals.heaps[column] <= fed
+  }
+}
+
 // Runs the tick with this number.
 pub fn Hearth.tick(edit self, is_raining: Bool, tick: Size) {
   claim @fuel() <= (old self).fuel()
@@ -87,12 +96,7 @@ pub fn Hearth.tick(edit self, is_raining: Bool, tick: Size) {
   claim stack.is_air_of(@air, @stack.pieces) and stack.every_flame_has_air(@air, @stack.pieces)
   claim has_ticked(old self, self)
   claim loose_pieces_fell((old @stack).pieces, @stack.pieces)
-
-  // Coals gain only what crumbles right above them.
-  claim every column in 0..ring.columns {
-    @coals.heaps[column]
-      <= (old @coals).heaps[column] + stack.crumbling_in((old @stack).pieces, column)
-  }
+  claim coals_are_fed(old self, self)
 
   @crumbled = @stack.crumble(edit @coals)
   @stack.fall()

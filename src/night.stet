@@ -182,10 +182,11 @@ spec fn Night.serves(self, goal: Goal) -> Bool {
 
 // Runs one tick. Time stops at dawn.
 pub fn Night.advance(edit self) {
-  claim if old @tick < hours.dawn { Hearth.tick.calls.size == 1 }
+  claim if old @tick < hours.dawn { Hearth.tick.calls.size == 1 and Party.tick.calls.size == 1 }
   claim if old @tick < hours.dawn {
     @tick == old @tick + 1
       and hearth.has_ticked(old @hearth, @hearth)
+      and hearth.coals_are_fed(old @hearth, @hearth)
       and hearth.loose_pieces_fell((old @hearth).stack.pieces, @hearth.stack.pieces)
   } else {
     identical(self, old self)
