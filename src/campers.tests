@@ -24,6 +24,12 @@ test "with a clear seat on each side, a camper takes the nearer" {
   expect party.seats() == [0, 2, 3, 4]
 }
 
+test "a camper by the fire shuffles along, and doesn't walk around it for a seat that's no better" {
+  var party = Party { campers: [seated(0), seated(1), seated(3), seated(5)] }
+  party.breathe([0, 0, 0, 300, 0, 0], 100)
+  expect party.seats() == [0, 1, 4, 5]
+}
+
 test "a camper coughs for two seconds before getting up" {
   var party = Party.new()
   party.breathe([0, 0, 0, 0, 3000, 0], 20)
