@@ -73,6 +73,17 @@ pub fn Party.tick(edit self, gusts: Haze) {
     }
   }
 
+  // Someone who moves has no shorter walk to another free seat that's much better.
+  claim every i, was in old @campers {
+    walk = (seat_x[@campers[i].seat] - seat_x[was.seat]).abs()
+    every seat in 0..seat_count {
+      is_taken(old @campers, seat)
+        or is_taken(@campers, seat)
+        or 3 * @haze[seat] >= 2 * @haze[was.seat]
+        or (seat_x[seat] - seat_x[was.seat]).abs() >= walk
+    }
+  }
+
   // Someone who's on their way gets a step nearer, and someone who stays coughs exactly in smoke.
   claim every i, was in old @campers {
     now = @campers[i]
