@@ -113,6 +113,8 @@ fn next(camper: Camper, everyone: [Camper], haze: Haze) -> Camper {
   Camper { ..camper, coughs: camper.coughs + 1 }
 }
 
+fn distance(from: Seat, to: Seat) -> Int { (seat_x[to] - seat_x[from]).abs() }
+
 // The nearest free seat that has less than two thirds of the smoke.
 fn better_seat(from: Seat, everyone: [Camper], haze: Haze) -> Seat? {
   claim if result is some(seat) {
@@ -121,10 +123,23 @@ fn better_seat(from: Seat, everyone: [Camper], haze: Haze) -> Seat? {
     every seat in 0..seat_count { is_taken(everyone, seat) or 3 * haze[seat] >= 2 * haze[from] }
   }
 
+  claim if result is some(chosen) {
+    every seat in 0..seat_count {
+      is_taken(everyone, seat)
+        or 3 * haze[seat] >= 2 * haze[from]
+        or (seat_x[seat] - seat_x[from]).abs() >= (seat_x[chosen] - seat_x[from]).abs()
+    }
+  }
+
   var best: Seat? = none
   for seat in 0..seat_count {
     is_free = everyone.all(other => other.seat != seat)
-    is_nearer = if best is some(found) { (seat - from).abs() < (found - from).abs() } else { true }
+    is_nearer = if best is some(found) {
+      distance(from, seat) < distance(from, found)
+    } else {
+      true
+    }
+
     if is_free and is_nearer and 3 * haze[seat] < 2 * haze[from] { best = seat }
   }
 
