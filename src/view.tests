@@ -162,6 +162,14 @@ test "f hurries time along, until the next goal begins" {
   expect player.game.night.tick == hours.at(21, 31)
 }
 
+test "hurrying stops on the dot, whenever it began" {
+  var player = Player.new()
+  player.wait(each(1..=3))
+  player.press("f")
+  while player.game.is_hurrying { player.game.beat() }
+  expect player.game.night.tick == hours.at(21, 30)
+}
+
 test "from bedtime, time runs ten times as fast, hurried or not" {
   var player = Player.new()
   for _ in 0..hours.at(2) { player.game.beat() }
