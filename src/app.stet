@@ -1,6 +1,7 @@
 // The state of the game around the night itself: the hand, and what the player is being told.
 import ./goals { Goal }
 import ./hand { Hand }
+import ./hours
 import ./night { Action, Night }
 import ./ring { Side }
 
@@ -76,6 +77,13 @@ pub fn App.push(edit self, side: Side) {
 
 // One beat of the game's timer.
 pub fn App.beat(edit self) {
+  // Time moves on until dawn, but never past the end of a goal, where hurrying stops.
+  claim @night.tick > (old @night).tick or @night.tick >= hours.dawn
+  claim every goal: Goal { not ((old @night).tick < goal.end < @night.tick) }
+  claim every goal: Goal {
+    if (old @night).tick < goal.end == @night.tick { not @is_hurrying }
+  }
+
   if edit @notice is some(shown) {
     if shown.beats_left > 0 { shown.beats_left -= 1 } else { @notice = none }
   }
