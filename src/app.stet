@@ -89,15 +89,14 @@ pub fn App.beat(edit self) {
   }
 
   speed = if @night.is_asleep() { sleep_speed } else if @is_hurrying { hurry_speed } else { 1 }
-  for _ in 0..speed { @advance() }
+  goal = goals.current(@night.tick + 1)
+  for _ in 0..min(speed, goal.end - @night.tick) { @advance(goal) }
   if @night.is_over() { @screen = :sunrise }
 }
 
-// Runs one tick of the night, and announces a goal that it settles. Hurrying stops when a new goal
-// begins, so that the player doesn't rush past it.
-fn App.advance(edit self) {
-  if @night.is_over() { return }
-  goal = goals.current(@night.tick + 1)
+// Runs one tick of this goal's hours, and announces the goal if that settles it. Hurrying stops
+// when a new goal begins, so that the player doesn't rush past it.
+fn App.advance(edit self, goal: Goal) {
   was_met = @night.progress.is_met(goal)
   @night.advance()
   if @night.tick == goal.end { @is_hurrying = false }
