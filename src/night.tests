@@ -90,6 +90,14 @@ test "the shower soaks wood that lies in the open, but not the wood under it" {
   expect night.hearth.stack.segment_at(0, 1)?.water == 100
 }
 
+test "a flame counts toward the shower in its first and last ticks of rain, and not beside them" {
+  (edge, offset) = (each(weather.shower_start, weather.shower_end), each(-1..=1))
+  var night = Night { ..Night.new(1), tick: edge + offset - 1 }
+  night.advance()
+  expect night.hearth.flame_count() > 0
+  expect (night.progress.share(:shower) > 0.0) == weather.is_raining(night.tick)
+}
+
 test "a wet branch on the fire drives campers to the upwind seats" {
   var night = Night.new(each(1..=4))
   night.act(:drop(:branch, 4))
