@@ -192,6 +192,11 @@ pub fn Night.advance(edit self) {
     identical(self, old self)
   }
 
+  // It rains on the fire in just those ticks that count toward the shower.
+  claim before Hearth.tick(_, is_raining, tick) {
+    is_raining == (Goal.shower.start < tick <= Goal.shower.end) and tick == old @tick + 1
+  }
+
   // A goal comes nearer exactly when it's open and the camp has what it takes.
   claim if old @tick < hours.dawn {
     every goal: Goal {
