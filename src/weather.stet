@@ -5,7 +5,8 @@ import ./hours
 pub const shower_start = hours.at(0, 15)
 pub const shower_end = hours.at(1)
 
-pub fn is_raining(tick: Size) -> Bool { shower_start <= tick < shower_end }
+// Like a goal, the shower has the ticks after its start, up to and including its end.
+pub fn is_raining(tick: Size) -> Bool { shower_start < tick <= shower_end }
 
 const clouding_time = 15 * hours.ticks_per_minute
 
@@ -48,10 +49,10 @@ test "the wind blows both ways within an hour and a half, and never jumps" (seed
 }
 
 test is_raining {
-  hours.at(0, 15) - 1 => false
-  hours.at(0, 15)     => true
-  hours.at(1) - 1     => true
-  hours.at(1)         => false
+  hours.at(0, 15)     => false
+  hours.at(0, 15) + 1 => true
+  hours.at(1)         => true
+  hours.at(1) + 1     => false
 }
 
 test "clouds gather before the shower, and clear after it" {
