@@ -73,6 +73,10 @@ test "the fire isn't called out for good while the last match is still burning" 
   expect now.hearth.flame_count() > 0
 }
 
+test "in the rain, the hint for a dead fire asks for a roof" {
+  expect next_step(night_at(hours.at(0, 30))).contains("roof")
+}
+
 test "only the poker and the match inspect what they touch" {
   fire = Night.new(1).hearth
   expect inspect(fire, poker_at(1)) is some(text) and text.starts_with("split log: burning")
