@@ -77,6 +77,32 @@ test "in the rain, the hint for a dead fire asks for a roof" {
   expect next_step(night_at(hours.at(0, 30))).contains("roof")
 }
 
+// Presses each key that the hint names, in its order and a second and a half apart.
+fn follow(edit now: Night, hint: Str) {
+  var held = Hand.new()
+  for step in hint.split('(').list()[1..] {
+    held.pick_up(match step[0] {
+      '1' => :wood(:twig)
+      '2' => :wood(:log)
+      '5' => :matches
+      else => panic("it can't follow {hint}")
+    })
+
+    now.act(held.use_tool() else panic("it isn't the poker"))
+    for _ in 0..15 { now.advance() }
+  }
+}
+
+test "following the hint lights a dead fire with one match, in any weather" {
+  var idle = night_at(hours.at(23))
+  while idle.tick < hours.at(1, 55) {
+    var tended = copy idle
+    follow(edit tended, next_step(idle))
+    expect tended.hearth.flame_count() > 0 and tended.matches == 2
+    idle.advance()
+  }
+}
+
 test "only the poker and the match inspect what they touch" {
   fire = Night.new(1).hearth
   expect inspect(fire, poker_at(1)) is some(text) and text.starts_with("split log: burning")
