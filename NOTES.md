@@ -26,7 +26,8 @@
   than half the heat and last five times as long. Large heaps burn faster.
 - A flame survives 30 degrees below the heat at which its wood catches.
 - Rain reaches whatever has no log or branch above it. It wets and cools wood, and halves the glow
-  of open coals.
+  of open coals. Wood that it reaches can go on burning, but never catches, so under clouds the hint
+  for a dead fire asks for a roof.
 - The woodpile has 16 bundles of twigs, 7 logs and 8 branches, and there are 3 matches. A match can
   only be struck on wood, and only once the last one has gone out.
 - The hint says that the fire is out for good only once the last match has burned out.

@@ -6,6 +6,7 @@ import ./hearth { Hearth }
 import ./hours
 import ./night { Night }
 import ./ring
+import ./weather
 import ./wood { Segment }
 
 // A banked heap of this size lasts from the end of the shower until dawn.
@@ -27,6 +28,12 @@ pub fn next_step(now: Night) -> Text {
     if now.matches == 0 { return "The fire is out for good." }
     if now.stock(:twig) == 0 {
       return "The fire is out. Try a match (5) on whatever is dry."
+    }
+
+    // Wood that the rain reaches never catches, and the shower may start before the match is
+    // struck.
+    if weather.cloud_cover(now.tick) > 0.0 {
+      return "The fire is out. Drop twigs (1), roof them (2 or 3), and then light them (5)."
     }
 
     return "The fire is out. Drop some twigs (1), and hold a match to them (5)."
