@@ -27,17 +27,31 @@ test "it says when the coals are smothered" {
   expect inspect(now.hearth, poker_at(0)) == "wet branch: steaming dry, 90 fuel"
 }
 
-test "a heap that's called lasting does last, and a smaller one isn't praised" {
-  heap = each(lasting_heap - 1, lasting_heap)
+// One heap under a wet branch. No coals burn in tick 1, so the heap is still whole.
+fn banked(heap: Size) -> Hearth {
   var bed = coals.Coals.new()
   bed.add(7, heap)
   var fire = Hearth.new(bed)
   expect fire.drop(:branch, 4)
   for _ in 0..7 { fire.tick(false, 1) }
+  fire
+}
+
+test "a heap that's called lasting does last, and a smaller one isn't praised" {
+  heap = each(lasting_heap - 1, lasting_heap)
+  var fire = banked(heap)
   expect banking_advice(fire).starts_with("That heap should last") == (heap == lasting_heap)
 
   for tick in Goal.ember.start + 1..=hours.dawn { fire.tick(false, tick) }
   expect fire.has_ember()
+}
+
+test "the heap that the hint asks for is still called lasting at bedtime" {
+  var fire = banked(lasting_heap)
+  for tick in Goal.ember.start + 1..hours.bedtime {
+    fire.tick(false, tick)
+    expect banking_advice(fire).starts_with("That heap should last")
+  }
 }
 
 test "a large heap isn't called lasting until it's covered" {
