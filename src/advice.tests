@@ -54,6 +54,17 @@ test "the heap that the hint asks for is still called lasting at bedtime" {
   }
 }
 
+type Heap = Int where 1 <= it <= 70
+type TicksToBed = Int where 1 <= it <= 600
+
+test "a covered heap is called lasting exactly if it does last" (heap: Heap, early: TicksToBed) {
+  now = hours.bedtime - early
+  var fire = banked(heap)
+  is_praised = banking_advice(fire).starts_with("That heap should last")
+  for tick in now + 1..=hours.dawn { fire.tick(false, tick) }
+  expect is_praised == fire.has_ember()
+}
+
 test "a large heap isn't called lasting until it's covered" {
   var bed = coals.Coals.new()
   bed.add(7, 2 * lasting_heap)
