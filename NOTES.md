@@ -31,6 +31,8 @@
 - The woodpile has 16 bundles of twigs, 7 logs and 8 branches, and there are 3 matches. A match can
   only be struck on wood, and only once the last one has gone out.
 - The hint says that the fire is out for good only once the last match has burned out.
+- The hint asks for a heap of 60 coals, and is content with any banked heap that would last until
+  dawn.
 - The poker moves one piece by one column, and can't push it into other wood or the stones.
 - A camper coughs for two seconds in smoke, and then takes the nearest free seat that has less than
   two thirds as much. Sleepers don't notice new smoke.

@@ -9,7 +9,7 @@ import ./ring
 import ./weather
 import ./wood { Segment }
 
-// A banked heap of this size lasts from the end of the shower until dawn.
+// A banked heap of this size lasts from the end of the shower until dawn, with a little to spare.
 const lasting_heap = 60
 
 // The most useful thing to tell the player just now.
@@ -40,7 +40,7 @@ pub fn next_step(now: Night) -> Text {
   }
 
   goal = goals.current(now.tick)
-  if goal == :ember { return banking_advice(fire) }
+  if goal == :ember { return banking_advice(fire, now.tick) }
   if now.progress.is_met(goal) {
     next = goals.current(goal.end + 1)
     return "Next, at {hours.clock_text(next.start)}: {next.title}. Don't let the fire go out."
@@ -61,9 +61,9 @@ table going_well(goal: Goal) -> Str {
   :ember        => "That heap should last, if what covers it doesn't burn. Bed is at 2:00 am."
 }
 
-fn banking_advice(fire: Hearth) -> Text {
+fn banking_advice(fire: Hearth, tick: Size) -> Text {
   for column in 0..ring.columns {
-    is_large = fire.coals.heaps[column] >= lasting_heap
+    is_large = coals.lasts_if_banked(fire.coals.heaps[column], tick, hours.dawn)
     if is_large and coals.is_banked(fire.air, column) { return going_well(:ember) }
   }
 

@@ -38,19 +38,19 @@ fn banked(heap: Size) -> Hearth {
 }
 
 test "a heap that's called lasting does last, and a smaller one isn't praised" {
-  heap = each(lasting_heap - 1, lasting_heap)
+  (heap, lasts) = each((52, false), (53, true), (lasting_heap, true))
   var fire = banked(heap)
-  expect banking_advice(fire).starts_with("That heap should last") == (heap == lasting_heap)
+  expect banking_advice(fire, Goal.ember.start).starts_with("That heap should last") == lasts
 
   for tick in Goal.ember.start + 1..=hours.dawn { fire.tick(false, tick) }
-  expect fire.has_ember()
+  expect fire.has_ember() == lasts
 }
 
 test "the heap that the hint asks for is still called lasting at bedtime" {
   var fire = banked(lasting_heap)
   for tick in Goal.ember.start + 1..hours.bedtime {
     fire.tick(false, tick)
-    expect banking_advice(fire).starts_with("That heap should last")
+    expect banking_advice(fire, tick).starts_with("That heap should last")
   }
 }
 
@@ -60,7 +60,7 @@ type TicksToBed = Int where 1 <= it <= 600
 test "a covered heap is called lasting exactly if it does last" (heap: Heap, early: TicksToBed) {
   now = hours.bedtime - early
   var fire = banked(heap)
-  is_praised = banking_advice(fire).starts_with("That heap should last")
+  is_praised = banking_advice(fire, now).starts_with("That heap should last")
   for tick in now + 1..=hours.dawn { fire.tick(false, tick) }
   expect is_praised == fire.has_ember()
 }
@@ -68,7 +68,7 @@ test "a covered heap is called lasting exactly if it does last" (heap: Heap, ear
 test "a large heap isn't called lasting until it's covered" {
   var bed = coals.Coals.new()
   bed.add(7, 2 * lasting_heap)
-  expect banking_advice(Hearth.new(bed)).starts_with("Before bed")
+  expect banking_advice(Hearth.new(bed), Goal.ember.start).starts_with("Before bed")
 }
 
 test "a dead fire is out for good only once the last match has gone" {

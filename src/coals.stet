@@ -58,8 +58,16 @@ pub fn Coals.burn(edit self, air: Air, tick: Size) {
 
   for column in 0..ring.columns {
     period = if is_banked(air, column) { banked_ticks_per_unit } else { open_ticks_per_unit }
-    if @heaps[column] > 0 and tick % period == 0 {
-      @heaps[column] -= 1 + @heaps[column] / units_per_extra_bite
-    }
+    if tick % period == 0 { @heaps[column] = bitten(@heaps[column]) }
   }
+}
+
+// What's left of a heap each time that it burns.
+fn bitten(heap: Size) -> Size { max(heap - 1 - heap / units_per_extra_bite, 0) }
+
+// Whether a heap that stays banked after the tick `from` still glows at the tick `to`.
+pub fn lasts_if_banked(heap: Size, from: Size, to: Size) -> Bool {
+  var left = heap
+  for _ in from / banked_ticks_per_unit..to / banked_ticks_per_unit { left = bitten(left) }
+  left > 0
 }
