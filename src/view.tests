@@ -223,3 +223,17 @@ test "without color, the wood, the coals and the poker are drawn in letters" {
   expect player.screen().contains("OOOOOOOOOO") and player.screen().contains("xxxxxx[]xxxxxx")
   expect player.screen().contains("__________oooooooooo__________")
 }
+
+test "without color, the hand is empty once the branches have run out" {
+  var player = Player { game: App.new(1, false), session: ui.Session.new((80, 24)) }
+  for _ in 0..hours.at(23) { player.game.beat() }
+  player.press(" 3")
+  for index in 0..8 {
+    arrow = if index % 2 == 0 { left } else { right }
+    player.press("{arrow.repeat(8)} ")
+    player.wait(7)
+  }
+
+  expect player.screen().contains("wet branch ×0")
+  expect player.screen().count("WWWWWWWWWWWWWW") == 8
+}
