@@ -177,8 +177,9 @@ pub fn label_fire(edit canvas: Picture, fire: Hearth) {
   }
 }
 
-pub fn label_hand(edit canvas: Picture, held: Hand) {
+pub fn label_hand(edit canvas: Picture, held: Hand, has_stock: Bool) {
   if held.tool is :wood(kind) {
+    if not has_stock { return }
     canvas.write(x_of(held.start_of(kind)), 2 * (ring.rows - 1), letters(kind).repeat(kind.length))
   } else {
     canvas.write(x_of(held.column), 2 * held.row, "[]")

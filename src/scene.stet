@@ -38,7 +38,7 @@ pub fn draw(edit frame: Frame, now: Night, held: Hand, has_color: Bool) {
   if weather.is_raining(now.tick) { weather_art.draw_rain(edit canvas, now.tick) }
   if not now.is_asleep() {
     fire_art.draw_hand(edit canvas, held, now.hearth, has_stock(now, held))
-    if not has_color { fire_art.label_hand(edit canvas, held) }
+    if not has_color { fire_art.label_hand(edit canvas, held, has_stock(now, held)) }
     if advice.inspect(now.hearth, held) is some(text) {
       canvas.write(-(text.size / (2 * zoom)), 23, text)
     }
