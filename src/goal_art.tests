@@ -1,0 +1,16 @@
+// How many of the ghost's pixels show in a picture that ends just below `top`.
+fn ghost_pixels(top: Size, tick: Size) -> Int {
+  var canvas = Picture.new(80, top + 6, -6), shown = 0
+  draw_ghost(edit canvas, 1.0, tick)
+  for x in canvas.left..canvas.right {
+    for y in canvas.bottom..canvas.top {
+      if canvas.get(x, y) != rgb(0) { shown += 1 }
+    }
+  }
+
+  shown
+}
+
+test "the whole ghost shows on a terminal of 20 rows" {
+  expect ghost_pixels(26, 0) == ghost.count("#")
+}
