@@ -1,3 +1,5 @@
+import ./scene
+
 // How many of the ghost's pixels show in a picture that ends just below `top`.
 fn ghost_pixels(top: Size, tick: Size) -> Int {
   var canvas = Picture.new(80, top + 6, -6), shown = 0
@@ -13,4 +15,9 @@ fn ghost_pixels(top: Size, tick: Size) -> Int {
 
 test "the whole ghost shows on a terminal of 20 rows" {
   expect ghost_pixels(26, 0) == ghost.count("#")
+}
+
+test "the whole ghost shows at any height of terminal, however it bobs" {
+  rows = each(scene.min_rows..=24)
+  for tick in 0..40 { expect ghost_pixels(2 * rows - 6, tick) == ghost.count("#") }
 }
