@@ -72,11 +72,12 @@ const ghost = """
   #.#.#.#
   """
 
-// The ghost grows clearer as the story goes on.
+// The ghost grows clearer as the story goes on. It floats lower in a short picture.
 fn draw_ghost(edit canvas: Picture, share: F64, tick: Size) {
   x = (9.0 * (F64(tick) / 23.0).sin()).round().to_int_clamped(-9, 9)
   bob = (1.4 * (F64(tick) / 6.0).sin()).round().to_int_clamped(-1, 1)
-  stencil(edit canvas, ghost, x - 3, 25 + bob, rgb(0xd0f0ff), 0.8 * share)
+  bottom = min(25, canvas.top - ghost.lines().size - 1)
+  stencil(edit canvas, ghost, x - 3, bottom + bob, rgb(0xd0f0ff), 0.8 * share)
 }
 
 // Paints each # of the shape.
