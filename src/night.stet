@@ -115,6 +115,20 @@ spec fn has_handled(before: [Piece], after: [Piece], action: Action) -> Bool {
   }
 }
 
+// How many coals this column has after an action. Only a rake moves any: one whole heap, by one
+// column.
+spec fn heap_after(before: Coals, action: Action, column: Int) -> Int {
+  heap = before.heaps.get(column) else 0
+  :rake(from, side) = action else return heap
+  if column == from {
+    0
+  } else if column == from + side.step {
+    heap + before.heaps[from]
+  } else {
+    heap
+  }
+}
+
 // Fails with a Refusal if it can't be done.
 pub fn Night.act(edit self, action: Action) {
   // The player only moves fuel around. None is lost, even when an action is refused.
@@ -125,6 +139,13 @@ pub fn Night.act(edit self, action: Action) {
   claim if fails { identical(self, old self) }
   claim if succeeds {
     has_handled((old @hearth).stack.pieces, @hearth.stack.pieces, action)
+      and (every column, heap in @hearth.coals.heaps {
+        heap == heap_after((old @hearth).coals, action, column)
+      })
+      and every kind: Kind {
+        taken = if action is :drop(dropped, _) and dropped == kind { 1 } else { 0 }
+        @woodpile[Int(kind)] == (old @woodpile)[Int(kind)] - taken
+      }
   }
 
   claim identical(self, Night {
@@ -191,6 +212,9 @@ pub fn Night.advance(edit self) {
   } else {
     identical(self, old self)
   }
+
+  // Only the player takes from the stores, and nothing refills them.
+  claim @woodpile == old @woodpile and @matches == old @matches
 
   // It rains on the fire in just those ticks that count toward the shower.
   claim before Hearth.tick(_, is_raining, tick) {
