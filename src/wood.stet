@@ -40,7 +40,14 @@ pub fn Segment.new(kind: Kind) -> Segment {
 }
 
 // Whether so much has burned that it can't hold together.
-pub fn Segment.is_burned_through(self) -> Bool { @fuel <= @kind.coal_fuel }
+pub fn Segment.is_burned_through(self) -> Bool {
+  // The claims about falling rely on this. Wood holds while it has a third of its fuel, whatever
+  // else has happened to it, and has given way by the time that it's down to a quarter.
+  claim if 3 * @fuel >= @kind.fuel { not result }
+  claim if 4 * @fuel <= @kind.fuel { result }
+
+  @fuel <= @kind.coal_fuel
+}
 
 pub fn Segment.is_steaming(self) -> Bool { @water > 0 and @heat >= boiling_point }
 
