@@ -28,16 +28,17 @@ Twigs light at once and let air through, so start by laying a log on twigs. Wet 
 ## What's proved
 The rules for wood are proved of the night's own hearth, for every tick and every action.
 
-- **Catching.** Wood catches exactly when it's dry, hot enough and touching open air, and no flame lasts through a tick without air. It only loses water at boiling point. A gap counts as open exactly when a path leads from it to the sky or the side of the ring. Each kind's catching point, how hot the wood gets and how fast it dries are only tested.
+- **Catching.** Wood catches exactly when it's dry, hot enough and touching open air, and no wood stays in flames through a tick without air. It only loses water at boiling point. A gap counts as open exactly when a path leads from it to the sky or the side of the ring. Each kind's catching point, how hot the wood gets and how fast it dries are only tested.
 - **Fuel.** It's counted in whole units, and the camp's total never rises during a night. Nothing that the player does changes that total, and nor does falling or crumbling. Wood only loses fuel to its own flame, a unit at a time, and in a tick a heap of coals gains just what crumbles above it, and loses no more than a unit and a fiftieth of itself. That fuel does burn away, and how fast, is only tested.
 - **Falling.** In each tick, the segments that have burned through become coals, and the rest of their piece is left in place, as one piece on each side of the break. Then each piece with nothing left beneath it drops a row, even if its prop gave way in that same tick, and no other piece moves. A segment isn't burned through while it has a third of its fuel, and is once it has a quarter. The exact point between those is only tested.
 - **Room.** Wood never overlaps other wood, or leaves the ring.
 - **The player.** A drop adds one fresh piece in the top row, a push slides just the piece that the poker touches by one column, and no action changes any other wood. A rake moves one whole heap by one column, and no other action moves any coals. The woodpile only loses the piece that you drop, and the matchbox the match that you strike, and neither is refilled during a night. An action is refused exactly when you're asleep, or it lacks the stock, the room or something to act on, or a match is struck while another burns. A refusal changes nothing in the camp. Which reason a refusal gives is only tested.
 - **Campers.** No two take the same seat. A camper only gives up a smoky seat, and for one that has had less smoke lately. One who has coughed for long enough does get up, if a seat that nobody takes has less than two thirds of the smoke, takes the nearest such seat, and then gets a step nearer to it in each tick. Measuring the smoke at each seat is only tested.
 - **Goals.** A goal that's met stays met until you start a new night. Any other comes nearer exactly in those ticks of its own hours in which the camp has what it takes: heat at the kettle, open coals and at most four flames, at least three flames with everyone seated and nobody coughing, a flame, or a flame or coals at dawn. The heat at the kettle, the glow of the open coals, the kettle's pace, and each goal's hours and length are only tested.
+- **Time.** Each beat of the game's timer moves the night on, until dawn. No beat runs past the end of a goal, and hurrying stops there. The fire is told that it's raining in just the ticks that count toward the shower.
 
 ## What's only tested
-Besides what's named above: how heat spreads, what rain does, banking, the smoke, the weather, the hints, the keys, the game's speed and the drawing. Under drawn moves, every tick's collapse and every flame's air are also compared with a plain model. A scripted player meets all five goals under many winds, and an idle one meets none.
+Besides what's named above: how heat spreads, what rain does, banking, the smoke, the wind and the clouds, the hints, the keys, the game's speed and the drawing. Under drawn moves, every tick's collapse and every flame's air are also compared with a plain model. A scripted player meets all five goals under many winds, and an idle one meets none. The hint for a dead fire is followed at every tick from 11:00 pm until just before bed, and has to light it.
 
 ## What's checked as it runs
 Indexes and arithmetic that the compiler couldn't prove safe. The proofs are about calls that return, so they don't rule out a crash or a hang.

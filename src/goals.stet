@@ -26,7 +26,8 @@ pub data Conditions {
   has_ember: Bool = false,
 }
 
-// It takes this much heat just to keep the kettle from cooling.
+// The kettle gains a point for each whole `heat_per_point` above this heat, and loses one for each
+// below it.
 const kettle_loss = 200
 const heat_per_point = 100
 
