@@ -1,16 +1,11 @@
 # Notes
 
 ## Open questions
-- The spec says that a *piece* must dry before it flames, and that wood catches *where* it is dry
-  enough. Here a piece is a row of segments that dry and catch one by one, so one end of a branch
-  can flame while the other is still soaked. Should the whole piece have to dry first? The fire
-  would then need retuning, since the careful player would miss the shower.
-- The spec names only the first and the last goal, and doesn't say what a missed goal costs. Here
-  there are three more between them, and a miss doesn't end the night.
-- The spec has no rain. Here wood that the rain reaches never catches, even in a blaze, since each
-  drop brings it back to boiling point. Should a strong fire be able to light it?
-- Should matches alone be able to light a log? One can't, but three in a row light one segment,
-  which burns for a few seconds and goes out.
+- The ticket puts the hint for waking coals under "Dusk", and says that Friday plays exactly as
+  before. Here it shows on Saturday and Sunday, whenever the open goal needs flames, and Friday keeps
+  its old hints for coals. Should Friday have it too?
+- The ticket doesn't say how light a wind counts as still air. Here it's only no wind at all, as at
+  dusk, so a gale that turns goes straight from one side to the other. Should there be a lull?
 
 ## Rules that must always hold
 1. Wood catches only where it is dry enough, hot enough and connected to open air.
@@ -18,9 +13,14 @@
 3. A piece with nothing left beneath it always falls.
 4. Wood never passes through other wood, or leaves the ring.
 5. Two campers never take the same seat, and nobody moves to one that has had more smoke lately.
-6. A goal that's met stays met, and a careful player can meet them all in one night.
+6. A goal that's met stays met, and a finished night's results never change.
+7. Over a trip, the camp gains fuel or matches only by its two errands, each once and by exactly its
+   load. A day changes nothing in the ring.
+8. Rules 1 to 3 hold on every night, gale or not.
+9. A careful player can meet all fifteen goals, and an idle one meets none.
 
 ## Other rules
+- Wood dries and catches by segment, so one end of a branch can flame while the other is soaked.
 - Pieces lie flat and never tip, so one segment with wood under it holds up a whole piece.
 - A loose piece falls one row in each tenth of a second, and what rested on it follows.
 - A segment that burns through trickles down to the coals, even past other wood. What's left on
@@ -33,10 +33,17 @@
 - Rain reaches whatever has no log or branch above it. It wets and cools wood, and halves the glow
   of open coals. Wood that it reaches can go on burning, but never catches, so under clouds the hint
   for a dead fire asks for a roof.
-- The woodpile has 16 bundles of twigs, 7 logs and 8 branches, and there are 3 matches. A match can
+- In the gale, shelter is judged once in each tick, after wood has fallen and before any catches or
+  goes out. An exposed flame still takes one unit of fuel at a time, but twice as often.
+- One match can't light a log, but three in a row light one segment for a few seconds.
+- A trip starts with 16 bundles of twigs, 7 logs, 8 branches and 3 matches. A match can
   only be struck on wood, and only once the last one has gone out. It needs no air, and stays where
   it was struck, even if that wood falls or is pushed away.
 - The hint says that the fire is out for good only once the last match has burned out.
+- Where a hint would name wood that has run out, it names another kind that would do, or says that
+  there's none.
+- Coals are too few to light twigs if they wouldn't once uncovered, either where they lie or raked
+  into one heap.
 - The hint asks for a heap of 60 coals, and is content with any banked heap that would last until
   dawn.
 - The poker moves one piece by one column, and can't push it into other wood or the stones.
@@ -44,9 +51,10 @@
   two thirds as much. They go by about the last second's smoke, so the new seat may be the worse one
   just then. Sleepers don't notice new smoke.
 - The kettle cools if it hasn't boiled yet. Progress on the other goals is kept when it's interrupted.
-- A flame at dawn counts as an ember.
+- A flame at dawn counts as an ember. A missed goal ends neither the night nor the trip.
 - From 2:00 am the player can do nothing to the fire, and time runs ten times as fast. Hurrying runs
   it four times as fast, and stops when the next goal begins.
-- Time stands still in the help, in a pause and while the terminal is too small.
-- `n` starts a new night from a pause or at dawn. Nights differ only in their wind and smoke, and
+- Time stands still in the help, in a pause, at dawn and while the terminal is too small.
+- Each dusk begins in still, clear air, with twigs in the hand. Each dawn begins with no errand picked.
+- `n` starts a new trip from a pause or at any dawn. Trips differ only in their wind and smoke, and
   nothing is saved.
