@@ -32,18 +32,19 @@ pub fn next_step(now: Night) -> Text {
 
     // Wood that the rain reaches never catches, and the shower may start before the match is
     // struck.
-    if weather.cloud_cover(now.tick) > 0.0 {
+    if weather.cloud_cover(now.day, now.tick) > 0.0 {
       return "The fire is out. Drop twigs (1), roof them (2 or 3), and then light them (5)."
     }
 
     return "The fire is out. Drop some twigs (1), and hold a match to them (5)."
   }
 
-  goal = goals.current(now.tick)
+  goal = now.goal()
   if goal == :ember { return banking_advice(fire, now.tick) }
   if now.progress.is_met(goal) {
-    next = goals.current(goal.end + 1)
-    return "Next, at {hours.clock_text(next.start)}: {next.title}. Don't let the fire go out."
+    next = goals.current(now.day, goal.end(now.day) + 1)
+    start = hours.clock_text(next.start(now.day))
+    return "Next, at {start}: {next.title}. Don't let the fire go out."
   }
 
   if fire.flame_count() == 0 and fire.open_glow() == 0 {

@@ -40,15 +40,16 @@ fn banked(heap: Size) -> Hearth {
 test "a heap that's called lasting does last, and a smaller one isn't praised" {
   (heap, lasts) = each((52, false), (53, true), (lasting_heap, true))
   var fire = banked(heap)
-  expect banking_advice(fire, Goal.ember.start).starts_with("That heap should last") == lasts
+  expect banking_advice(fire, Goal.ember.start(:friday)).starts_with("That heap should last")
+    == lasts
 
-  for tick in Goal.ember.start + 1..=hours.dawn { fire.tick(false, tick) }
+  for tick in Goal.ember.start(:friday) + 1..=hours.dawn { fire.tick(false, tick) }
   expect fire.has_ember() == lasts
 }
 
 test "the heap that the hint asks for is still called lasting at bedtime" {
   var fire = banked(lasting_heap)
-  for tick in Goal.ember.start + 1..hours.bedtime {
+  for tick in Goal.ember.start(:friday) + 1..hours.bedtime {
     fire.tick(false, tick)
     expect banking_advice(fire, tick).starts_with("That heap should last")
   }
@@ -68,7 +69,7 @@ test "a covered heap is called lasting exactly if it does last" (heap: Heap, ear
 test "a large heap isn't called lasting until it's covered" {
   var bed = coals.Coals.new()
   bed.add(7, 2 * lasting_heap)
-  expect banking_advice(Hearth.new(bed), Goal.ember.start).starts_with("Before bed")
+  expect banking_advice(Hearth.new(bed), Goal.ember.start(:friday)).starts_with("Before bed")
 }
 
 test "a dead fire is out for good only once the last match has gone" {

@@ -79,9 +79,9 @@ pub fn App.push(edit self, side: Side) {
 pub fn App.beat(edit self) {
   // Time moves on until dawn, but never past the end of a goal, where hurrying stops.
   claim @night.tick > (old @night).tick or @night.tick >= hours.dawn
-  claim every goal: Goal { not ((old @night).tick < goal.end < @night.tick) }
+  claim every goal: Goal { not ((old @night).tick < goal.end(@night.day) < @night.tick) }
   claim every goal: Goal {
-    if (old @night).tick < goal.end == @night.tick { not @is_hurrying }
+    if (old @night).tick < goal.end(@night.day) == @night.tick { not @is_hurrying }
   }
 
   if edit @notice is some(shown) {
@@ -89,8 +89,8 @@ pub fn App.beat(edit self) {
   }
 
   speed = if @night.is_asleep() { sleep_speed } else if @is_hurrying { hurry_speed } else { 1 }
-  goal = goals.current(@night.tick + 1)
-  for _ in 0..min(speed, goal.end - @night.tick) { @advance(goal) }
+  goal = goals.current(@night.day, @night.tick + 1)
+  for _ in 0..min(speed, goal.end(@night.day) - @night.tick) { @advance(goal) }
   if @night.is_over() { @screen = :sunrise }
 }
 
@@ -99,10 +99,10 @@ pub fn App.beat(edit self) {
 fn App.advance(edit self, goal: Goal) {
   was_met = @night.progress.is_met(goal)
   @night.advance()
-  if @night.tick == goal.end { @is_hurrying = false }
+  if @night.tick == goal.end(@night.day) { @is_hurrying = false }
   if @night.progress.is_met(goal) {
     if not was_met { @announce(success(goal)) }
-  } else if @night.tick == goal.end {
+  } else if @night.tick == goal.end(@night.day) {
     @announce(failure(goal))
   }
 }

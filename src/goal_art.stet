@@ -7,7 +7,7 @@ import ./ring
 import ./scenery { Light }
 
 pub fn draw(edit canvas: Picture, now: Night, light: Light) {
-  goal = goals.current(now.tick)
+  goal = now.goal()
   share = now.progress.share(goal)
   match goal {
     :kettle => draw_kettle(edit canvas, share, light, now.tick)
@@ -99,7 +99,7 @@ fn stencil(
 test "the kettle hangs over the fire only while it's the goal" {
   var now = Night.new(1)
   light = Light { daylight: 0.0, firelight: 1.0 }
-  for tick in [0, goals.Goal.kettle.end + 1] {
+  for tick in [0, goals.Goal.kettle.end(:friday) + 1] {
     while now.tick < tick { now.advance() }
     var canvas = Picture.new(80, 40, -6)
     draw(edit canvas, now, light)

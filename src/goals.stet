@@ -1,20 +1,49 @@
 // The night's five goals. Each has its own hours, and is met by earning enough points in them.
-import ./hours { at }
+import ./hours { Day, at }
 import ./weather
 
 const minutes = hours.ticks_per_minute
 
-// A goal is open for the ticks after `start`, up to and including `end`.
-pub table Goal | title: Str                  | start: Int           | end: Int             | needed: Int {
-  kettle       | "Boil the kettle"           | 0                    | at(21, 30)           | 3000
-  marshmallows | "Toast marshmallows"        | at(21, 30)           | at(23)               | 30 * minutes
-  story        | "Tell a ghost story"        | at(23)               | weather.shower_start | 30 * minutes
-  shower       | "Outlast the shower"        | weather.shower_start | weather.shower_end   | 35 * minutes
-  ember        | "Keep one ember until dawn" | weather.shower_end   | hours.dawn           | 1
+pub table Goal | title: Str                  | needed: Int {
+  kettle       | "Boil the kettle"           | 3000
+  marshmallows | "Toast marshmallows"        | 30 * minutes
+  story        | "Tell a ghost story"        | 30 * minutes
+  shower       | "Outlast the shower"        | 35 * minutes
+  ember        | "Keep one ember until dawn" | 1
 }
 
+// A goal is open for the ticks after its start, up to and including its end.
+table span(goal: Goal, day: Day) -> (Size, Size) {
+  :kettle       | _         => (0, at(21, 30))
+  :marshmallows | :friday   => (at(21, 30), at(23))
+  :marshmallows | :saturday => (at(22, 15), at(23, 45))
+  :marshmallows | :sunday   => (at(22, 45), at(0, 15))
+  :story        | :friday   => (at(23), at(0, 15))
+  :story        | :saturday => (at(23, 45), at(1))
+  :story        | :sunday   => (at(21, 30), at(22, 45))
+  :shower       | _         => (weather.shower_start(day), weather.shower_end(day))
+  :ember        | _         => (at(1), hours.dawn)
+}
+
+pub fn Goal.start(self, day: Day) -> Size { span(self, day).0 }
+
+pub fn Goal.end(self, day: Day) -> Size { span(self, day).1 }
+
+// That night's goals, in the order that they come.
+pub fn timetable(day: Day) -> List<Goal> { Goal.all.sorted_by(goal => goal.start(day)) }
+
 // The goal whose turn it is. This is the first one at dusk, and the last one at dawn.
-pub fn current(tick: Size) -> Goal { Goal.all.first_where(goal => tick <= goal.end) else :ember }
+pub fn current(day: Day, tick: Size) -> Goal {
+  // No timetable has a gap or an overlap.
+  claim if 0 < tick <= hours.dawn {
+    every goal: Goal {
+      (goal == result) == (goal.start(day) < tick <= goal.end(day))
+    }
+  }
+
+  if tick == 0 { return :kettle }
+  Goal.all.first_where(goal => goal.start(day) < tick <= goal.end(day)) else :ember
+}
 
 // The state of the camp in one tick. `kettle_heat` is the heat that reaches the kettle, `flames`
 // counts the burning segments, and `open_glow` is the heat of the coals that aren't banked.
@@ -92,15 +121,15 @@ pub fn Progress.met_count(self) -> Int { Goal.all.count(goal => @is_met(goal)) }
 // How near the goal is, from 0 to 1.
 pub fn Progress.share(self, goal: Goal) -> F64 { F64(@points[Int(goal)]) / F64(goal.needed) }
 
-pub fn Progress.tick(edit self, now: Conditions, tick: Size) {
+pub fn Progress.tick(edit self, now: Conditions, day: Day, tick: Size) {
   // A goal that's met stays met, and none is met outside its own hours.
   claim keeps_met_goals(old self, self)
   claim every goal: Goal {
-    if @is_met(goal) and not (old self).is_met(goal) { goal.start < tick <= goal.end }
+    if @is_met(goal) and not (old self).is_met(goal) { goal.start(day) < tick <= goal.end(day) }
   }
 
-  goal = current(tick)
-  if @is_met(goal) or tick <= goal.start or tick > goal.end { return }
+  goal = current(day, tick)
+  if @is_met(goal) or tick <= goal.start(day) or tick > goal.end(day) { return }
   edit points = @points[Int(goal)]
   points = (points + goal.points_for(now, tick)).clamp(0, goal.needed)
 }

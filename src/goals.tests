@@ -1,29 +1,42 @@
-fn Progress.hold(edit self, now: Conditions, from: Size, to: Size) {
-  for tick in from + 1..=to { @tick(now, tick) }
+fn Progress.hold(edit self, now: Conditions, from: Size, to: Size, day: Day = :friday) {
+  for tick in from + 1..=to { @tick(now, day, tick) }
 }
 
 test current {
-  0              => :kettle
-  at(21, 30)     => :kettle
-  at(21, 30) + 1 => :marshmallows
-  at(0, 30)      => :shower
-  hours.dawn     => :ember
+  :friday, 0                => :kettle
+  :friday, at(21, 30)       => :kettle
+  :friday, at(21, 30) + 1   => :marshmallows
+  :friday, at(0, 30)        => :shower
+  :friday, hours.dawn       => :ember
+  :saturday, at(21, 30) + 1 => :shower
+  :saturday, at(0, 30)      => :story
+  :sunday, at(21, 30) + 1   => :story
 }
 
-test "the goals follow each other from dusk to dawn, at the times in the README" {
-  expect Goal.all.map(goal => hours.clock_text(goal.end)).join(", ")
-    == "9:30 pm, 11:00 pm, 12:15 am, 1:00 am, 6:00 am"
-  expect Goal.kettle.start == 0
-  for index in 1..Goal.all.size { expect Goal.all[index].start == Goal.all[index - 1].end }
+fn deadlines(day: Day) -> Text {
+  timetable(day).map(goal => "{goal.name} {hours.clock_text(goal.end(day))}").join(", ")
+}
+
+test deadlines {
+  :friday   => "kettle 9:30 pm, marshmallows 11:00 pm, story 12:15 am, shower 1:00 am, ember 6:00 am"
+  :saturday => "kettle 9:30 pm, shower 10:15 pm, marshmallows 11:45 pm, story 1:00 am, ember 6:00 am"
+  :sunday   => "kettle 9:30 pm, story 10:45 pm, marshmallows 12:15 am, shower 1:00 am, ember 6:00 am"
+}
+
+test "each night's goals follow each other from dusk to dawn" {
+  day = each(Day.all)
+  order = timetable(day)
+  expect order[0].start(day) == 0
+  for index in 1..order.size { expect order[index].start(day) == order[index - 1].end(day) }
 }
 
 test "marshmallows and the story each take half an hour" {
-  goal = each(Goal.marshmallows, Goal.story)
+  (goal, day) = (each(Goal.marshmallows, Goal.story), each(Day.all))
   now = Conditions { flames: 3, open_glow: 1200 }
   var progress = Progress.new()
-  progress.hold(now, goal.start, goal.start + 299)
+  progress.hold(now, goal.start(day), goal.start(day) + 299, day)
   expect not progress.is_met(goal)
-  progress.tick(now, goal.start + 300)
+  progress.tick(now, day, goal.start(day) + 300)
   expect progress.is_met(goal)
 }
 
@@ -61,7 +74,7 @@ test "the shower takes a flame for 35 of its minutes, and coals won't do" {
   expect progress.share(:shower) == 0.0 and Goal.shower.obstacle(coals_only) == :no_flame
   progress.hold(one_flame, at(0, 25), at(1) - 1)
   expect not progress.is_met(:shower)
-  progress.tick(one_flame, at(1))
+  progress.tick(one_flame, :friday, at(1))
   expect progress.is_met(:shower)
 }
 
@@ -71,6 +84,6 @@ test "an ember counts only if it's still there at dawn" {
   expect not progress.is_met(:ember)
 
   has_ember = each(false, true)
-  progress.tick(Conditions { has_ember }, hours.dawn)
+  progress.tick(Conditions { has_ember }, :friday, hours.dawn)
   expect progress.is_met(:ember) == has_ember
 }

@@ -1,5 +1,12 @@
-// The night's timetable, in ticks since dusk. A second of play is ten ticks, and a minute by the
-// camp's clock.
+// The trip's three nights, and the time in each, in ticks since dusk. A second of play is ten
+// ticks, and a minute by the camp's clock.
+
+// A night is named for the day on which it begins.
+pub table Day | title: Str {
+  friday      | "Friday"
+  saturday    | "Saturday"
+  sunday      | "Sunday"
+}
 
 pub const tick_length = 100ms
 pub const ticks_per_minute = 10

@@ -4,7 +4,7 @@ import ./campers { Party }
 import ./coals { Coals }
 import ./goals { Conditions, Goal, Progress }
 import ./hearth { Hearth }
-import ./hours
+import ./hours { Day }
 import ./ring { Column, Row, Side }
 import ./smoke { Smoke }
 import ./stack { Piece }
@@ -37,6 +37,7 @@ pub table Refusal  | message: Str {
 }
 
 pub type Night {
+  pub readonly day: Day = :friday,
   pub readonly tick: Size = 0,
   pub readonly hearth: Hearth,
   pub readonly woodpile: Woodpile = full_woodpile,
@@ -51,6 +52,7 @@ pub type Night {
   claim every method { @fuel() <= (old self).fuel() }
   // A goal that's met stays met.
   claim every method { goals.keeps_met_goals(old @progress, @progress) }
+  claim every method { @day == old @day }
 
 // All the fuel in the camp: in the woodpile, in the stack and in the coals.
 pub spec fn Night.fuel(self) -> Int {
@@ -88,6 +90,8 @@ fn small_fire() -> Hearth {
 }
 
 pub fn Night.stock(self, kind: Kind) -> Size { @woodpile[Int(kind)] }
+
+pub fn Night.goal(self) -> Goal { goals.current(@day, @tick) }
 
 pub fn Night.is_asleep(self) -> Bool { @tick >= hours.bedtime }
 
@@ -218,13 +222,14 @@ pub fn Night.advance(edit self) {
 
   // It rains on the fire in just those ticks that count toward the shower.
   claim before Hearth.tick(_, is_raining, tick) {
-    is_raining == (Goal.shower.start < tick <= Goal.shower.end) and tick == old @tick + 1
+    is_raining == (Goal.shower.start(old @day) < tick <= Goal.shower.end(old @day))
+      and tick == old @tick + 1
   }
 
   // A goal comes nearer exactly when it's open and the camp has what it takes.
   claim if old @tick < hours.dawn {
     every goal: Goal {
-      is_open = goal.start < @tick <= goal.end and not (old @progress).is_met(goal)
+      is_open = goal.start(@day) < @tick <= goal.end(@day) and not (old @progress).is_met(goal)
       (@progress.earned(goal) > (old @progress).earned(goal)) == (is_open and @serves(goal))
     }
   }
@@ -236,7 +241,7 @@ pub fn Night.advance(edit self) {
 
   if @is_over() { return }
   @tick += 1
-  @hearth.tick(weather.is_raining(@tick), @tick)
+  @hearth.tick(weather.is_raining(@day, @tick), @tick)
   @wind.tick(edit @rng)
   @smoke.tick(@hearth, @wind.speed, edit @rng)
 
@@ -247,7 +252,7 @@ pub fn Night.advance(edit self) {
   }
 
   @party.tick(haze)
-  @progress.tick(@conditions(), @tick)
+  @progress.tick(@conditions(), @day, @tick)
 }
 
 // The kettle hangs over the three middle columns.

@@ -77,7 +77,8 @@ test "bedtime is at 2:00 am sharp" {
 }
 
 test "the shower soaks wood that lies in the open, but not the wood under it" {
-  var night = Night { ..Night.new(1), tick: weather.shower_start - 20 }
+  day = each(Day.all)
+  var night = Night { ..Night.new(1), day, tick: weather.shower_start(day) - 20 }
   for _ in 0..2 {
     night.act(:drop(:twig, 0))
     night.wait_until(night.tick + 3)
@@ -85,17 +86,18 @@ test "the shower soaks wood that lies in the open, but not the wood under it" {
     night.wait_until(night.tick + 3)
   }
 
-  night.wait_until(weather.shower_end)
+  night.wait_until(weather.shower_end(day))
   expect night.hearth.stack.segment_at(0, 3)?.water == 900
   expect night.hearth.stack.segment_at(0, 1)?.water == 100
 }
 
 test "a flame counts toward the shower in its first and last ticks of rain, and not beside them" {
-  (edge, offset) = (each(weather.shower_start, weather.shower_end), each(-1..=1))
-  var night = Night { ..Night.new(1), tick: edge + offset - 1 }
+  day = each(Day.all)
+  (edge, offset) = (each(weather.shower_start(day), weather.shower_end(day)), each(-1..=1))
+  var night = Night { ..Night.new(1), day, tick: edge + offset - 1 }
   night.advance()
   expect night.hearth.flame_count() > 0
-  expect (night.progress.share(:shower) > 0.0) == weather.is_raining(night.tick)
+  expect (night.progress.share(:shower) > 0.0) == weather.is_raining(day, night.tick)
 }
 
 test "a wet branch on the fire drives campers to the upwind seats" {
@@ -115,7 +117,7 @@ test "sleepers stay where they are, however the fire smokes" {
 }
 
 test "the story stops while anyone coughs or changes seats" {
-  var night = Night { ..Night.new(each(1..=4)), tick: goals.Goal.story.start }
+  var night = Night { ..Night.new(each(1..=4)), tick: goals.Goal.story.start(:friday) }
   night.act(:drop(:branch, 4))
   var told = 0, interrupted = 0
   while night.tick < hours.at(23, 30) {
@@ -155,7 +157,7 @@ fn Night.feed(edit self, kind: Kind) {
 // Plays until just before bedtime, at a person's pace, and only by what the screen shows.
 fn Night.tend_carefully(edit self) {
   while @tick < hours.at(1, 40) {
-    goal = goals.current(@tick + 10 * hours.ticks_per_minute)
+    goal = goals.current(@day, @tick + 10 * hours.ticks_per_minute)
     flames = @hearth.flame_count()
     wanted = match goal {
       _ if @progress.is_met(goal) => 0

@@ -1,5 +1,5 @@
 // Draws the clearing: the sky, the pines, the ground and the ring of stones.
-import ./hours
+import ./hours { Day }
 import ./picture { Picture, Rgb, gradient, noise, rgb, wave }
 import ./weather
 
@@ -22,10 +22,10 @@ pub fn Light.on(self, color: u32, x: Int, y: Int) -> Rgb {
   rgb(color).under(ambient.mix(rgb(0xffd098), 1.6 * @firelight / (1.0 + distance / 800.0)))
 }
 
-pub fn draw_backdrop(edit canvas: Picture, light: Light, tick: Size) {
+pub fn draw_backdrop(edit canvas: Picture, light: Light, day: Day, tick: Size) {
   draw_sky(edit canvas, light, tick)
   draw_moon(edit canvas, light, tick)
-  draw_clouds(edit canvas, tick)
+  draw_clouds(edit canvas, weather.cloud_cover(day, tick), tick)
   draw_pines(edit canvas, light)
 
   for x in canvas.left..canvas.right {
@@ -72,11 +72,11 @@ fn draw_moon(edit canvas: Picture, light: Light, tick: Size) {
   }
 }
 
-fn draw_clouds(edit canvas: Picture, tick: Size) {
+fn draw_clouds(edit canvas: Picture, cover: F64, tick: Size) {
   for y in horizon..canvas.top {
     for x in canvas.left..canvas.right {
       billow = wave(F64(x) / 12.0 + F64(tick) / 60.0, y / 2)
-      canvas.paint(x, y, rgb(0x181c2c).mix(rgb(0x282c40), billow), weather.cloud_cover(tick))
+      canvas.paint(x, y, rgb(0x181c2c).mix(rgb(0x282c40), billow), cover)
     }
   }
 }

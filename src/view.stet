@@ -105,7 +105,7 @@ fn pause_dialog(edit game: App) {
 
 fn sunrise_dialog(edit game: App) {
   dialog("Dawn", 44, () => {
-    for goal in Goal.all {
+    for goal in goals.timetable(game.night.day) {
       line([goal_mark(game.night, goal), Run { text: goal.title }])
     }
 
@@ -157,15 +157,15 @@ fn line(runs: [Run]) {
 const meter_width = 12
 
 fn goal_bar(now: Night) -> List<Run> {
-  goal = goals.current(now.tick)
+  goal = now.goal()
   filled = (now.progress.share(goal) * F64(meter_width)).to_int_clamped(0, meter_width)
   var runs: List<Run> = [
-    Run { text: " {hours.clock_text(now.tick).pad_start(8)}   ", style: strong },
+    Run { text: " {now.day.title} {hours.clock_text(now.tick).pad_start(8)}   ", style: strong },
   ]
-  for each_goal in Goal.all { runs.push(goal_mark(now, each_goal)) }
+  for each_goal in goals.timetable(now.day) { runs.push(goal_mark(now, each_goal)) }
   runs.push(Run { text: "  {goal.title}", style: strong })
   if goal != :ember {
-    runs.push(Run { text: " by {hours.clock_text(goal.end)}  " })
+    runs.push(Run { text: " by {hours.clock_text(goal.end(now.day))}  " })
     runs.push(Run {
       text: "█".repeat(filled),
       style: if now.progress.is_met(goal) { good } else { alert },
@@ -179,7 +179,7 @@ fn goal_bar(now: Night) -> List<Run> {
 
 fn goal_mark(now: Night, goal: Goal) -> Run {
   if now.progress.is_met(goal) { return Run { text: "✓ ", style: good } }
-  if now.tick >= goal.end { return Run { text: "✗ ", style: bad } }
+  if now.tick >= goal.end(now.day) { return Run { text: "✗ ", style: bad } }
   Run { text: "· ", style: faint }
 }
 

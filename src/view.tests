@@ -106,9 +106,10 @@ test "the night waits while the terminal is too small" {
 test "the top line follows the goals, and a miss is announced" {
   var player = Player.new()
   expect player.screen()
-    .starts_with("  8:00 pm   · · · · ·   Boil the kettle by 9:30 pm  ░░░░░░░░░░░░")
+    .starts_with(" Friday  8:00 pm   · · · · ·   Boil the kettle by 9:30 pm  ░░░░░░░░░░░░")
   for _ in 0..hours.at(21, 31) { player.game.beat() }
-  expect player.screen().starts_with("  9:31 pm   ✗ · · · ·   Toast marshmallows by 11:00 pm")
+  expect player.screen()
+    .starts_with(" Friday  9:31 pm   ✗ · · · ·   Toast marshmallows by 11:00 pm")
   expect player.screen().contains("The kettle never boiled.")
 }
 

@@ -1,18 +1,22 @@
 // The wind, which turns now and then, and the one shower that falls each night.
 import random { Rng }
-import ./hours
+import ./hours { Day }
 
-pub const shower_start = hours.at(0, 15)
-pub const shower_end = hours.at(1)
+pub table shower_start(day: Day) -> Size {
+  :friday or :sunday => hours.at(0, 15)
+  :saturday          => hours.at(21, 30)
+}
+
+pub fn shower_end(day: Day) -> Size { shower_start(day) + 45 * hours.ticks_per_minute }
 
 // Like a goal, the shower has the ticks after its start, up to and including its end.
-pub fn is_raining(tick: Size) -> Bool { shower_start < tick <= shower_end }
+pub fn is_raining(day: Day, tick: Size) -> Bool { shower_start(day) < tick <= shower_end(day) }
 
 const clouding_time = 15 * hours.ticks_per_minute
 
 // From 0 for a clear sky to 1 during the shower.
-pub fn cloud_cover(tick: Size) -> F64 {
-  ticks_from_rain = max(shower_start - tick, tick - shower_end)
+pub fn cloud_cover(day: Day, tick: Size) -> F64 {
+  ticks_from_rain = max(shower_start(day) - tick, tick - shower_end(day))
   (1.0 - F64(ticks_from_rain) / F64(clouding_time)).clamp(0.0, 1.0)
 }
 
@@ -49,13 +53,27 @@ test "the wind blows both ways within an hour and a half, and never jumps" (seed
 }
 
 test is_raining {
-  hours.at(0, 15)     => false
-  hours.at(0, 15) + 1 => true
-  hours.at(1)         => true
-  hours.at(1) + 1     => false
+  :friday, hours.at(0, 15)        => false
+  :friday, hours.at(0, 15) + 1    => true
+  :friday, hours.at(1)            => true
+  :friday, hours.at(1) + 1        => false
+  :saturday, hours.at(21, 30)     => false
+  :saturday, hours.at(21, 30) + 1 => true
+  :saturday, hours.at(22, 15)     => true
+  :saturday, hours.at(22, 15) + 1 => false
+  :saturday, hours.at(0, 30)      => false
+  :sunday, hours.at(22)           => false
+  :sunday, hours.at(0, 30)        => true
 }
 
 test "clouds gather before the shower, and clear after it" {
-  expect cloud_cover(each(0, hours.at(0), hours.at(1, 15), hours.dawn)) == 0.0
-  expect cloud_cover(each(shower_start, shower_end)) == 1.0
+  day = each(Day.friday, Day.sunday)
+  expect cloud_cover(day, each(0, hours.at(0), hours.at(1, 15), hours.dawn)) == 0.0
+  expect cloud_cover(day, each(shower_start(day), shower_end(day))) == 1.0
+}
+
+test "on Saturday, clouds gather from 9:15 pm" {
+  expect cloud_cover(:saturday, each(hours.at(21, 15), hours.at(22, 30), hours.at(0, 30))) == 0.0
+  expect cloud_cover(:saturday, hours.at(21, 15) + 1) > 0.0
+  expect cloud_cover(:saturday, hours.at(21, 30)) == 1.0
 }
