@@ -8,6 +8,14 @@ pub table Day | title: Str {
   sunday      | "Sunday"
 }
 
+pub fn Day.next(self) -> Day? {
+  match self {
+    :friday => :saturday
+    :saturday => :sunday
+    :sunday => none
+  }
+}
+
 pub const tick_length = 100ms
 pub const ticks_per_minute = 10
 

@@ -2,6 +2,7 @@
 import random { Rng }
 import ./campers { Party }
 import ./coals { Coals }
+import ./errand { Errand }
 import ./goals { Conditions, Goal, Progress }
 import ./hearth { Hearth }
 import ./hours { Day }
@@ -14,7 +15,7 @@ import ./wood { Kind }
 // How many pieces of each kind are left, in the order of `Kind`.
 type Woodpile = [Size; 3]
 
-// There are too few logs to last the night, so some wet branches have to be dried.
+// There are too few logs to last the trip, so some wet branches have to be dried.
 const full_woodpile: Woodpile = [16, 7, 8]
 const full_matchbox = 3
 
@@ -52,7 +53,13 @@ pub type Night {
   claim every method { @fuel() <= (old self).fuel() }
   // A goal that's met stays met.
   claim every method { goals.keeps_met_goals(old @progress, @progress) }
-  claim every method { @day == old @day }
+  // The stores only grow between nights.
+  claim every method { @day == old @day and @has_gained_no_stores(old self) }
+
+pub spec fn Night.has_gained_no_stores(self, before: Night) -> Bool {
+  @matches <= before.matches
+    and every kind: Kind { @woodpile[Int(kind)] <= before.woodpile[Int(kind)] }
+}
 
 // All the fuel in the camp: in the woodpile, in the stack and in the coals.
 pub spec fn Night.fuel(self) -> Int {
@@ -66,8 +73,9 @@ spec fn fuel_of(kind: Kind, woodpile: Woodpile) -> Int {
   woodpile[Int(kind)] * kind.length * kind.fuel
 }
 
-// The seed decides the wind and the smoke.
+// The first night of a trip. The seed decides the wind and the smoke.
 pub fn Night.new(seed: Int) -> Night {
+  claim result.day == :friday
   claim result.tick == 0 and every goal: Goal { result.progress.earned(goal) == 0 }
 
   Night { hearth: small_fire(), rng: random.new(seed) }
@@ -87,6 +95,36 @@ fn small_fire() -> Hearth {
   // By now the log has just caught.
   for tick in 0..60 { fire.tick(false, tick) }
   fire
+}
+
+// Whether this is the dusk after `dawn`, with the same ring, and with just this errand's load added
+// to the stores. The loads are written out again, so that a slip in errand.stet can't change them
+// too.
+pub spec fn Night.follows(self, dawn: Night, chosen: Errand) -> Bool {
+  Int(@day) == Int(dawn.day) + 1
+    and @tick == 0
+    and identical(@hearth, dawn.hearth)
+    and @stock(:twig) == dawn.stock(:twig) + (if chosen == :twigs { 6 } else { 0 })
+    and @stock(:log) == dawn.stock(:log) + (if chosen == :logs { 3 } else { 0 })
+    and @stock(:branch) == dawn.stock(:branch) + (if chosen == :branches { 5 } else { 0 })
+    and @matches == dawn.matches + (if chosen == :matches { 2 } else { 0 })
+    and every goal: Goal { @progress.earned(goal) == 0 }
+}
+
+// The next dusk, after a day that's spent on this errand.
+pub fn Night.after_errand(self, chosen: Errand) -> Night {
+  require @is_over() and @day != :sunday
+  claim result.follows(self, chosen)
+
+  var woodpile = @woodpile, matches = @matches
+  if chosen.kind is some(kind) {
+    woodpile[Int(kind)] += chosen.load
+  } else {
+    matches += chosen.load
+  }
+
+  day = @day.next() else panic("only Sunday has no next day")
+  Night { day, hearth: @hearth, woodpile, matches, rng: @rng }
 }
 
 pub fn Night.stock(self, kind: Kind) -> Size { @woodpile[Int(kind)] }

@@ -213,3 +213,31 @@ test "coals that are left in the open don't last until dawn" {
   night.wait_until(hours.dawn)
   expect night.progress.is_met(:ember) == is_banked
 }
+
+fn Night.stores(self) -> List<Int> { [@stock(:twig), @stock(:log), @stock(:branch), @matches] }
+
+fn stores_after(chosen: Errand) -> List<Int> {
+  Night { ..Night.new(1), tick: hours.dawn }.after_errand(chosen).stores()
+}
+
+test stores_after {
+  :twigs    => [22, 7, 8, 3]
+  :logs     => [16, 10, 8, 3]
+  :branches => [16, 7, 13, 3]
+  :matches  => [16, 7, 8, 5]
+}
+
+test "a day leaves the ring as it was, flames and all, and the goals and campers start afresh" {
+  var night = Night { ..Night.new(1), day: each(Day.friday, Day.saturday) }
+  night.act(:drop(:branch, 4))
+  night.wait_until(hours.at(20, 24))
+  night = Night { ..night, tick: hours.dawn - 1 }
+  night.advance()
+  expect night.hearth.flame_count() > 0 and night.progress.is_met(:ember)
+  expect night.party != Party.new()
+
+  dusk = night.after_errand(:matches)
+  expect dusk.day == night.day.next() and dusk.tick == 0 and dusk.stores() == [16, 7, 7, 5]
+  expect dusk.hearth == night.hearth
+  expect dusk.progress == Progress.new() and dusk.party == Party.new()
+}
