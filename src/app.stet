@@ -1,5 +1,7 @@
-// The state of the game around the night itself: the hand, and what the player is being told.
-import ./goals { Goal }
+// The state of the game around the night itself: the trip so far, the hand, and what the player is
+// being told.
+import ./errand { Errand }
+import ./goals { Goal, Progress }
 import ./hand { Hand }
 import ./hours
 import ./night { Action, Night }
@@ -19,20 +21,31 @@ pub type Screen = help | tending | paused | sunrise
 
 data Notice { text: Text, beats_left: Size }
 
+// `earlier` has the results of the nights before this one, and `picked` is this dawn's errand.
 pub type App {
   pub readonly night: Night,
+  pub readonly earlier: List<Progress> = [],
+  pub readonly picked: Errand? = none,
   pub hand: Hand = Hand.new(),
   pub readonly has_color: Bool,
   pub readonly screen: Screen = :help,
   pub readonly is_hurrying: Bool = false,
   notice: Notice? = none,
 }
-  // Short of starting a new night, no key brings fuel back, takes a goal away or turns the clock
-  // back.
-  claim every method except [start_new_night] {
+  claim @earlier.size == Int(@night.day)
+  // Short of a new night or trip, no key brings fuel or matches back, takes a goal away or turns
+  // the clock back.
+  claim every method except [start_new_trip, start_next_night] {
     @night.fuel() <= (old @night).fuel()
+      and @night.has_gained_no_stores(old @night)
       and goals.keeps_met_goals((old @night).progress, @night.progress)
+      and @night.day == (old @night).day
       and @night.tick >= (old @night).tick
+  }
+  // A finished night's results never change.
+  claim every method except [start_new_trip, start_next_night] {
+    @earlier == old @earlier
+      and ((old @night).tick < hours.dawn or @night.progress == (old @night).progress)
   }
 
 pub fn App.new(seed: Int, has_color: Bool) -> App { App { night: Night.new(seed), has_color } }
@@ -45,7 +58,41 @@ pub fn App.resume(edit self) { @screen = :tending }
 
 pub fn App.toggle_hurry(edit self) { @is_hurrying = not @is_hurrying }
 
-pub fn App.start_new_night(edit self, seed: Int) {
+// The results of each night that has reached its dawn, from Friday on.
+pub fn App.results(self) -> List<Progress> {
+  if @night.is_over() { @earlier + [@night.progress] } else { @earlier }
+}
+
+pub fn App.offers_errand(self) -> Bool { @night.is_over() and @night.day.next() is not none }
+
+pub fn App.pick(edit self, chosen: Errand) {
+  if @offers_errand() { @picked = chosen }
+}
+
+pub fn App.start_next_night(edit self) {
+  // An errand always moves the day on, and only from Friday's or Saturday's dawn. So a trip has
+  // two.
+  claim if (old @night).tick >= hours.dawn
+      and (old @night).day != :sunday
+      and old @picked is some(chosen) {
+    @night.follows(old @night, chosen)
+      and @earlier == old @earlier + [(old @night).progress]
+      and @picked is none
+  } else {
+    identical(self, old self)
+  }
+
+  if not @offers_errand() { return }
+  chosen = @picked else return
+  self = App {
+    night: @night.after_errand(chosen),
+    earlier: @results(),
+    has_color: @has_color,
+    screen: :tending,
+  }
+}
+
+pub fn App.start_new_trip(edit self, seed: Int) {
   self = App { ..App.new(seed, @has_color), screen: :tending }
 }
 

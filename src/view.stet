@@ -3,11 +3,13 @@ import extra/term_ui as ui
 import extra/tui { Frame, Run, Style }
 import ./advice
 import ./app { App }
+import ./errand { Errand }
 import ./goals { Goal }
 import ./hand { Tool }
-import ./hours
+import ./hours { Day }
 import ./night { Night }
 import ./scene
+import ./weather
 
 // The scene has a line of text above it, and three below.
 const min_rows = scene.min_rows + 4
@@ -30,7 +32,11 @@ pub fn show(edit game: App) {
         :tending => play(edit game)
         :help => help_dialog(edit game)
         :paused => pause_dialog(edit game)
-        :sunrise => sunrise_dialog(edit game)
+        :sunrise => if game.night.day.next() is some(next) {
+          sunrise_dialog(edit game, next)
+        } else {
+          trip_dialog(edit game)
+        }
       }
     }
   })
@@ -99,21 +105,78 @@ fn pause_dialog(edit game: App) {
       game.resume()
     }
 
-    offer_new_night(edit game)
+    offer_new_trip(edit game)
   })
 }
 
-fn sunrise_dialog(edit game: App) {
-  dialog("Dawn", 44, () => {
-    for goal in goals.timetable(game.night.day) {
-      line([goal_mark(game.night, goal), Run { text: goal.title }])
-    }
+// Each errand has the key of the tool that it brings.
+const errand_keys: [(Char, Errand)] = [
+  ('1', :twigs),
+  ('2', :logs),
+  ('3', :branches),
+  ('5', :matches),
+]
 
-    ui.label("")
+// Where the second column of the dawn's dialog starts.
+const second_column = 32
+
+fn sunrise_dialog(edit game: App, next: Day) {
+  dialog("Dawn", 76, () => {
+    goals_and_timetable(game.night, next)
     ui.label(verdict(game.night.progress.met_count()), style: strong)
     ui.label("")
-    offer_new_night(edit game)
+    ui.label(forecast(next))
+    ui.label(stores_left(game.night))
+    ui.label("")
+    offer_errands(edit game)
+    ui.label("")
+    if game.picked is not none and ui.is_pressed(:char(' '), help: "begin {next.title} night") {
+      game.start_next_night()
+    }
+
+    offer_new_trip(edit game)
   })
+}
+
+fn goals_and_timetable(past: Night, next: Day) {
+  ui.label("{past.day.title} night".pad_end(second_column) + "{next.title} night", style: strong)
+  for index, goal in goals.timetable(past.day) {
+    coming = goals.timetable(next)[index]
+    line([
+      goal_mark(past, goal),
+      Run { text: goal.title.pad_end(second_column - 2) },
+      Run { text: "until {hours.clock_text(coming.end(next)).pad_start(8)} {coming.title}" },
+    ])
+  }
+}
+
+fn forecast(day: Day) -> Text {
+  start = hours.clock_text(weather.shower_start(day))
+  end = hours.clock_text(weather.shower_end(day))
+  "{day.title}'s weather: a breeze, and rain from {start} to {end}."
+}
+
+fn stores_left(now: Night) -> Text {
+  twigs = now.stock(:twig).with_noun("bundle", "bundles")
+  logs = now.stock(:log).with_noun("log", "logs")
+  branches = now.stock(:branch).with_noun("branch", "branches")
+  matches = now.matches.with_noun("match", "matches")
+  "Stores left: {twigs} of twigs, {logs}, {branches} and {matches}."
+}
+
+fn offer_errands(edit game: App) {
+  ui.label("Pick one errand for the day:", style: strong)
+  for pair in errand_keys.chunks(2) {
+    line(pair.map(((key, offered)) => {
+      is_picked = game.picked == offered
+      text = "({if is_picked { "*" } else { " " }}) {key} fetch {offered.load} {offered.noun}"
+      Run { text: text.pad_end(second_column), style: if is_picked { alert } else { Style {} } }
+    }))
+  }
+
+  for (key, offered) in errand_keys {
+    if ui.is_pressed(:char(key)) { game.pick(offered) }
+  }
 }
 
 table verdict(goals_met: Int) -> Str {
@@ -123,8 +186,36 @@ table verdict(goals_met: Int) -> Str {
   else  => "A cold night. Try more twigs and gaps."
 }
 
-fn offer_new_night(edit game: App) {
-  if ui.is_pressed(:char('n'), help: "new night") { game.start_new_night(Random.below(1 << 32)) }
+fn trip_dialog(edit game: App) {
+  dialog("Dawn, and the end of the trip", 62, () => {
+    days = Day.all.map(day => day.title.pad_end(10)).join("")
+    ui.label("".pad_end(28) + days, style: strong)
+    for goal in Goal.all {
+      var runs: List<Run> = [Run { text: goal.title.pad_end(30) }]
+      for progress in game.results() {
+        runs += [result_mark(progress.is_met(goal)), Run { text: "".pad_end(8) }]
+      }
+
+      line(runs)
+    }
+
+    met = game.results().sum(progress => progress.met_count())
+    ui.label("")
+    ui.label("{met} of {Day.all.size * Goal.all.size} goals. {trip_verdict(met)}", style: strong)
+    ui.label("")
+    offer_new_trip(edit game)
+  })
+}
+
+table trip_verdict(goals_met: Int) -> Str {
+  15     => "A perfect trip. You keep the fire."
+  8..=14 => "A good trip. They'll camp again."
+  1..=7  => "A smoky trip, but it had its moments."
+  else   => "A cold trip. Try more twigs and gaps."
+}
+
+fn offer_new_trip(edit game: App) {
+  if ui.is_pressed(:char('n'), help: "new trip") { game.start_new_trip(Random.below(1 << 32)) }
 }
 
 // A dialog takes every key, so each one has to offer quitting for itself.
@@ -178,9 +269,13 @@ fn goal_bar(now: Night) -> List<Run> {
 }
 
 fn goal_mark(now: Night, goal: Goal) -> Run {
-  if now.progress.is_met(goal) { return Run { text: "✓ ", style: good } }
-  if now.tick >= goal.end(now.day) { return Run { text: "✗ ", style: bad } }
+  is_met = now.progress.is_met(goal)
+  if is_met or now.tick >= goal.end(now.day) { return result_mark(is_met) }
   Run { text: "· ", style: faint }
+}
+
+fn result_mark(is_met: Bool) -> Run {
+  if is_met { Run { text: "✓ ", style: good } } else { Run { text: "✗ ", style: bad } }
 }
 
 fn tool_bar(game: App) -> List<Run> {

@@ -144,7 +144,7 @@ test "the game opens on its help, and the night waits until that's closed" {
   expect player.game.night.tick == 5 and player.game.night.stock(:twig) == 16
 }
 
-test "nothing moves during a pause, and n starts a new night from there" {
+test "nothing moves during a pause, and n starts a new trip from there" {
   var player = Player.new()
   player.press(" np")
   player.wait(5)
@@ -237,4 +237,112 @@ test "without color, the hand is empty once the branches have run out" {
 
   expect player.screen().contains("wet branch ×0")
   expect player.screen().count("WWWWWWWWWWWWWW") == 8
+}
+
+fn Player.wait_until(edit self, tick: Size) {
+  while @game.night.tick < tick { @game.beat() }
+  _ = @screen()
+}
+
+// Does nothing until that day's dusk, but fetch twigs.
+fn Player.skip_to(edit self, day: Day) {
+  while @game.night.day != day {
+    @wait_until(hours.dawn)
+    @press("1 ")
+  }
+}
+
+fn Player.expect_to_see(edit self, texts: [Str]) {
+  screen = @screen()
+  for text in texts { expect screen.contains(text) }
+}
+
+test "Space does nothing at dawn until there's a pick, and only the last pick is fetched" {
+  var player = Player.new()
+  player.wait_until(hours.at(5))
+  player.press("3")
+  player.wait_until(hours.dawn)
+  player.press(" 4 ")
+  expect player.game.screen == :sunrise and player.game.night.day == :friday
+
+  player.press("122")
+  player.expect_to_see(["( ) 1 fetch 6 bundles of twigs", "(*) 2 fetch 3 logs", "7 logs"])
+  player.press(" ")
+  expect not player.game.night.hearth.has_ember()
+  player.expect_to_see([
+    " Saturday  8:00 pm   · · · · ·",
+    "twig ×16",
+    "log ×10",
+    "branch ×8",
+    "match ×3",
+    "The fire is out. Drop some twigs (1), and hold a match to them (5).",
+  ])
+}
+
+test "the first two dawns show the goals, the stores and the next night, in 80 by 20" {
+  var player = Player.new((80, 20))
+  player.wait_until(hours.dawn)
+  player.press("5")
+  player.expect_to_see([
+    "Friday night",
+    "✗ Boil the kettle               until  9:30 pm Boil the kettle",
+    "✗ Toast marshmallows            until 10:15 pm Outlast the shower",
+    "✗ Keep one ember until dawn     until  6:00 am Keep one ember until dawn",
+    "Saturday's weather: a breeze, and rain from 9:30 pm to 10:15 pm.",
+    "Stores left: 16 bundles of twigs, 7 logs, 8 branches and 3 matches.",
+    "( ) 3 fetch 5 branches",
+    "(*) 5 fetch 2 matches",
+    "begin Saturday night",
+    "new trip",
+  ])
+
+  player.press(" ")
+  player.wait_until(hours.dawn)
+  player.press(" ")
+  player.expect_to_see([
+    "✗ Outlast the shower            until 10:45 pm Tell a ghost story",
+    "rain from 12:15 am to 1:00 am.",
+    "and 5 matches.",
+    "( ) 5 fetch",
+  ])
+
+  player.press("2n")
+  player.expect_to_see([" Friday  8:00 pm", "log ×7", "match ×3"])
+  expect player.game.results().is_empty() and player.game.picked is none
+}
+
+test "on Saturday, the top line and hurrying follow Saturday's timetable" {
+  var player = Player.new((80, 20))
+  player.skip_to(:saturday)
+  player.wait_until(hours.at(22))
+  player.expect_to_see(["Outlast the shower by 10:15 pm"])
+  player.press("f")
+  while player.game.is_hurrying { player.game.beat() }
+  expect player.game.night.tick == hours.at(22, 15)
+
+  player.wait(1)
+  player.expect_to_see([
+    " Saturday 10:15 pm   ✗ ✗ · · ·   Toast marshmallows by 11:45 pm  ░░░░░░░░░░░░",
+  ])
+  player.wait_until(hours.at(0, 30))
+  player.expect_to_see(["Tell a ghost story by 1:00 am", "Drop some twigs"])
+}
+
+test "Sunday's dawn ends the trip, and offers no errand" {
+  var player = Player.new((80, 20))
+  player.skip_to(:sunday)
+  player.wait_until(hours.dawn)
+  player.press("1 ")
+  player.expect_to_see([
+    "Friday    Saturday  Sunday",
+    "0 of 15 goals. A cold trip. Try more twigs and gaps.",
+  ])
+  expect not player.screen().contains("errand") and player.game.night.stock(:twig) == 28
+}
+
+test trip_verdict {
+  15 => "A perfect trip. You keep the fire."
+  14 => "A good trip. They'll camp again."
+  1  => "A smoky trip, but it had its moments."
+  0  => "A cold trip. Try more twigs and gaps."
 }
