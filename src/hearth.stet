@@ -89,8 +89,8 @@ pub spec fn coals_are_fed(before: Hearth, after: Hearth) -> Bool {
   }
 }
 
-// Runs the tick with this number.
-pub fn Hearth.tick(edit self, is_raining: Bool, tick: Size) {
+// Runs the tick with this number. `gale` is the side that a gale blows toward, if there is one.
+pub fn Hearth.tick(edit self, is_raining: Bool, tick: Size, gale: Side? = none) {
   claim @fuel() <= (old self).fuel()
   claim Stack.fall.calls.size == 1
   claim stack.is_air_of(@air, @stack.pieces) and stack.every_flame_has_air(@air, @stack.pieces)
@@ -117,7 +117,7 @@ pub fn Hearth.tick(edit self, is_raining: Bool, tick: Size) {
     }
   }
 
-  @stack.burn(@air, spread.warmth, is_raining, tick)
+  @stack.burn(@air, spread.warmth, is_raining, tick, gale)
   @coals.burn(@air, tick)
 }
 

@@ -164,9 +164,9 @@ fn layout_after_tick(wood_stack: Stack) -> List<Placed> {
 }
 
 // Runs one tick and checks it. Returns whether wood both crumbled and fell in it.
-fn Hearth.checked_tick(edit self, is_raining: Bool, tick: Size) -> Bool {
+fn Hearth.checked_tick(edit self, is_raining: Bool, tick: Size, gale: Side? = none) -> Bool {
   before = copy @stack
-  @tick(is_raining, tick)
+  @tick(is_raining, tick, gale)
   expect layout(@stack) == layout_after_tick(before)
 
   var spent_cells = List<(Column, Row)>()
@@ -203,6 +203,7 @@ test "a stack collapses in the very tick in which its props crumble" {
 
 test "whatever the player does, every flame can breathe and nothing hangs in the air" (
   moves: Moves,
+  gale: Side?,
 ) {
   var fire = laid([4, 5, 6, 7, 8, 9, 10], [(:twig, 5), (:log, 6)])
   for move in moves {
@@ -213,9 +214,9 @@ test "whatever the player does, every flame can breathe and nothing hangs in the
       :wait | :rain => {}
     }
 
-    for tick in 0..30 { _ = fire.checked_tick(move is :rain, tick) }
+    for tick in 0..30 { _ = fire.checked_tick(move is :rain, tick, gale) }
   }
 
   // However few the moves were, go on until the first twigs have given way.
-  for tick in 0..200 { _ = fire.checked_tick(false, tick) }
+  for tick in 0..200 { _ = fire.checked_tick(false, tick, gale) }
 }

@@ -131,6 +131,11 @@ pub fn Night.stock(self, kind: Kind) -> Size { @woodpile[Int(kind)] }
 
 pub fn Night.goal(self) -> Goal { goals.current(@day, @tick) }
 
+// The side that the gale blows toward. It's none on other nights, and in still air.
+pub fn Night.gale(self) -> Side? {
+  if weather.has_gale(@day) { @wind.direction() } else { none }
+}
+
 pub fn Night.is_asleep(self) -> Bool { @tick >= hours.bedtime }
 
 pub fn Night.is_over(self) -> Bool { @tick >= hours.dawn }
@@ -259,9 +264,15 @@ pub fn Night.advance(edit self) {
   claim @woodpile == old @woodpile and @matches == old @matches
 
   // It rains on the fire in just those ticks that count toward the shower.
-  claim before Hearth.tick(_, is_raining, tick) {
+  claim before Hearth.tick(_, is_raining, tick, _) {
     is_raining == (Goal.shower.start(old @day) < tick <= Goal.shower.end(old @day))
       and tick == old @tick + 1
+  }
+
+  // The fire feels a gale only on Sunday, and the way that the wind was blowing.
+  claim before Hearth.tick(_, _, _, gale) {
+    (gale == :right) == (old @day == :sunday and (old @wind).speed > 0.0)
+      and (gale == :left) == (old @day == :sunday and (old @wind).speed < 0.0)
   }
 
   // A goal comes nearer exactly when it's open and the camp has what it takes.
@@ -279,7 +290,7 @@ pub fn Night.advance(edit self) {
 
   if @is_over() { return }
   @tick += 1
-  @hearth.tick(weather.is_raining(@day, @tick), @tick)
+  @hearth.tick(weather.is_raining(@day, @tick), @tick, @gale())
   @wind.tick(edit @rng)
   @smoke.tick(@hearth, @wind.speed, edit @rng)
 

@@ -241,3 +241,14 @@ test "a day leaves the ring as it was, flames and all, and the goals and campers
   expect dusk.hearth == night.hearth
   expect dusk.progress == Progress.new() and dusk.party == Party.new()
 }
+
+test "only Sunday's wind eats the wood, and it leaves the heat and the coals alone" {
+  day = each(Day.all)
+  var friday = Night.new(1), night = Night { ..Night.new(1), day }
+  expect night.gale() is none
+  friday.wait_until(30)
+  night.wait_until(30)
+  expect (night.hearth.stack.pieces != friday.hearth.stack.pieces) == (day == :sunday)
+  expect night.hearth.escaping == friday.hearth.escaping
+    and night.hearth.coals == friday.hearth.coals
+}

@@ -277,17 +277,78 @@ pub fn Stack.air(self) -> Air {
   Air.around(is_solid)
 }
 
+// Whether an unlit segment of log or branch lies upwind of this cell, in a gale toward that side.
+pub spec fn has_windbreak(pieces: [Piece], column: Int, row: Int, toward: Side) -> Bool {
+  any piece in pieces {
+    piece.row == row and any at, segment in piece.segments {
+      is_upwind = if toward == :right {
+        piece.column + at < column
+      } else {
+        piece.column + at > column
+      }
+
+      is_upwind and segment.kind != :twig and not segment.is_burning
+    }
+  }
+}
+
+// Whether the gale would reach a flame in this cell. `gale` is the side that it blows toward.
+pub fn Stack.is_exposed(self, column: Column, row: Row, gale: Side?) -> Bool {
+  claim result == (gale is some(side) and row > 0 and not has_windbreak(@pieces, column, row, side))
+
+  toward = gale else return false
+  if row == 0 { return false }
+  for piece in @pieces {
+    if piece.row != row { continue }
+    for at, segment in piece.segments {
+      is_upwind = (column - piece.column - at).sign() == toward.step
+      if is_upwind and segment.kind.is_solid and not segment.is_burning { return false }
+    }
+  }
+
+  true
+}
+
+fn Stack.exposure(self, gale: Side?) -> Grid<Bool> {
+  claim every row in 0..ring.rows {
+    every column in 0..ring.columns { result[row][column] == @is_exposed(column, row, gale) }
+  }
+
+  var exposed = [[false; ring.columns]; ring.rows]
+  for row in 0..ring.rows {
+    for column in 0..ring.columns { exposed[row][column] = @is_exposed(column, row, gale) }
+  }
+
+  exposed
+}
+
 // Runs one tick of every segment. `around` is this stack's air.
-pub fn Stack.burn(edit self, around: Air, warmth: Grid<Size>, is_raining: Bool, tick: Size) {
+pub fn Stack.burn(
+  edit self,
+  around: Air,
+  warmth: Grid<Size>,
+  is_raining: Bool,
+  tick: Size,
+  gale: Side? = none,
+) {
   proved require is_air_of(around, @pieces)
   claim is_air_of(around, @pieces) and every_flame_has_air(around, @pieces)
   claim fuel_in(@pieces) <= fuel_in(old @pieces)
   claim has_burned(old @pieces, @pieces, around)
 
-  for edit piece in @pieces { piece.burn(around, warmth, is_raining, tick) }
+  // Shelter is judged before anything catches, so that the order of the segments doesn't matter.
+  exposed = @exposure(gale)
+  for edit piece in @pieces { piece.burn(around, warmth, exposed, is_raining, tick) }
 }
 
-fn Piece.burn(edit self, around: Air, warmth: Grid<Size>, is_raining: Bool, tick: Size) {
+fn Piece.burn(
+  edit self,
+  around: Air,
+  warmth: Grid<Size>,
+  exposed: Grid<Bool>,
+  is_raining: Bool,
+  tick: Size,
+) {
   require @end() <= ring.columns
   claim has_burned_in_place(old self, self, around)
   claim @column == old @column and @row == old @row and @segments.size == old @segments.size
@@ -302,6 +363,7 @@ fn Piece.burn(edit self, around: Air, warmth: Grid<Size>, is_raining: Bool, tick
       warmth: warmth[@row][column],
       open_faces: around.open_faces(column, @row),
       is_rained_on: is_raining and around.is_under_sky(column, @row),
+      is_exposed: exposed[@row][column],
     }
 
     @segments[at].tick(surroundings, tick)

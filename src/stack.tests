@@ -1,3 +1,5 @@
+import arrays
+
 // Draws the stack from its highest piece down, with the first letter of each segment's kind.
 fn Stack.sketch(self) -> Text {
   top = @pieces.map(piece => piece.row).max() else 0
@@ -109,4 +111,92 @@ test "buried wood doesn't burn, however hot it gets" {
   var stack = stack_of([(:log, 3, 0), (:log, 3, 1)]), bed = Coals.new()
   expect stack.burn_through(5, 0, edit bed).is_empty()
   expect stack.segment_at(5, 0)?.fuel == 140
+}
+
+// Keeps these columns of this row hot, and returns how much fuel the stack loses.
+fn Stack.blaze(edit self, columns: (Column, Column), row: Row, gale: Side?, ticks: Size) -> Int {
+  var warmth: Grid<Size> = [[0; ring.columns]; ring.rows]
+  for column in columns.0..=columns.1 { warmth[row][column] = 900 }
+  before = @pieces.sum(piece => piece.segments.sum(segment => segment.fuel))
+  around = @air()
+  for tick in 0..ticks { @burn(around, warmth, false, tick, gale) }
+  before - @pieces.sum(piece => piece.segments.sum(segment => segment.fuel))
+}
+
+// What a log in columns 7 to 11 loses in three seconds, once it's in flames from end to end.
+fn log_loss(row: Row, others: [(Kind, Column, Row)], gale: Side?) -> Int {
+  var stack = stack_of(others)
+  expect stack.add(:log, 7, row)
+  _ = stack.blaze((7, 11), row, none, 60)
+  stack.blaze((7, 11), row, gale, 30)
+}
+
+test "the gale doubles what a log loses, unless unlit log or branch lies upwind in its row" {
+  calm = log_loss(1, [], none)
+  expect calm == 27 and log_loss(1, [], each(Side.all)) == 2 * calm
+
+  windbreak = each(Kind.branch, Kind.log)
+  expect log_loss(1, [(windbreak, 0, 1)], :right) == log_loss(1, [(windbreak, 0, 1)], none)
+  expect log_loss(1, [(windbreak, 0, 1)], :left) == 2 * log_loss(1, [(windbreak, 0, 1)], none)
+  expect log_loss(1, [(windbreak, 0, each(0, 2))], :right) == 2 * calm
+  expect log_loss(1, [(:twig, 0, 1)], :right) == 2 * calm
+}
+
+test "a branch shelters a log across a gap" {
+  stack = stack_of([(:branch, 0, 1), (:log, 10, 1)])
+  expect not stack.is_exposed(10, 1, :right)
+}
+
+test "the bottom row is sheltered in either wind" {
+  expect log_loss(0, [], each(Side.all)) == log_loss(0, [], none) > 0
+}
+
+test "a branch's own wet ends shelter its middle in either wind" {
+  var calm = stack_of([(:branch, 4, 1)])
+  _ = calm.blaze((6, 8), 1, none, 150)
+  var blown = copy calm
+  expect blown.blaze((6, 8), 1, each(Side.all), 30) == 15
+  expect calm.blaze((6, 8), 1, none, 30) == 15
+}
+
+// A plain model, which walks upwind a cell at a time.
+fn Stack.feels_gale(self, column: Column, row: Row, gale: Side?) -> Bool {
+  if gale is none or row == 0 { return false }
+  var upwind: Int = column
+  loop {
+    upwind += if gale == :right { -1 } else { 1 }
+    if upwind is not 0..=14 { return true }
+    found = @segment_at(upwind, row) else continue
+    if found.kind != :twig and not found.is_burning { return false }
+  }
+}
+
+type LowRow = Int where 0 <= it <= 2
+
+test "in any stack, the gale takes double from just the flames that a plain model exposes" (
+  pieces: List<(Kind, Column, LowRow)>,
+  is_hot: Grid<Bool>,
+  gale: Side?,
+) {
+  var lit = stack_of([(:log, 5, 1)])
+  for (kind, column, row) in pieces { _ = lit.add(kind, column, row) }
+  warmth: Grid<Size> =
+    arrays.map(is_hot, line => arrays.map(line, hot => Size(if hot { 2000 } else { 0 })))
+  around = lit.air()
+  for tick in 0..60 { lit.burn(around, warmth, false, tick) }
+
+  // Each flame is watched for one whole period of its own.
+  for (faces, period) in [(1, 7), (2, 6), (3, 5), (4, 5)] {
+    var blown = copy lit
+    for tick in 0..period { blown.burn(around, warmth, false, tick, gale) }
+    for index, piece in lit.pieces {
+      for at, segment in piece.segments {
+        column = piece.column + at
+        if around.open_faces(column, piece.row) != faces { continue }
+        pace = if lit.feels_gale(column, piece.row, gale) { 2 } else { 1 }
+        lost = segment.fuel - blown.pieces[index].segments[at].fuel
+        expect lost == if segment.is_burning { pace } else { 0 }
+      }
+    }
+  }
 }

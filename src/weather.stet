@@ -1,6 +1,9 @@
-// The wind, which turns now and then, and the one shower that falls each night.
+// The wind, which turns now and then, Sunday's gale, and the one shower that falls each night.
 import random { Rng }
 import ./hours { Day }
+import ./ring { Side }
+
+pub fn has_gale(day: Day) -> Bool { day == :sunday }
 
 pub table shower_start(day: Day) -> Size {
   :friday or :sunday => hours.at(0, 15)
@@ -27,6 +30,11 @@ const easing = 0.02
 pub type Wind { pub readonly speed: F64 = 0.0, target: F64 = 0.0, ticks_until_turn: Size = 0 }
 
 pub fn Wind.new() -> Wind { Wind {} }
+
+// The side that it blows toward, which is none in still air.
+pub fn Wind.direction(self) -> Side? {
+  if @speed > 0.0 { :right } else if @speed < 0.0 { :left } else { none }
+}
 
 pub fn Wind.tick(edit self, edit rng: Rng) {
   if @ticks_until_turn == 0 {

@@ -19,8 +19,14 @@ const flame_margin = 30
 const rain_chill = 130
 const rain_water = 2
 
-// What a segment feels during one tick. `open_faces` is how many of its four sides touch open air.
-pub data Surroundings { warmth: Size, open_faces: Size, is_rained_on: Bool = false }
+// What a segment feels during one tick. `open_faces` is how many of its four sides touch open air,
+// and `is_exposed` is whether a gale reaches it.
+pub data Surroundings {
+  warmth: Size,
+  open_faces: Size,
+  is_rained_on: Bool = false,
+  is_exposed: Bool = false,
+}
 
 // One cell's length of a piece of wood.
 pub type Segment {
@@ -62,6 +68,12 @@ table draft(open_faces: Size) -> Draft {
   1    => Draft { heat: 240, ticks_per_unit: 7 }
   2    => Draft { heat: 310, ticks_per_unit: 6 }
   else => Draft { heat: 360, ticks_per_unit: 5 }
+}
+
+// Whether a flame takes a unit of fuel in this tick. An exposed one does so twice in each period.
+fn takes_fuel(open_faces: Size, is_exposed: Bool, tick: Size) -> Bool {
+  period = draft(open_faces).ticks_per_unit
+  tick % period == 0 or (is_exposed and tick % period == period / 2)
 }
 
 // The heat that its flame gives off, which is 0 if it has none.
@@ -106,7 +118,7 @@ pub fn Segment.tick(edit self, around: Surroundings, tick: Size) {
 
   needed = @kind.catches_at - if @is_burning { flame_margin } else { 0 }
   @is_burning = @water == 0 and @heat >= needed and around.open_faces > 0
-  if @is_burning and @fuel > 0 and tick % draft(around.open_faces).ticks_per_unit == 0 {
+  if @is_burning and @fuel > 0 and takes_fuel(around.open_faces, around.is_exposed, tick) {
     @fuel -= 1
   }
 }

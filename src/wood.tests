@@ -78,3 +78,17 @@ test "rain soaks cold wood and puts out a weak flame, but not a strong one" {
   expect not after(log, Surroundings { ..rain, warmth: 350 }, 100).is_burning
   expect after(log, Surroundings { ..rain, warmth: 500 }, 100).is_burning
 }
+
+test "an exposed flame uses fuel exactly twice as fast, for no more heat" (start: u16) {
+  sheltered = Surroundings { ..blaze, open_faces: each(1..=4) }
+  lit = after(Segment.new(:log), blaze, 100)
+  var calm = copy lit, blown = copy lit
+  for tick in Int(start)..Int(start) + 210 {
+    calm.tick(sheltered, tick)
+    blown.tick(Surroundings { ..sheltered, is_exposed: true }, tick)
+    expect blown.heat == calm.heat
+    expect blown.flame(sheltered.open_faces) == calm.flame(sheltered.open_faces)
+  }
+
+  expect calm.fuel < lit.fuel and lit.fuel - blown.fuel == 2 * (lit.fuel - calm.fuel)
+}
