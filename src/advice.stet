@@ -72,7 +72,8 @@ fn banking_advice(fire: Hearth, tick: Size) -> Text {
 }
 
 // Describes what the tip of the poker or the match is touching.
-pub fn inspect(fire: Hearth, held: Hand) -> Text? {
+pub fn inspect(now: Night, held: Hand) -> Text? {
+  fire = now.hearth
   if held.tool is :wood(_) { return none }
   if held.row == hand.in_coals {
     heap = fire.coals.heaps[held.column]
@@ -83,7 +84,13 @@ pub fn inspect(fire: Hearth, held: Hand) -> Text? {
 
   if fire.stack.segment_at(held.column, held.row) is some(segment) {
     has_air = fire.air.open_faces(held.column, held.row) > 0
-    return "{segment.kind.title}: {condition(segment, has_air)}, {segment.fuel} fuel"
+    var state: Text = condition(segment, has_air)
+    if segment.is_burning and weather.has_gale(now.day) {
+      is_exposed = fire.stack.is_exposed(held.column, held.row, now.gale())
+      state += if is_exposed { ", exposed to the gale" } else { ", sheltered" }
+    }
+
+    return "{segment.kind.title}: {state}, {segment.fuel} fuel"
   }
 
   if fire.air.is_stale(held.column, held.row) { "a sealed gap, with no air" } else { none }

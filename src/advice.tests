@@ -23,8 +23,8 @@ test "it says when the coals are smothered" {
   now.act(:drop(:branch, 4))
   for _ in 0..10 { now.advance() }
   expect next_step(now).starts_with("The coals are smothered")
-  expect inspect(now.hearth, poker_at(-1)) is some(text) and text.ends_with("coals, banked")
-  expect inspect(now.hearth, poker_at(0)) == "wet branch: steaming dry, 90 fuel"
+  expect inspect(now, poker_at(-1)) is some(text) and text.ends_with("coals, banked")
+  expect inspect(now, poker_at(0)) == "wet branch: steaming dry, 90 fuel"
 }
 
 // One heap under a wet branch. No coals burn in tick 1, so the heap is still whole.
@@ -130,12 +130,23 @@ test "following the hint lights a dead fire with one match, in any weather" {
 }
 
 test "only the poker and the match inspect what they touch" {
-  fire = Night.new(1).hearth
-  expect inspect(fire, poker_at(1)) is some(text) and text.starts_with("split log: burning")
-  expect inspect(fire, poker_at(5)) is none and inspect(fire, Hand.new()) is none
+  now = Night.new(1)
+  expect inspect(now, poker_at(1)) is some(text) and text.starts_with("split log: burning")
+  expect inspect(now, poker_at(5)) is none and inspect(now, Hand.new()) is none
 }
 
 test "every piece of advice fits on a line" {
   expect each(goals.Obstacle.all).advice.char_count() < 79
   expect going_well(each(Goal.all)).char_count() < 79
+}
+
+test "the poker says whether a flame is exposed, but only on Sunday" {
+  day = each(hours.Day.all)
+  var now = night.staged(day, 0, Night.new(1).hearth), low = poker_at(0)
+  for _ in 0..30 { now.advance() }
+  low.move(:left)
+  (twig, log) = (inspect(now, low) else "", inspect(now, poker_at(1)) else "")
+  expect twig.starts_with("twig: burning") and log.starts_with("split log: burning")
+  expect twig.contains("sheltered") == (day == :sunday)
+    and log.contains("exposed") == (day == :sunday)
 }

@@ -252,3 +252,9 @@ test "only Sunday's wind eats the wood, and it leaves the heat and the coals alo
   expect night.hearth.escaping == friday.hearth.escaping
     and night.hearth.coals == friday.hearth.coals
 }
+
+// A night that's set up for a test, here or in another module. `stores` ends with the matches.
+pub fn staged(day: Day, tick: Size, take fire: Hearth, stores: [Size; 4] = [16, 7, 8, 3]) -> Night {
+  woodpile: Woodpile = [stores[0], stores[1], stores[2]]
+  Night { day, tick, hearth: fire, woodpile, matches: stores[3], rng: random.new(1) }
+}

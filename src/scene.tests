@@ -19,3 +19,15 @@ test "without color, the letters show just the wood in the ring and in the hand"
     expect frame.text().count(letter) == 2 * kind.length * pieces
   }
 }
+
+test "the picture shows which way the gale blows, with or without color" {
+  (day, has_color) = (each(hours.Day.saturday, hours.Day.sunday), each(false, true))
+  size = each((min_columns, min_rows), (160, 41), (240, 61))
+  var now = night.staged(day, 0, Night.new(1).hearth)
+  for (sign, label) in [(1.0, ">>> gale >>>"), (-1.0, "<<< gale <<<")] {
+    while now.wind.speed * sign <= 0.0 { now.advance() }
+    var frame = Frame.new(size)
+    draw(edit frame, now, Hand.new(), has_color)
+    expect frame.text().contains(label) == (day == :sunday)
+  }
+}

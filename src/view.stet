@@ -82,7 +82,10 @@ const help = """
   5       take a match; the arrows aim it, and Space strikes it
   f  p    hurry time along, or pause
 
-  Meet the goals on the top line. The woodpile has to last all night.
+  Meet the goals on the top line, Friday to Sunday. The fire and stores
+  carry over, and each day's one errand fetches more wood or matches.
+  In Sunday's gale, exposed flames eat fuel twice as fast. Shelter them
+  in the bottom row, or downwind of unlit log or branch in their row.
   """
 
 fn help_dialog(edit game: App) {
@@ -153,7 +156,8 @@ fn goals_and_timetable(past: Night, next: Day) {
 fn forecast(day: Day) -> Text {
   start = hours.clock_text(weather.shower_start(day))
   end = hours.clock_text(weather.shower_end(day))
-  "{day.title}'s weather: a breeze, and rain from {start} to {end}."
+  wind = if weather.has_gale(day) { "a gale all night" } else { "a breeze" }
+  "{day.title}'s weather: {wind}, and rain from {start} to {end}."
 }
 
 fn stores_left(now: Night) -> Text {

@@ -301,7 +301,7 @@ test "the first two dawns show the goals, the stores and the next night, in 80 b
   player.press(" ")
   player.expect_to_see([
     "✗ Outlast the shower            until 10:45 pm Tell a ghost story",
-    "rain from 12:15 am to 1:00 am.",
+    "Sunday's weather: a gale all night, and rain from 12:15 am to 1:00 am.",
     "and 5 matches.",
     "( ) 5 fetch",
   ])
@@ -345,4 +345,10 @@ test trip_verdict {
   14 => "A good trip. They'll camp again."
   1  => "A smoky trip, but it had its moments."
   0  => "A cold trip. Try more twigs and gaps."
+}
+
+test "the help explains the trip and the gale, and still has room for its keys" {
+  var player = Player.new((80, 20))
+  player.press("?")
+  player.expect_to_see(["Friday to Sunday", "errand", "gale", "tend the fire"])
 }

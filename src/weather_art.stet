@@ -1,5 +1,6 @@
-// Draws what's in the air: smoke, sparks and rain.
+// Draws what's in the air: smoke, sparks, rain and the gale.
 import ./picture { Picture, gradient, noise, rgb }
+import ./ring { Side }
 import ./scenery { Light }
 import ./smoke { Puff, Smoke }
 
@@ -41,4 +42,22 @@ pub fn draw_rain(edit canvas: Picture, tick: Size) {
       if noise(x, streak, 7) < 0.045 { canvas.paint(x, y, rgb(0x88a8e0), 0.4) }
     }
   }
+}
+
+const gust_length = 8
+
+// Gusts cross three pixels in a tick, and are brightest at the front. They stay above the bottom
+// row of wood, which is sheltered.
+pub fn draw_gale(edit canvas: Picture, toward: Side, tick: Size) {
+  for y in 2..canvas.top {
+    for x in canvas.left..canvas.right {
+      along = x * toward.step - 3 * tick + 5 * y
+      if noise(along.floor_div(gust_length), y, 8) < 0.05 {
+        canvas.paint(x, y, rgb(0xd0e0f0), 0.1 + 0.06 * F64(along.floor_mod(gust_length)))
+      }
+    }
+  }
+
+  arrows = if toward == :right { ">>>" } else { "<<<" }
+  canvas.write(canvas.left + 2, canvas.top - 2, "{arrows} gale {arrows}")
 }
