@@ -1,13 +1,13 @@
 // Puts the state of the fire into words, so that a player can tell what's wrong and what to try.
 import ./coals
-import ./goals { Goal }
+import ./goals { Goal, Obstacle }
 import ./hand { Hand }
 import ./hearth { Hearth }
 import ./hours
 import ./night { Night }
 import ./ring
 import ./weather
-import ./wood { Segment }
+import ./wood { Kind, Segment }
 
 // A banked heap of this size lasts from the end of the shower until dawn, with a little to spare.
 const lasting_heap = 60
@@ -23,24 +23,10 @@ pub fn next_step(now: Night) -> Text {
     }
   }
 
-  if not fire.has_ember() {
-    if fire.lit_match is not none { return "The match is burning. Will it catch?" }
-    if now.matches == 0 { return "The fire is out for good." }
-    if now.stock(:twig) == 0 {
-      return "The fire is out. Try a match (5) on whatever is dry."
-    }
-
-    // Wood that the rain reaches never catches, and the shower may start before the match is
-    // struck.
-    if weather.cloud_cover(now.day, now.tick) > 0.0 {
-      return "The fire is out. Drop twigs (1), roof them (2 or 3), and then light them (5)."
-    }
-
-    return "The fire is out. Drop some twigs (1), and hold a match to them (5)."
-  }
+  if not fire.has_ember() { return relighting_advice(now) }
 
   goal = now.goal()
-  if goal == :ember { return banking_advice(fire, now.tick) }
+  if goal == :ember { return banking_advice(now) }
   if now.progress.is_met(goal) {
     next = goals.current(now.day, goal.end(now.day) + 1)
     start = hours.clock_text(next.start(now.day))
@@ -51,7 +37,84 @@ pub fn next_step(now: Night) -> Text {
     return "The coals are smothered. Push some wood aside with the poker (4)."
   }
 
-  if goal.obstacle(now.conditions()) is some(obstacle) { obstacle.advice } else { going_well(goal) }
+  if goal.obstacle(now.conditions()) is some(obstacle) {
+    obstacle_advice(obstacle, now)
+  } else {
+    going_well(goal)
+  }
+}
+
+// The first of these kinds that hasn't run out.
+fn first_in_stock(now: Night, kinds: [Kind]) -> Kind? {
+  kinds.first_where(kind => now.stock(kind) > 0)
+}
+
+// The keys for the wood that's left to make a roof.
+table roof_keys(logs: Size, branches: Size) -> Str? {
+  0 | 0 => none
+  _ | 0 => "2"
+  0 | _ => "3"
+  _ | _ => "2 or 3"
+}
+
+fn relighting_advice(now: Night) -> Text {
+  if now.hearth.lit_match is not none { return "The match is burning. Will it catch?" }
+  if now.matches == 0 { return "The fire is out for good." }
+  if now.stock(:twig) == 0 {
+    return if now.hearth.count(is_dry) > 0 {
+      "The fire is out. Try a match (5) on whatever is dry."
+    } else {
+      "The fire is out. There's nothing dry left to light."
+    }
+  }
+
+  // Wood that the rain reaches never catches, and the shower may start before the match is struck.
+  if weather.cloud_cover(now.day, now.tick) > 0.0 {
+    if roof_keys(now.stock(:log), now.stock(:branch)) is some(keys) {
+      return "The fire is out. Drop twigs (1), roof them ({keys}), and then light them (5)."
+    }
+
+    if now.tick < weather.shower_end(now.day) {
+      return "The fire is out. With nothing left for a roof, wait out the rain."
+    }
+  }
+
+  "The fire is out. Drop some twigs (1), and hold a match to them (5)."
+}
+
+table plural(kind: Kind) -> Str {
+  :twig   => "twigs"
+  :log    => "logs"
+  :branch => "branches"
+}
+
+fn obstacle_advice(obstacle: Obstacle, now: Night) -> Text {
+  best = first_in_stock(now, [:log, :branch, :twig])
+  no_wood = "The woodpile is empty."
+  match obstacle {
+    :kettle_slow => {
+      remedy: Text = match best {
+        none => no_wood
+        some(:twig) => "Pile on twigs."
+        some(kind) =>
+          "Lay {plural(kind)} on {if now.stock(:twig) > 0 { "twigs" } else { "the fire" }}."
+      }
+
+      "The kettle needs tall flames right under it. {remedy}"
+    }
+    :scorching => "The flames would scorch the marshmallows. Let them die down."
+    :too_few_coals => {
+      remedy: Text = if best is some(kind) { "Let some {plural(kind)} burn down." } else { no_wood }
+      "Toasting takes a wide, open bed of coals. {remedy}"
+    }
+    :too_dark if best is none => "It's too dark for a story. {no_wood}"
+    :too_dark => "It's too dark for a story. Get some flames going."
+    :restless => "The story waits until everyone is seated and out of the smoke."
+    :no_flame if best?.is_solid == true =>
+      "Keep a flame alive in the rain. Wood on top makes a roof."
+    :no_flame => "There's no flame in the rain, and nothing left for a roof."
+    :no_ember => "There isn't an ember left."
+  }
 }
 
 table going_well(goal: Goal) -> Str {
@@ -62,13 +125,21 @@ table going_well(goal: Goal) -> Str {
   :ember        => "That heap should last, if what covers it doesn't burn. Bed is at 2:00 am."
 }
 
-fn banking_advice(fire: Hearth, tick: Size) -> Text {
+fn banking_advice(now: Night) -> Text {
+  fire = now.hearth
   for column in 0..ring.columns {
-    is_large = coals.lasts_if_banked(fire.coals.heaps[column], tick, hours.dawn)
+    is_large = coals.lasts_if_banked(fire.coals.heaps[column], now.tick, hours.dawn)
     if is_large and coals.is_banked(fire.air, column) { return going_well(:ember) }
   }
 
-  "Before bed at 2:00 am, rake {lasting_heap} coals into a heap (4), and cover it (3)."
+  raking = "Before bed at 2:00 am, rake {lasting_heap} coals into a heap (4)"
+  if now.stock(:branch) > 0 { return "{raking}, and cover it (3)." }
+  if now.stock(:log) > 0 { return "{raking}, and cover it (2)." }
+  if fire.count(segment => segment.kind.is_solid) > 0 {
+    return "{raking}, under what's in the ring."
+  }
+
+  "There's nothing left to bank the coals with. Bed is at 2:00 am."
 }
 
 // Describes what the tip of the poker or the match is touching.
@@ -96,11 +167,14 @@ pub fn inspect(now: Night, held: Hand) -> Text? {
   if fire.air.is_stale(held.column, held.row) { "a sealed gap, with no air" } else { none }
 }
 
+// Wood counts as dry here if it has no more water than fresh twigs do.
+fn is_dry(segment: Segment) -> Bool { segment.water <= Kind.twig.water }
+
 fn condition(segment: Segment, has_air: Bool) -> Str {
   if segment.is_burning { return "burning" }
   if segment.is_steaming() { return "steaming dry" }
-  if segment.water > wood.Kind.log.water { return "wet" }
-  if segment.water > wood.Kind.twig.water { return "damp" }
+  if segment.water > Kind.log.water { return "wet" }
+  if not is_dry(segment) { return "damp" }
   if not has_air { return "dry, but it has no air" }
   "dry, but not hot enough"
 }

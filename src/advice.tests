@@ -27,6 +27,10 @@ test "it says when the coals are smothered" {
   expect inspect(now, poker_at(0)) == "wet branch: steaming dry, 90 fuel"
 }
 
+fn bedtime_hint(fire: Hearth, tick: Size) -> Text {
+  banking_advice(night.staged(:friday, tick, fire))
+}
+
 // One heap under a wet branch. No coals burn in tick 1, so the heap is still whole.
 fn banked(heap: Size) -> Hearth {
   var bed = coals.Coals.new()
@@ -40,8 +44,7 @@ fn banked(heap: Size) -> Hearth {
 test "a heap that's called lasting does last, and a smaller one isn't praised" {
   (heap, lasts) = each((52, false), (53, true), (lasting_heap, true))
   var fire = banked(heap)
-  expect banking_advice(fire, Goal.ember.start(:friday)).starts_with("That heap should last")
-    == lasts
+  expect bedtime_hint(fire, Goal.ember.start(:friday)).starts_with("That heap should last") == lasts
 
   for tick in Goal.ember.start(:friday) + 1..=hours.dawn { fire.tick(false, tick) }
   expect fire.has_ember() == lasts
@@ -51,7 +54,7 @@ test "the heap that the hint asks for is still called lasting at bedtime" {
   var fire = banked(lasting_heap)
   for tick in Goal.ember.start(:friday) + 1..hours.bedtime {
     fire.tick(false, tick)
-    expect banking_advice(fire, tick).starts_with("That heap should last")
+    expect bedtime_hint(fire, tick).starts_with("That heap should last")
   }
 }
 
@@ -61,7 +64,7 @@ type TicksToBed = Int where 1 <= it <= 600
 test "a covered heap is called lasting exactly if it does last" (heap: Heap, early: TicksToBed) {
   now = hours.bedtime - early
   var fire = banked(heap)
-  is_praised = banking_advice(fire, now).starts_with("That heap should last")
+  is_praised = bedtime_hint(fire, now).starts_with("That heap should last")
   for tick in now + 1..=hours.dawn { fire.tick(false, tick) }
   expect is_praised == fire.has_ember()
 }
@@ -69,7 +72,7 @@ test "a covered heap is called lasting exactly if it does last" (heap: Heap, ear
 test "a large heap isn't called lasting until it's covered" {
   var bed = coals.Coals.new()
   bed.add(7, 2 * lasting_heap)
-  expect banking_advice(Hearth.new(bed), Goal.ember.start(:friday)).starts_with("Before bed")
+  expect bedtime_hint(Hearth.new(bed), Goal.ember.start(:friday)).starts_with("Before bed")
 }
 
 test "a dead fire is out for good only once the last match has gone" {
@@ -136,7 +139,8 @@ test "only the poker and the match inspect what they touch" {
 }
 
 test "every piece of advice fits on a line" {
-  expect each(goals.Obstacle.all).advice.char_count() < 79
+  now = night.staged(:friday, 0, cold_ring(), each_stores())
+  expect obstacle_advice(each(Obstacle.all), now).char_count() < 79
   expect going_well(each(Goal.all)).char_count() < 79
 }
 
@@ -149,4 +153,63 @@ test "the poker says whether a flame is exposed, but only on Sunday" {
   expect twig.starts_with("twig: burning") and log.starts_with("split log: burning")
   expect twig.contains("sheltered") == (day == :sunday)
     and log.contains("exposed") == (day == :sunday)
+}
+
+fn cold_ring() -> Hearth { Hearth.new(coals.Coals.new()) }
+
+// Every mix of what has run out and what hasn't.
+fn each_stores() -> [Size; 4] { [each(0, 1), each(0, 1), each(0, 1), each(0, 1)] }
+
+// Bare coals, from column 5 on.
+fn bare(heaps: [Size]) -> Hearth {
+  var bed = coals.Coals.new()
+  for index, heap in heaps { bed.add(5 + index, heap) }
+  Hearth.new(bed)
+}
+
+test "with no logs, the kettle's hint asks for branches" {
+  now = night.staged(:friday, 0, bare([40]), [16, 0, 8, 3])
+  expect next_step(now) == "The kettle needs tall flames right under it. Lay branches on twigs."
+}
+
+test "with no branches, the hint covers the heap with a log, which does keep it" {
+  var now = night.staged(:friday, hours.at(1, 20), bare([lasting_heap]), [16, 7, 0, 3])
+  expect next_step(now).ends_with("and cover it (2).")
+  now.act(:drop(:log, 3))
+  while not now.is_over() { now.advance() }
+  expect now.progress.is_met(:ember)
+}
+
+test "with no twigs, the hint asks for a match only if the ring has dry wood" {
+  var fire = cold_ring()
+  kind: Kind? = each(none, some(Kind.branch), some(Kind.twig))
+  if kind is some(laid) { expect fire.drop(laid, 0) }
+  hint = next_step(night.staged(:friday, 0, fire, [0, 7, 8, 3]))
+  expect hint.contains("Try a match (5) on whatever is dry") == (kind == :twig)
+}
+
+test "no hint asks for what has run out, and each fits on a line" {
+  stores = each_stores()
+  words = [["twig", "(1"], ["log", "(2"], ["branch", "3)"], ["match", "(5"]]
+  for fire in [
+    cold_ring(),
+    bare([5]),
+    bare([66]),
+    bare([12, 0, 0, 12]),
+    banked(5),
+    banked(66),
+    Night.new(1).hearth,
+  ] {
+    for day in hours.Day.all {
+      for tick in 0..=hours.bedtime by 70 {
+        hint = next_step(night.staged(day, tick, fire, stores))
+        expect hint.char_count() < 80
+        for index, left in stores {
+          expect left > 0 or not words[index].any(word => hint.contains(word))
+        }
+
+        expect stores[1] + stores[2] > 0 or not hint.contains("Wood on top")
+      }
+    }
+  }
 }

@@ -103,7 +103,8 @@ fn App.announce(edit self, text: Str) { @notice = Notice { text, beats_left: not
 // Returns whether it was done. If it wasn't, a notice says why.
 fn App.attempt(edit self, action: Action) -> Bool {
   @night.act(action) catch refusal {
-    @announce(refusal.message)
+    suggests_twigs = refusal == :nothing_to_light and @night.stock(:twig) > 0
+    @announce(refusal.message + if suggests_twigs { " Twigs work best." } else { "" })
     return false
   }
 

@@ -68,15 +68,14 @@ const most_toasting_flames = 4
 const story_flames = 3
 
 // What stands between the player and the goal just now.
-pub table Obstacle | advice: Str {
-  kettle_slow      | "The kettle needs tall flames right under it. Lay logs on twigs."
-  scorching        | "The flames would scorch the marshmallows. Let them die down."
-  too_few_coals    | "Toasting takes a wide, open bed of coals. Let some logs burn down."
-  too_dark         | "It's too dark for a story. Get some flames going."
-  restless         | "The story waits until everyone is seated and out of the smoke."
-  no_flame         | "Keep a flame alive in the rain. Wood on top makes a roof."
-  no_ember         | "There isn't an ember left."
-}
+pub type Obstacle =
+  | kettle_slow
+  | scorching
+  | too_few_coals
+  | too_dark
+  | restless
+  | no_flame
+  | no_ember
 
 pub fn Goal.obstacle(self, now: Conditions) -> Obstacle? {
   match self {

@@ -34,7 +34,7 @@ pub table Refusal  | message: Str {
   nothing_to_rake  | "There are no coals to rake that way."
   match_is_lit     | "The last match is still burning."
   out_of_matches   | "The matchbox is empty."
-  nothing_to_light | "Hold the match to some wood first. Twigs work best."
+  nothing_to_light | "Hold the match to some wood first."
 }
 
 pub type Night {

@@ -352,3 +352,15 @@ test "the help explains the trip and the gale, and still has room for its keys" 
   player.press("?")
   player.expect_to_see(["Friday to Sunday", "errand", "gale", "tend the fire"])
 }
+
+test "a match that's struck on nothing suggests twigs, until they run out" {
+  var player = Player.new()
+  player.wait_until(hours.at(23))
+  for index in 0..16 {
+    player.press("1{left.repeat(12)}{right.repeat(index % 4 * 3)} ")
+    player.wait_until(player.game.night.tick + 7)
+    player.press("5{up.repeat(6)} ")
+    expect player.screen().contains("Hold the match to some wood first.")
+    expect player.screen().contains("first. Twigs work best.") == (index < 15)
+  }
+}
