@@ -12,6 +12,8 @@ import ./wood { Kind, Segment }
 // A banked heap of this size lasts from the end of the shower until dawn, with a little to spare.
 const lasting_heap = 60
 
+const no_wood = "The woodpile is empty."
+
 // The most useful thing to tell the player just now.
 pub fn next_step(now: Night) -> Text {
   fire = now.hearth
@@ -31,6 +33,11 @@ pub fn next_step(now: Night) -> Text {
     next = goals.current(now.day, goal.end(now.day) + 1)
     start = hours.clock_text(next.start(now.day))
     return "Next, at {start}: {next.title}. Don't let the fire go out."
+  }
+
+  // Friday's fire is lit for the player, and marshmallows need no flame.
+  if fire.flame_count() == 0 and now.day != :friday and goal != :marshmallows {
+    return waking_advice(now)
   }
 
   if fire.flame_count() == 0 and fire.open_glow() == 0 {
@@ -57,29 +64,85 @@ table roof_keys(logs: Size, branches: Size) -> Str? {
   _ | _ => "2 or 3"
 }
 
+// What it takes to keep the rain off new twigs.
+type Roof = needless | keys(Text) | lacking
+
+// Wood that the rain reaches never catches, and the shower may start before the twigs are lit.
+fn roof_for(now: Night) -> Roof {
+  if weather.cloud_cover(now.day, now.tick) == 0.0 { return :needless }
+  if roof_keys(now.stock(:log), now.stock(:branch)) is some(keys) { return :keys(keys) }
+  if now.tick < weather.shower_end(now.day) { :lacking } else { :needless }
+}
+
+const wait_out_rain = "With nothing left for a roof, wait out the rain."
+
+// For a fire that's out, or whose coals are too few to light twigs.
 fn relighting_advice(now: Night) -> Text {
   if now.hearth.lit_match is not none { return "The match is burning. Will it catch?" }
-  if now.matches == 0 { return "The fire is out for good." }
-  if now.stock(:twig) == 0 {
-    return if now.hearth.count(is_dry) > 0 {
-      "The fire is out. Try a match (5) on whatever is dry."
+  is_out = not now.hearth.has_ember()
+  if now.matches == 0 {
+    return if is_out {
+      "The fire is out for good."
     } else {
-      "The fire is out. There's nothing dry left to light."
+      "Too few coals to wake. The fire is dying."
     }
   }
 
-  // Wood that the rain reaches never catches, and the shower may start before the match is struck.
-  if weather.cloud_cover(now.day, now.tick) > 0.0 {
-    if roof_keys(now.stock(:log), now.stock(:branch)) is some(keys) {
-      return "The fire is out. Drop twigs (1), roof them ({keys}), and then light them (5)."
+  remedy: Text = if now.stock(:twig) > 0 {
+    match roof_for(now) {
+      :needless => "Drop some twigs (1), and hold a match to them (5)."
+      :keys(keys) => "Drop twigs (1), roof them ({keys}), and then light them (5)."
+      :lacking => wait_out_rain
     }
-
-    if now.tick < weather.shower_end(now.day) {
-      return "The fire is out. With nothing left for a roof, wait out the rain."
-    }
+  } else if now.hearth.count(is_dry) > 0 {
+    "Try a match (5) on whatever is dry."
+  } else {
+    "There's nothing dry left to light."
   }
 
-  "The fire is out. Drop some twigs (1), and hold a match to them (5)."
+  "{if is_out { "The fire is out" } else { "Too few coals" }}. {remedy}"
+}
+
+// Whether twigs would catch in a place where they can fall all the way to the coals.
+fn has_bare_place(fire: Hearth, would_catch: [Bool]) -> Bool {
+  length = Kind.twig.length
+  any start in 0..=ring.columns - length {
+    would_catch[start..start + length].has(true) and every column in start..start + length {
+      fire.air.is_open(column, 0) and fire.air.is_under_sky(column, 0)
+    }
+  }
+}
+
+// For coals that have no flame.
+fn waking_advice(now: Night) -> Text {
+  would_catch = hearth.kindling_columns(now.hearth.coals, now.tick)
+  var first_step = ""
+  if not would_catch.has(true) {
+    var heaped = coals.Coals.new()
+    heaped.add(ring.columns / 2, now.hearth.coals.fuel())
+    if not hearth.kindling_columns(heaped, now.tick).has(true) { return relighting_advice(now) }
+    first_step = "heap them up (4), "
+  } else if not has_bare_place(now.hearth, would_catch) {
+    first_step = "uncover them (4), "
+  }
+
+  if now.stock(:twig) == 0 { return waking_without_twigs(now) }
+  match roof_for(now) {
+    :needless => "Wake the coals: {first_step}drop twigs (1) where they glow most."
+    :keys(keys) => "Wake the coals: {first_step}drop twigs (1) on them, add a roof ({keys})."
+    :lacking => "The coals still glow. {wait_out_rain}"
+  }
+}
+
+// Solid wood would smother the coals, and one heap beside it isn't quite hot enough for a log.
+fn waking_without_twigs(now: Night) -> Text {
+  kind = first_in_stock(now, [:log, :branch]) else return "The coals still glow. {no_wood}"
+  piece = if kind == :log { "a log (2)" } else { "a branch (3)" }
+  if now.matches == 0 {
+    return "Wake the coals: bare them (4), and try {piece} on their edge."
+  }
+
+  "Bare the coals (4), dry {piece} beside them, and hold a match to it (5)."
 }
 
 table plural(kind: Kind) -> Str {
@@ -90,7 +153,6 @@ table plural(kind: Kind) -> Str {
 
 fn obstacle_advice(obstacle: Obstacle, now: Night) -> Text {
   best = first_in_stock(now, [:log, :branch, :twig])
-  no_wood = "The woodpile is empty."
   match obstacle {
     :kettle_slow => {
       remedy: Text = match best {

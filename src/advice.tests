@@ -213,3 +213,69 @@ test "no hint asks for what has run out, and each fits on a line" {
     }
   }
 }
+
+fn saturday_after(fire: Hearth) -> Night {
+  night.staged(:friday, hours.dawn, fire).after_errand(:logs)
+}
+
+// Whether anything flames in the next ten seconds.
+fn catches(edit now: Night) -> Bool {
+  for _ in 0..100 {
+    now.advance()
+    if now.hearth.flame_count() > 0 { return true }
+  }
+
+  false
+}
+
+test "Friday's heap of 66 lights Saturday's twigs, but a heap of 5 takes a match" {
+  heap = each(66, 5)
+  var now = saturday_after(banked(heap))
+  expect now.hearth.coals.heaps[7] == heap and now.hearth.stack == banked(heap).stack
+  match_hint = "Too few coals. Drop some twigs (1), and hold a match to them (5)."
+  covered = "Wake the coals: uncover them (4), drop twigs (1) where they glow most."
+  expect next_step(now) == if heap == 66 { covered } else { match_hint }
+
+  for _ in 0..4 { now.act(:nudge(4, 0, :left)) }
+  now.advance()
+  uncovered = "Wake the coals: drop twigs (1) where they glow most."
+  expect next_step(now) == if heap == 66 { uncovered } else { match_hint }
+
+  now.act(:drop(:twig, 7))
+  expect catches(edit now) == (heap == 66) and now.matches == 3
+}
+
+test "the hint asks for a match exactly if a heap wouldn't light twigs" {
+  var now =
+    night.staged(each(hours.Day.saturday, hours.Day.sunday), each(0, 5, 11), bare([each(1..=30)]))
+  hint = next_step(now)
+  now.act(:drop(:twig, 6))
+  expect catches(edit now) == not hint.contains("match")
+}
+
+test "scattered coals are worth heaping up before a match is spent" {
+  var now = saturday_after(bare([12, 0, 0, 12]))
+  expect next_step(now).starts_with("Wake the coals: heap them up (4)")
+  is_raked = each(false, true)
+  if is_raked {
+    for column in 5..8 { now.act(:rake(column, :right)) }
+  }
+
+  now.act(:drop(:twig, 6))
+  expect catches(edit now) == is_raked
+}
+
+test "following the hint wakes the coals, or lights a dead fire, in Saturday's shower" {
+  var now = night.staged(:saturday, hours.at(21, 30) + each(-20, 0, 200), bare([0, 0, each(0, 66)]))
+  follow(edit now, next_step(now))
+  expect catches(edit now)
+}
+
+test "with no twigs, a log that has dried beside the coals takes one match" {
+  var now = night.staged(:saturday, 0, bare([66]), [0, 7, 8, 3])
+  expect next_step(now).contains("dry a log (2) beside them")
+  now.act(:drop(:log, 6))
+  expect not catches(edit now)
+  now.act(:strike_match(6, 0))
+  expect catches(edit now)
+}

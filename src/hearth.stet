@@ -103,9 +103,7 @@ pub fn Hearth.tick(edit self, is_raining: Bool, tick: Size, gale: Side? = none) 
   @air = @stack.air()
   @flames = flames_of(@stack, @air)
 
-  var glows: [Size; ring.columns] = [0; ring.columns]
-  for column in 0..ring.columns { glows[column] = @coals.glow(@air, column, is_raining) }
-  var spread = heat.spread(@air, @flames, glows)
+  var spread = heat.spread(@air, @flames, glows_of(@coals, @air, is_raining))
   @escaping = spread.escaping
 
   if @lit_match is some(lit) {
@@ -121,6 +119,12 @@ pub fn Hearth.tick(edit self, is_raining: Bool, tick: Size, gale: Side? = none) 
   @coals.burn(@air, tick)
 }
 
+fn glows_of(bed: Coals, around: Air, is_raining: Bool) -> [Size; ring.columns] {
+  var glows: [Size; ring.columns] = [0; ring.columns]
+  for column in 0..ring.columns { glows[column] = bed.glow(around, column, is_raining) }
+  glows
+}
+
 fn flames_of(burning: Stack, around: Air) -> Grid<Size> {
   var flames: Grid<Size> = [[0; ring.columns]; ring.rows]
   for piece in burning.pieces {
@@ -131,6 +135,31 @@ fn flames_of(burning: Stack, around: Air) -> Grid<Size> {
   }
 
   flames
+}
+
+const open_air = Stack.new().air()
+
+// Coals only cool, so twigs that haven't caught by now never will.
+const kindling_ticks = 60
+
+// The columns in which twigs would catch, if they were dropped on these coals after this tick, with
+// no other wood and no rain.
+pub fn kindling_columns(embers: Coals, tick: Size) -> [Bool; ring.columns] {
+  var bed = copy embers
+  var twigs = [wood.Segment.new(:twig); ring.columns], has_caught = [false; ring.columns]
+  for later in 1..=kindling_ticks {
+    spread = heat.spread(open_air, [[0; ring.columns]; ring.rows], glows_of(bed, open_air, false))
+    row = max(ring.rows - 1 - later, 0)
+    for column in 0..ring.columns {
+      around = wood.Surroundings { warmth: spread.warmth[row][column], open_faces: 3 }
+      twigs[column].tick(around, tick + later)
+      if twigs[column].is_burning { has_caught[column] = true }
+    }
+
+    bed.burn(open_air, tick + later)
+  }
+
+  has_caught
 }
 
 pub fn Hearth.count(self, is_counted: fn(wood.Segment) -> Bool) -> Int {
