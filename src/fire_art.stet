@@ -129,24 +129,68 @@ pub fn draw_hand(edit canvas: Picture, held: Hand, fire: Hearth, has_stock: Bool
   match held.tool {
     :wood(kind) => {
       start = held.start_of(kind)
-      landing = fire.stack.landing_row(start, start + kind.length)
-      for column in start..start + kind.length {
-        canvas.paint(x_of(column), 2 * landing, rgb(0xa0c8ff), 0.6)
+      if has_stock {
+        if landing_of(held, kind, fire) is some(row) {
+          draw_landing(edit canvas, start, kind.length, row)
+        }
+
+        segments = List.filled(kind.length, Segment.new(kind))
+        draw_piece(edit canvas, segments, start, ring.rows - 1, 0)
       }
 
-      if has_stock {
-        draw_piece(
-          edit canvas,
-          List.filled(kind.length, Segment.new(kind)),
-          start,
-          ring.rows - 1,
-          0,
-        )
-      }
+      draw_arm(edit canvas, start + kind.length - 1)
     }
     :poker => draw_rod(edit canvas, held, 16, rgb(0x8890a0), rgb(0xe8f4ff))
     :matches =>
       draw_rod(edit canvas, held, if has_stock { 5 } else { 0 }, rgb(0xf0e0b0), rgb(0xff4080))
+  }
+}
+
+// The row where the held piece would come to rest, or none if the stack is too high there.
+fn landing_of(held: Hand, kind: Kind, fire: Hearth) -> ring.Row? {
+  start = held.start_of(kind)
+  ring.Row.of(fire.stack.landing_row(start, start + kind.length))
+}
+
+// A blue box the size of the piece. Flames show through it, but not through its ends.
+fn draw_landing(edit canvas: Picture, column: Int, length: Int, row: Int) {
+  (left, right) = (x_of(column), x_of(column + length) - 1)
+  for x in left..=right {
+    (color, opacity) = if x == left or x == right {
+      (rgb(0xa0c8ff), 1.0)
+    } else {
+      (rgb(0x3880ff), 0.55)
+    }
+
+    for y in 2 * row..2 * row + 2 { canvas.paint(x, y, color, opacity) }
+  }
+}
+
+// The player's sleeve (s), cuff (c) and glove (g). It grips a piece by the end, so as not to hide
+// it.
+const arm = """
+  ..........sss
+  ........sssss
+  ......cssss..
+  ..gggccss....
+  ggggggc......
+  ..gggg.......
+  ..ggg........
+  gggg.........
+  """
+
+fn draw_arm(edit canvas: Picture, last_column: Int) {
+  for up, line in arm.lines().reversed() {
+    for along, part in line.bytes {
+      color: u32 = match part {
+        's' => 0x3868d8
+        'c' => 0xf0f0f0
+        'g' => 0xe83858
+        else => continue
+      }
+
+      canvas.paint(x_of(last_column) + along, 2 * (ring.rows - 1) - 1 + up, rgb(color))
+    }
   }
 }
 
@@ -177,10 +221,16 @@ pub fn label_fire(edit canvas: Picture, fire: Hearth) {
   }
 }
 
-pub fn label_hand(edit canvas: Picture, held: Hand, has_stock: Bool) {
+pub fn label_hand(edit canvas: Picture, held: Hand, fire: Hearth, has_stock: Bool) {
   if held.tool is :wood(kind) {
     if not has_stock { return }
-    canvas.write(x_of(held.start_of(kind)), 2 * (ring.rows - 1), letters(kind).repeat(kind.length))
+    left = x_of(held.start_of(kind))
+    if landing_of(held, kind, fire) is some(row) {
+      canvas.write(left, 2 * row, "~~".repeat(kind.length))
+    }
+
+    canvas.write(left - 1, 2 * (ring.rows - 1), "[{letters(kind).repeat(kind.length)}]")
+    canvas.write(x_of(held.column) - 2, 2 * ring.rows, "(held)")
   } else {
     canvas.write(x_of(held.column), 2 * held.row, "[]")
   }

@@ -21,8 +21,22 @@ test "wet wood looks bluer than dry wood" {
   expect branch.blue > branch.red and log.red > log.blue
 }
 
-test "a dotted line shows where the piece in the hand would land" {
+test "the whole place where the held piece would land is marked, and nothing around it" {
+  kind = each(Kind.all)
+  var canvas = Picture.new(40, 30, -4), held = Hand.new()
+  held.pick_up(:wood(kind))
+  draw_hand(edit canvas, held, Night.new(1).hearth, true)
+  for x in canvas.left..canvas.right {
+    for y in 0..10 {
+      expect (pixel(canvas, x, y) != rgb(0)) == (-kind.length <= x < kind.length and y is 4 | 5)
+    }
+  }
+}
+
+test "a glove closes around held wood, and stays when there's none to hold" {
+  has_stock = each(false, true)
   var canvas = Picture.new(40, 30, -4)
-  draw_hand(edit canvas, Hand.new(), Night.new(1).hearth, true)
-  expect pixel(canvas, x_of(7), 4) != rgb(0) and pixel(canvas, x_of(7), 6) == rgb(0)
+  draw_hand(edit canvas, Hand.new(), Night.new(1).hearth, has_stock)
+  for y in 11..=14 { expect pixel(canvas, 3, y).color() == rgb(0xe83858).color() }
+  expect (pixel(canvas, 0, 4) != rgb(0)) == has_stock
 }

@@ -9,7 +9,7 @@ pub type Tool = wood(Kind) | poker | matches
 pub const in_coals = -1
 type Reach = Int where in_coals <= it < ring.rows
 
-// A piece of wood is held by its middle, so `column` stops short of the stones.
+// A piece of wood is aimed by its middle, so `column` stops short of the stones.
 pub type Hand {
   pub readonly tool: Tool = :wood(:twig),
   pub readonly column: Column = 7,

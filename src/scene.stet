@@ -40,7 +40,10 @@ pub fn draw(edit frame: Frame, now: Night, held: Hand, has_color: Bool) {
   if now.gale() is some(toward) { weather_art.draw_gale(edit canvas, toward, now.tick) }
   if not now.is_asleep() {
     fire_art.draw_hand(edit canvas, held, now.hearth, has_stock(now, held))
-    if not has_color { fire_art.label_hand(edit canvas, held, has_stock(now, held)) }
+    if not has_color {
+      fire_art.label_hand(edit canvas, held, now.hearth, has_stock(now, held))
+    }
+
     if advice.inspect(now, held) is some(text) { canvas.write(-(text.size / (2 * zoom)), 23, text) }
   }
 

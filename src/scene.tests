@@ -31,3 +31,11 @@ test "the picture shows which way the gale blows, with or without color" {
     expect frame.text().contains(label) == (day == :sunday)
   }
 }
+
+test "without color, held wood is labeled, and its landing place is as long as it is" {
+  var frame = Frame.new((min_columns, min_rows))
+  draw(edit frame, Night.new(1), Hand.new(), false)
+  lines = frame.text().lines()
+  expect lines[5][37..43] == "(held)" and lines[6][36..44] == "[xxxxxx]"
+  expect lines[10][37..43] == "~~~~~~" and frame.text().count("~") == 6
+}
