@@ -111,14 +111,15 @@ fn draw_piece(edit canvas: Picture, segments: [Segment], column: Int, row: Int, 
   }
 }
 
-// Water turns wood blue-green, heat reddens it and burning chars it.
+// Water turns wood blue-green, heat reddens it and burning coats it in ash, which is pale
+// enough to show against the night.
 fn weathered(fresh: Rgb, segment: Segment, flicker: F64) -> Rgb {
   kind = segment.kind
   wetness = F64(segment.water) / F64(segment.water + 400)
   burned = F64(kind.fuel - segment.fuel) / F64(kind.fuel - kind.coal_fuel)
-  color = fresh.mix(rgb(0x2c6c74), wetness).mix(rgb(0x302622), 1.3 * burned)
+  color = fresh.mix(rgb(0x2c6c74), wetness).mix(rgb(0xa89888), 1.3 * burned)
   if segment.is_burning {
-    return color.mix(rgb(0x281410), 0.6).mix(rgb(0xe03808), flicker.powi(4))
+    return color.mix(rgb(0x782410), 0.6).mix(rgb(0xe03808), flicker.powi(4))
   }
 
   color.mix(rgb(0xa02810), 0.5 * F64(segment.heat - wood.boiling_point) / F64(kind.catches_at))

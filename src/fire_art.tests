@@ -40,3 +40,24 @@ test "a glove closes around held wood, and stays when there's none to hold" {
   for y in 11..=14 { expect pixel(canvas, 3, y).color() == rgb(0xe83858).color() }
   expect (pixel(canvas, 0, 4) != rgb(0)) == has_stock
 }
+
+test "charred wood stays bright enough to see at night, alight or not" {
+  var segment = Segment.new(each(Kind.all)), tick = 0
+  while not segment.is_burned_through() {
+    tick += 1
+    segment.tick(wood.Surroundings { warmth: 500, open_faces: 2 }, tick)
+    if not segment.is_burning { continue }
+
+    var cooled = copy segment
+    for _ in 0..200 {
+      cooled.tick(wood.Surroundings { warmth: 0, open_faces: 0 }, 1)
+    }
+
+    for charred in [segment, cooled] {
+      var canvas = Picture.new(40, 30, -4)
+      draw_piece(edit canvas, [charred], 7, 0, tick)
+      expect pixel(canvas, 0, 1).red
+        > if 2 * charred.fuel < charred.kind.fuel { 130.0 } else { 90.0 }
+    }
+  }
+}
