@@ -5,6 +5,7 @@ import ./goals { Goal, Progress }
 import ./hand { Hand }
 import ./hours
 import ./night { Action, Night }
+import ./picture { Palette }
 import ./ring { Side }
 
 // How long a notice stays up, in beats of the game's timer.
@@ -27,7 +28,7 @@ pub type App {
   pub readonly earlier: List<Progress> = [],
   pub readonly picked: Errand? = none,
   pub hand: Hand = Hand.new(),
-  pub readonly has_color: Bool,
+  pub readonly palette: Palette,
   pub readonly screen: Screen = :help,
   pub readonly is_hurrying: Bool = false,
   notice: Notice? = none,
@@ -48,7 +49,7 @@ pub type App {
       and ((old @night).tick < hours.dawn or @night.progress == (old @night).progress)
   }
 
-pub fn App.new(seed: Int, has_color: Bool) -> App { App { night: Night.new(seed), has_color } }
+pub fn App.new(seed: Int, palette: Palette) -> App { App { night: Night.new(seed), palette } }
 
 pub fn App.show_help(edit self) { @screen = :help }
 
@@ -87,13 +88,13 @@ pub fn App.start_next_night(edit self) {
   self = App {
     night: @night.after_errand(chosen),
     earlier: @results(),
-    has_color: @has_color,
+    palette: @palette,
     screen: :tending,
   }
 }
 
 pub fn App.start_new_trip(edit self, seed: Int) {
-  self = App { ..App.new(seed, @has_color), screen: :tending }
+  self = App { ..App.new(seed, @palette), screen: :tending }
 }
 
 pub fn App.notice_text(self) -> Str? { (try @notice).text }

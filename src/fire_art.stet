@@ -97,6 +97,7 @@ pub table wood_colors(kind: Kind) -> (u32, u32) {
 fn draw_piece(edit canvas: Picture, segments: [Segment], column: Int, row: Int, tick: Size) {
   for at, segment in segments {
     (upper, lower) = wood_colors(segment.kind)
+    is_wet = segment.water > Kind.log.water
     for half in 0..2 {
       x = x_of(column + at) + half
       along = 2 * at + half
@@ -105,7 +106,8 @@ fn draw_piece(edit canvas: Picture, segments: [Segment], column: Int, row: Int, 
         if not segment.kind.is_solid and (along + up) % 2 == 1 { continue }
         grain = if is_end and segment.kind.is_solid { 0.35 } else { 0.18 * noise(along, up) }
         fresh = rgb(if up == 1 { upper } else { lower }).mix(rgb(0), grain)
-        canvas.paint(x, 2 * row + up, weathered(fresh, segment, wave(F64(tick) / 3.0, 2 * x + up)))
+        color = weathered(fresh, segment, wave(F64(tick) / 3.0, 2 * x + up))
+        canvas.paint(x, 2 * row + up, if is_wet { canvas.keeping_hue(color) } else { color })
       }
     }
   }

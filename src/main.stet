@@ -7,6 +7,7 @@ import screen_io { ScreenIo }
 import terminal
 import extra/term_ui as ui
 import ./app { App }
+import ./picture { Palette }
 import ./view
 
 // Keep a campfire going from dusk until dawn.
@@ -32,8 +33,13 @@ fn run_on_screen(edit app: App) -> ui.Ending {
 
 fn main() -> u8 {
   _ = cli.read<Options>("campfire") catch e { return cli.report(e) }
-  var app =
-    App.new(Random.below(1 << 32), has_color: terminal.palette(:output) is :ansi256 | :true_color)
+  palette: Palette = match terminal.palette(:output) {
+    :true_color => :full
+    :ansi256 => :indexed
+    :ansi16 | :no_color | :plain => :letters
+  }
+
+  var app = App.new(Random.below(1 << 32), palette)
   ending = run_on_screen(edit app) catch e {
     return io.report(1, "campfire: can't use the terminal: {e}")
   }

@@ -1,4 +1,5 @@
 // A picture made of square pixels, which the terminal shows as half blocks, two to a cell.
+import arrays
 import extra/tui { Frame, Style }
 
 // Each channel runs from 0 to 255. Brighter values are allowed, and show as 255.
@@ -41,6 +42,36 @@ fn channel(value: F64) -> u8 { u8((value / 4.0).to_int_clamped(0, 63) * 4) }
 
 pub fn Rgb.color(self) -> tui.Color { :rgb(channel(@red), channel(@green), channel(@blue)) }
 
+// What the terminal can show: no color, 256 colors or 24-bit color.
+pub type Palette = letters | indexed | full
+
+// The strengths of a channel in a terminal's 256 colors. It has many more grays, so the nearest
+// match for any dark or dull color is one of those.
+const levels: [F64; 6] = [0.0, 95.0, 135.0, 175.0, 215.0, 255.0]
+
+fn nearest_level(value: F64) -> Size {
+  levels.find_min_by(level => (level - value).abs()) else panic("there are six levels")
+}
+
+// One of the 256 colors that's near this one, and isn't gray unless this one is.
+fn Rgb.indexed(self) -> Rgb {
+  channels = [@red, @green, @blue]
+  (low, high) = (min(@red, min(@green, @blue)), max(@red, max(@green, @blue)))
+
+  // Two weak channels round the same way, or a dull blue could turn teal.
+  var picks = arrays.map(
+    channels,
+    value => nearest_level(if value < low + 0.25 * (high - low) { low } else { value }),
+  )
+  if picks[0] == picks[1] == picks[2] and picks[0] + 1 < levels.size {
+    for index, value in channels {
+      if value > low + 0.7 * (high - low) { picks[index] += 1 }
+    }
+  }
+
+  Rgb { red: levels[picks[0]], green: levels[picks[1]], blue: levels[picks[2]] }
+}
+
 // A number from 0 to 1 that looks random, but is always the same for these arguments.
 pub fn noise(a: Int, b: Int = 0, c: Int = 0) -> F64 {
   var hash = u32.wrap(a) *% 0x9e3779b1 +% u32.wrap(b) *% 0x85ebca77 +% u32.wrap(c) *% 0xc2b2ae3d
@@ -64,15 +95,16 @@ pub type Picture {
   pub readonly right: Int,
   pub readonly bottom: Int,
   pub readonly top: Int,
+  palette: Palette,
   pixels: List<Rgb>,
   captions: List<Caption> = [],
 }
 
 // Makes a black picture with x = 0 in the middle. `right` and `top` are just outside it.
-pub fn Picture.new(width: Size, height: Size, bottom: Int) -> Picture {
+pub fn Picture.new(width: Size, height: Size, bottom: Int, palette: Palette = :full) -> Picture {
   left = -(width / 2)
   pixels = List.filled(width * height, rgb(0))
-  Picture { left, right: left + width, bottom, top: bottom + height, pixels }
+  Picture { left, right: left + width, bottom, top: bottom + height, palette, pixels }
 }
 
 fn Picture.index(self, x: Int, y: Int) -> Int? {
@@ -86,6 +118,11 @@ pub fn Picture.paint(edit self, x: Int, y: Int, color: Rgb, opacity: F64 = 1.0) 
   if @index(x, y) is some(at) { @pixels[at] = @pixels[at].mix(color, opacity) }
 }
 
+// The color to paint with, for something whose hue matters more than its exact shade.
+pub fn Picture.keeping_hue(self, color: Rgb) -> Rgb {
+  if @palette == :indexed { color.indexed() } else { color }
+}
+
 // Puts ASCII text over the pixels, starting at this one.
 pub fn Picture.write(edit self, x: Int, y: Int, text: Str) {
   @captions.push(Caption { x, y, text })
@@ -95,9 +132,10 @@ pub fn Picture.write(edit self, x: Int, y: Int, text: Str) {
 const shades = " .:-=+*#%@"
 
 // Fills the frame from its bottom left, with each pixel `zoom` cells wide.
-pub fn Picture.show(self, edit frame: Frame, zoom: Int, has_color: Bool) {
+pub fn Picture.show(self, edit frame: Frame, zoom: Int) {
   require zoom > 0
 
+  has_color = @palette != :letters
   for row in 0..frame.rows {
     halves_below = 2 * (frame.rows - 1 - row)
     for column in 0..frame.columns {

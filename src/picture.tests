@@ -1,6 +1,6 @@
 fn shown(picture: Picture, size: (Int, Int), zoom: Int, has_color: Bool) -> Frame {
   var frame = Frame.new(size)
-  picture.show(edit frame, zoom, has_color)
+  Picture { ..picture, palette: if has_color { :full } else { :letters } }.show(edit frame, zoom)
   frame
 }
 

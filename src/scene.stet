@@ -6,7 +6,7 @@ import ./fire_art
 import ./goal_art
 import ./hand { Hand }
 import ./night { Night }
-import ./picture { Picture }
+import ./picture { Palette, Picture }
 import ./scenery { Light }
 import ./weather
 import ./weather_art
@@ -15,14 +15,16 @@ import ./weather_art
 pub const min_columns = 80
 pub const min_rows = 16
 
-pub fn draw(edit frame: Frame, now: Night, held: Hand, has_color: Bool) {
+pub fn draw(edit frame: Frame, now: Night, held: Hand, palette: Palette) {
+  has_color = palette != :letters
+
   // Without color the fire is drawn in letters, which can't be enlarged.
   zoom = if has_color { max(1, min(frame.columns / min_columns, frame.rows / 20)) } else { 1 }
   height = (2 * frame.rows).ceil_div(zoom)
 
   // The ground takes an even number of pixels, so that each row of wood fills one row of text.
   ground = 6 + max(height - 40, 0) / 10 * 2
-  var canvas = Picture.new(frame.columns.ceil_div(zoom), height, -ground)
+  var canvas = Picture.new(frame.columns.ceil_div(zoom), height, -ground, palette)
   light = Light {
     daylight: scenery.daylight(now.tick),
     firelight: fire_art.brightness(now.hearth, now.tick),
@@ -47,7 +49,7 @@ pub fn draw(edit frame: Frame, now: Night, held: Hand, has_color: Bool) {
     if advice.inspect(now, held) is some(text) { canvas.write(-(text.size / (2 * zoom)), 23, text) }
   }
 
-  canvas.show(edit frame, zoom, has_color)
+  canvas.show(edit frame, zoom)
 }
 
 fn has_stock(now: Night, held: Hand) -> Bool {

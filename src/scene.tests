@@ -1,6 +1,8 @@
 import ./hours
 import ./ring
 import ./wood { Kind }
+import ./hearth
+import ./coals
 
 test "without color, the letters show just the wood in the ring and in the hand" {
   (kind, letter) = each((Kind.twig, "x"), (Kind.log, "O"), (Kind.branch, "W"))
@@ -14,28 +16,58 @@ test "without color, the letters show just the wood in the ring and in the hand"
     for _ in 0..ring.rows { now.advance() }
 
     var frame = Frame.new((min_columns, min_rows))
-    draw(edit frame, now, held, false)
+    draw(edit frame, now, held, :letters)
     pieces = dropped + min(now.stock(kind), 1)
     expect frame.text().count(letter) == 2 * kind.length * pieces
   }
 }
 
 test "the picture shows which way the gale blows, with or without color" {
-  (day, has_color) = (each(hours.Day.saturday, hours.Day.sunday), each(false, true))
+  (day, palette) = (each(hours.Day.saturday, hours.Day.sunday), each(Palette.all))
   size = each((min_columns, min_rows), (160, 41), (240, 61))
   var now = night.staged(day, 0, Night.new(1).hearth)
   for (sign, label) in [(1.0, ">>> gale >>>"), (-1.0, "<<< gale <<<")] {
     while now.wind.speed * sign <= 0.0 { now.advance() }
     var frame = Frame.new(size)
-    draw(edit frame, now, Hand.new(), has_color)
+    draw(edit frame, now, Hand.new(), palette)
     expect frame.text().contains(label) == (day == :sunday)
   }
 }
 
 test "without color, held wood is labeled, and its landing place is as long as it is" {
   var frame = Frame.new((min_columns, min_rows))
-  draw(edit frame, Night.new(1), Hand.new(), false)
+  draw(edit frame, Night.new(1), Hand.new(), :letters)
   lines = frame.text().lines()
   expect lines[5][37..43] == "(held)" and lines[6][36..44] == "[xxxxxx]"
   expect lines[10][37..43] == "~~~~~~" and frame.text().count("~") == 6
+}
+
+// The red, green and blue, from 0 to 5, that a terminal with 256 colors is sent for a cell's upper
+// half. It's none for the grays that follow those colors.
+fn sent_color(frame: Frame, column: Size, row: Size) -> (Int, Int, Int)? {
+  styles = frame.runs()[row].flat_map(run => List.filled(run.text.char_count(), run.style))
+  style = tui.Style { color: styles[column].color }
+  sent = tui.format_runs([tui.Run { text: "x", style }], :ansi256)
+  number = sent.cut_text("38;5;").1?.cut('m').0.to_int() else panic("there's no color in {sent}")
+  if number >= 232 {
+    none
+  } else {
+    ((number - 16) / 36, (number - 16) / 6 % 6, (number - 16) % 6)
+  }
+}
+
+test "in 256 colors, the upper sky is blue, the grass green and a wet branch blue-green" {
+  var fire = Night.new(1).hearth
+  expect fire.drop(:branch, 0)
+  fire = each(fire, hearth.Hearth.new(coals.Coals.new()))
+  now = night.staged(:friday, each(0, 300, hours.at(23), hours.at(5), hours.dawn), fire)
+  var frame = Frame.new((min_columns, min_rows))
+  draw(edit frame, now, Hand.new(), :indexed)
+  expect sent_color(frame, 30, 0) is some((red, _, blue)) and blue > red
+  expect sent_color(frame, 1, 15) is some((_, green, blue)) and green > blue
+  if fire.has_ember() {
+    for column in 25..36 {
+      expect sent_color(frame, column, 6) is some((red, green, _)) and green > red
+    }
+  }
 }

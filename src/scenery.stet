@@ -38,7 +38,8 @@ pub fn draw_backdrop(edit canvas: Picture, light: Light, day: Day, tick: Size) {
     for y in canvas.bottom..horizon {
       is_bare = F64(x * x + 24 * (y + 1) * (y + 1)) < 700.0 + 500.0 * noise(x, y)
       ground = light.on(if is_bare { 0x68482c } else { 0x40542c }, x, y)
-      canvas.paint(x, y, ground.mix(rgb(0), 0.14 * noise(y, x) + 0.09 * F64(max(y + 2, 0))))
+      shaded = ground.mix(rgb(0), 0.14 * noise(y, x) + 0.09 * F64(max(y + 2, 0)))
+      canvas.paint(x, y, if is_bare { shaded } else { canvas.keeping_hue(shaded) })
     }
   }
 }
@@ -48,8 +49,9 @@ fn draw_sky(edit canvas: Picture, light: Light, tick: Size) {
     height = F64(y - horizon) / F64(canvas.top - horizon)
     night = gradient([0x1c2448, 0x0c1230, 0x06081c], height)
     sky = night.mix(gradient([0xffb860, 0xe88070, 0x7868a8, 0x384888], height), light.daylight)
+    shown = canvas.keeping_hue(sky)
     for x in canvas.left..canvas.right {
-      canvas.paint(x, y, sky)
+      canvas.paint(x, y, shown)
       if noise(x, y, 1) < 0.014 {
         twinkle = 0.15 + 0.55 * wave(F64(tick) / 14.0, 100 * y + x)
         canvas.paint(x, y, rgb(0xe0e8ff), twinkle - light.daylight)

@@ -233,7 +233,7 @@ fn dialog(title: Str, width: Size, children: fn()) {
 
 fn camp(game: App) {
   line(goal_bar(game.night))
-  ui.canvas((edit frame) => scene.draw(edit frame, game.night, game.hand, game.has_color))
+  ui.canvas((edit frame) => scene.draw(edit frame, game.night, game.hand, game.palette))
   if game.notice_text() is some(notice) {
     ui.label(" {notice}", style: alert)
   } else {

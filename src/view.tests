@@ -8,7 +8,7 @@ type Player { game: App, session: ui.Session }
 
 // Starts a night, and closes the help that it opens with.
 fn Player.new(size: (Int, Int) = (80, 24)) -> Player {
-  var player = Player { game: App.new(1, true), session: ui.Session.new(size) }
+  var player = Player { game: App.new(1, :full), session: ui.Session.new(size) }
   player.game.resume()
   _ = player.screen()
   player
@@ -136,7 +136,7 @@ test "the poker says what it's touching" {
 }
 
 test "the game opens on its help, and the night waits until that's closed" {
-  var player = Player { game: App.new(1, true), session: ui.Session.new((80, 20)) }
+  var player = Player { game: App.new(1, :full), session: ui.Session.new((80, 20)) }
   player.wait(5)
   expect help.lines().all(text => player.screen().contains(text)) and player.game.night.tick == 0
   player.press(" ")
@@ -219,14 +219,14 @@ test "no keys or size of terminal break the screen" (choices: Choices, columns: 
 }
 
 test "without color, the wood, the coals and the poker are drawn in letters" {
-  var player = Player { game: App.new(1, false), session: ui.Session.new((80, 24)) }
+  var player = Player { game: App.new(1, :letters), session: ui.Session.new((80, 24)) }
   player.press(" 4")
   expect player.screen().contains("OOOOOOOOOO") and player.screen().contains("xxxxxx[]xxxxxx")
   expect player.screen().contains("__________oooooooooo__________")
 }
 
 test "without color, the hand is empty once the branches have run out" {
-  var player = Player { game: App.new(1, false), session: ui.Session.new((80, 24)) }
+  var player = Player { game: App.new(1, :letters), session: ui.Session.new((80, 24)) }
   for _ in 0..hours.at(23) { player.game.beat() }
   player.press(" 3")
   for index in 0..8 {
