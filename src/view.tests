@@ -364,3 +364,36 @@ test "a match that's struck on nothing suggests twigs, until they run out" {
     expect player.screen().contains("first. Twigs work best.") == (index < 15)
   }
 }
+
+test "Sunday's dawn shows which goals were met on each night, and n starts again" {
+  var player = Player.new((80, 20)), friday = Night.new(1)
+  night.play_carefully(edit friday)
+  player.game = app.with_night(player.game, friday)
+  player.wait(1)
+  player.press("2 ")
+
+  var saturday = player.game.night
+  night.tend_carefully(edit saturday, until: hours.at(23, 30))
+  player.game = app.with_night(player.game, saturday)
+  player.skip_to(:sunday)
+  player.wait_until(hours.dawn)
+  player.expect_to_see([
+    "                            Friday    Saturday  Sunday",
+    "Boil the kettle               ✓         ✓         ✗",
+    "Toast marshmallows            ✓         ✓         ✗",
+    "Tell a ghost story            ✓         ✗         ✗",
+    "Outlast the shower            ✓         ✓         ✗",
+    "Keep one ember until dawn     ✓         ✗         ✗",
+    "8 of 15 goals. A good trip.",
+  ])
+
+  player.press("n")
+  player.expect_to_see([
+    " Friday  8:00 pm   · · · · ·",
+    "twig ×16",
+    "log ×7",
+    "branch ×8",
+    "match ×3",
+  ])
+  expect player.game.night.hearth == Night.new(1).hearth and player.game.results().is_empty()
+}
