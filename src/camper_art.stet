@@ -75,24 +75,29 @@ const seated_feet = -3
 // Those who are changing seats pass behind the others, and behind the fire.
 const walking_feet = 1
 
+// The seats are drawn a little nearer to the fire than they are, so that the outer ones stay clear
+// of the edge at 80 columns. Moving the seats themselves would change the smoke that they get.
+pub fn drawn_x(x: Int) -> Int { x.sign() * (x.abs() - (x.abs() + 5) / 20) }
+
 pub fn draw(edit canvas: Picture, party: Party, light: Light, tick: Size, is_asleep: Bool) {
   for index, camper in party.campers {
     if not camper.is_walking() { continue }
     pose = if camper.x.floor_mod(4) < 2 { striding } else { stepping }
     facing = (campers.seat_x[camper.seat] - camper.x).sign()
-    draw_figure(edit canvas, pose, outfits[index], (camper.x, walking_feet), facing, light)
+    draw_figure(edit canvas, pose, outfits[index], (drawn_x(camper.x), walking_feet), facing, light)
   }
 
-  for x in campers.seat_x { draw_stump(edit canvas, x, light) }
+  for x in campers.seat_x { draw_stump(edit canvas, drawn_x(x), light) }
   for index, camper in party.campers {
     if camper.is_walking() { continue }
+    x = drawn_x(camper.x)
     is_mid_cough = camper.is_coughing() and camper.coughs % 16 < 10
     pose = if is_asleep or is_mid_cough { hunched } else { sitting }
-    draw_figure(edit canvas, pose, outfits[index], (camper.x, seated_feet), -camper.x.sign(), light)
+    draw_figure(edit canvas, pose, outfits[index], (x, seated_feet), -x.sign(), light)
     if is_asleep {
-      canvas.write(camper.x, 9 + (tick / 60 + index) % 3 * 2, "z")
+      canvas.write(x, 9 + (tick / 60 + index) % 3 * 2, "z")
     } else if is_mid_cough {
-      canvas.write(camper.x - 2, 11, "cough")
+      canvas.write(x - 2, 11, "cough")
     }
   }
 }

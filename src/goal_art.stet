@@ -1,4 +1,5 @@
 // Draws what the current goal brings out: the kettle, the marshmallows or the story's ghost.
+import ./camper_art
 import ./campers
 import ./goals
 import ./night { Night }
@@ -52,12 +53,13 @@ fn draw_kettle(edit canvas: Picture, share: F64, light: Light, tick: Size) {
 fn draw_sticks(edit canvas: Picture, party: campers.Party, share: F64) {
   for camper in party.campers {
     if camper.is_walking() or camper.seat is not 2 | 3 { continue }
-    toward_fire = -camper.x.sign()
+    x = camper_art.drawn_x(camper.x)
+    toward_fire = -x.sign()
     for along in 4..15 {
-      canvas.paint(camper.x + toward_fire * along, 1 + along / 2, rgb(0x987850))
+      canvas.paint(x + toward_fire * along, 1 + along / 2, rgb(0x987850))
     }
 
-    left = min(camper.x + toward_fire * 15, camper.x + toward_fire * 16)
+    left = min(x + toward_fire * 15, x + toward_fire * 16)
     stencil(edit canvas, "##\n##", left, 8, gradient([0xffffff, 0xffe8b0, 0xd89040], share), 1.0)
   }
 }
