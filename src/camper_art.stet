@@ -72,21 +72,14 @@ const stepping = """
 
 const seated_feet = -3
 
-// Those who are changing seats pass behind the others, and behind the fire.
-const walking_feet = 1
+// Those who are changing seats pass in front of the stones, with their feet this low.
+const passing_feet = -8
 
 // The seats are drawn a little nearer to the fire than they are, so that the outer ones stay clear
 // of the edge at 80 columns. Moving the seats themselves would change the smoke that they get.
 pub fn drawn_x(x: Int) -> Int { x.sign() * (x.abs() - (x.abs() + 5) / 20) }
 
-pub fn draw(edit canvas: Picture, party: Party, light: Light, tick: Size, is_asleep: Bool) {
-  for index, camper in party.campers {
-    if not camper.is_walking() { continue }
-    pose = if camper.x.floor_mod(4) < 2 { striding } else { stepping }
-    facing = (campers.seat_x[camper.seat] - camper.x).sign()
-    draw_figure(edit canvas, pose, outfits[index], (drawn_x(camper.x), walking_feet), facing, light)
-  }
-
+pub fn draw_seated(edit canvas: Picture, party: Party, light: Light, tick: Size, is_asleep: Bool) {
   for x in campers.seat_x { draw_stump(edit canvas, drawn_x(x), light) }
   for index, camper in party.campers {
     if camper.is_walking() { continue }
@@ -99,6 +92,25 @@ pub fn draw(edit canvas: Picture, party: Party, light: Light, tick: Size, is_asl
     } else if is_mid_cough {
       canvas.write(x - 2, 11, "cough")
     }
+  }
+}
+
+// Walkers step forward from their seats, and round the near side of the ring. They're drawn over
+// the fire, since anyone behind its flames seems to be in them.
+pub fn draw_walking(edit canvas: Picture, party: Party, light: Light) {
+  for index, camper in party.campers {
+    if not camper.is_walking() { continue }
+    pose = if camper.x.floor_mod(4) < 2 { striding } else { stepping }
+    facing = (campers.seat_x[camper.seat] - camper.x).sign()
+    feet = (camper.x.abs() - 28).clamp(passing_feet, seated_feet - 2)
+
+    // In front of the fire, we see the side of them that it doesn't light.
+    backlit = Light {
+      ..light,
+      firelight: light.firelight * min(0.25 + F64(camper.x.abs()) / 50.0, 1.0),
+    }
+
+    draw_figure(edit canvas, pose, outfits[index], (drawn_x(camper.x), feet), facing, backlit)
   }
 }
 
@@ -133,7 +145,7 @@ fn draw_figure(
 
       // A little of their own color always shows, so that they can be seen in the dark.
       (x, y) = (feet.0 + facing * (along - 2), feet.1 + lines.size - 1 - down)
-      canvas.paint(x, y, light.on(color, x, y).mix(rgb(color), 0.12))
+      canvas.cover(x, y, light.on(color, x, y).mix(rgb(color), 0.12))
     }
   }
 }

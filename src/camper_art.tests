@@ -9,7 +9,8 @@ test "at 80 columns, nobody comes within two pixels of the edge" {
   for tick in 0..150 {
     party.tick(gusts)
     var canvas = Picture.new(80, 32, -6)
-    draw(edit canvas, party, daytime, tick, false)
+    draw_seated(edit canvas, party, daytime, tick, false)
+    draw_walking(edit canvas, party, daytime)
     for x in [-40, -39, 38, 39] {
       for y in canvas.bottom..canvas.top { expect canvas.get(x, y) == rgb(0) }
     }

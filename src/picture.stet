@@ -87,7 +87,8 @@ pub fn wave(position: F64, seed: Int) -> F64 {
   from + (noise(step + 1, seed) - from) * (position - position.floor())
 }
 
-data Caption { x: Int, y: Int, text: Text }
+// `hidden` has the x of each pixel that has since been covered.
+data Caption { x: Int, y: Int, text: Text, hidden: List<Int> = [] }
 
 // x runs right from `left`, and y runs up from `bottom`. Drawing outside the picture does nothing.
 pub type Picture {
@@ -116,6 +117,14 @@ pub fn Picture.get(self, x: Int, y: Int) -> Rgb? { @pixels[try @index(x, y)] }
 
 pub fn Picture.paint(edit self, x: Int, y: Int, color: Rgb, opacity: F64 = 1.0) {
   if @index(x, y) is some(at) { @pixels[at] = @pixels[at].mix(color, opacity) }
+}
+
+// Paints a pixel, and hides any text that has been written on it.
+pub fn Picture.cover(edit self, x: Int, y: Int, color: Rgb) {
+  @paint(x, y, color)
+  for edit caption in @captions {
+    if caption.y == y { caption.hidden.push(x) }
+  }
 }
 
 // The color to paint with, for something whose hue matters more than its exact shade.
@@ -153,6 +162,7 @@ pub fn Picture.show(self, edit frame: Frame, zoom: Int) {
   for caption in @captions {
     row = frame.rows - 1 - (caption.y - @bottom) * zoom / 2
     for at in 0..caption.text.size {
+      if caption.hidden.has(caption.x + at / zoom) { continue }
       behind = @get(caption.x + at / zoom, caption.y) else continue
       style = if has_color {
         Style { color: :rgb(232, 232, 240), background: behind.color() }

@@ -31,13 +31,14 @@ pub fn draw(edit frame: Frame, now: Night, held: Hand, palette: Palette) {
   }
 
   if has_color { scenery.draw_backdrop(edit canvas, light, now.day, now.tick) }
-  camper_art.draw(edit canvas, now.party, light, now.tick, now.is_asleep())
+  camper_art.draw_seated(edit canvas, now.party, light, now.tick, now.is_asleep())
   scenery.draw_stones(edit canvas, light)
   lean = now.wind.speed * if weather.has_gale(now.day) { 1.1 } else { 0.35 }
   fire_art.draw(edit canvas, now.hearth, now.tick, lean)
   if not has_color { fire_art.label_fire(edit canvas, now.hearth) }
   goal_art.draw(edit canvas, now, light)
   weather_art.draw_smoke(edit canvas, now.smoke, light)
+  camper_art.draw_walking(edit canvas, now.party, light)
   if weather.is_raining(now.day, now.tick) { weather_art.draw_rain(edit canvas, now.tick) }
   if now.gale() is some(toward) { weather_art.draw_gale(edit canvas, toward, now.tick) }
   if not now.is_asleep() {

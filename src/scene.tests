@@ -71,3 +71,14 @@ test "in 256 colors, the upper sky is blue, the grass green and a wet branch blu
     }
   }
 }
+
+test "a camper who changes sides passes in front of the fire, and hides a part of it" {
+  var now = Night.new(1)
+  now.act(:drop(:branch, 4))
+  while not now.party.campers.any(camper => camper.x == 0) and not now.is_over() { now.advance() }
+
+  var frame = Frame.new((min_columns, min_rows))
+  draw(edit frame, now, Hand.new(), :letters)
+  bed = frame.text().lines()[13]
+  expect bed[35..37] == "oo" and not bed[39..42].contains("o")
+}
