@@ -91,7 +91,7 @@ pub fn Goal.obstacle(self, now: Conditions) -> Obstacle? {
 }
 
 // Only the kettle can lose points, as it cools.
-fn Goal.points_for(self, now: Conditions, tick: Size) -> Int {
+pub fn Goal.points_for(self, now: Conditions, tick: Size) -> Int {
   match self {
     :kettle => (now.kettle_heat - kettle_loss) / heat_per_point
     :marshmallows | :story | :shower => if @obstacle(now) is none { 1 } else { 0 }
@@ -125,6 +125,11 @@ pub fn Progress.tick(edit self, now: Conditions, day: Day, tick: Size) {
   claim keeps_met_goals(old self, self)
   claim every goal: Goal {
     if @is_met(goal) and not (old self).is_met(goal) { goal.start(day) < tick <= goal.end(day) }
+  }
+
+  claim every goal: Goal {
+    is_open = goal.start(day) < tick <= goal.end(day) and not (old self).is_met(goal)
+    (@earned(goal) > (old self).earned(goal)) == (is_open and goal.points_for(now, tick) > 0)
   }
 
   goal = current(day, tick)

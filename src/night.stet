@@ -301,7 +301,9 @@ pub fn Night.advance(edit self) {
   }
 
   @party.tick(haze)
-  @progress.tick(@conditions(), @day, @tick)
+  now = @conditions()
+  prove every goal: Goal { (goal.points_for(now, @tick) > 0) == @serves(goal) }
+  @progress.tick(now, @day, @tick)
 }
 
 // The kettle hangs over the three middle columns.
