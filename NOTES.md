@@ -55,6 +55,9 @@
 - From 2:00 am the player can do nothing to the fire, and time runs ten times as fast. Hurrying runs
   it four times as fast, and stops when the next goal begins.
 - Time stands still in the help, in a pause, at dawn and while the terminal is too small.
+- Held wood is in a red glove, and a blue box shows where it would land. Without color it's in
+  brackets, and tildes show the place. No place is shown if the stack is too high there.
+- Campers who change seats walk in front of the ring, and hide a little of the fire as they pass.
 - Each dusk begins in still, clear air, with twigs in the hand. Each dawn begins with no errand picked.
 - `n` starts a new trip from a pause or at any dawn. Trips differ only in their wind and smoke, and
   nothing is saved.
