@@ -1,5 +1,4 @@
 // A picture made of square pixels, which the terminal shows as half blocks, two to a cell.
-import arrays
 import extra/tui { Frame, Style }
 
 // Each channel runs from 0 to 255. Brighter values are allowed, and show as 255.
@@ -59,10 +58,8 @@ fn Rgb.indexed(self) -> Rgb {
   (low, high) = (min(@red, min(@green, @blue)), max(@red, max(@green, @blue)))
 
   // Two weak channels round the same way, or a dull blue could turn teal.
-  var picks = arrays.map(
-    channels,
-    value => nearest_level(if value < low + 0.25 * (high - low) { low } else { value }),
-  )
+  weak = low + 0.25 * (high - low)
+  var picks = channels.map(value => nearest_level(if value < weak { low } else { value }))
   if picks[0] == picks[1] == picks[2] and picks[0] + 1 < levels.size {
     for index, value in channels {
       if value > low + 0.7 * (high - low) { picks[index] += 1 }

@@ -1,5 +1,3 @@
-import arrays
-
 // Draws the stack from its highest piece down, with the first letter of each segment's kind.
 fn Stack.sketch(self) -> Text {
   top = @pieces.map(piece => piece.row).max() else 0
@@ -180,8 +178,13 @@ test "in any stack, the gale takes double from just the flames that a plain mode
 ) {
   var lit = stack_of([(:log, 5, 1)])
   for (kind, column, row) in pieces { _ = lit.add(kind, column, row) }
-  warmth: Grid<Size> =
-    arrays.map(is_hot, line => arrays.map(line, hot => Size(if hot { 2000 } else { 0 })))
+  var warmth: Grid<Size> = [[0; ring.columns]; ring.rows]
+  for row, line in is_hot {
+    for column, hot in line {
+      warmth[row][column] = if hot { 2000 } else { 0 }
+    }
+  }
+
   around = lit.air()
   for tick in 0..60 { lit.burn(around, warmth, false, tick) }
 
