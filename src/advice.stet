@@ -76,6 +76,12 @@ fn roof_for(now: Night) -> Roof {
 
 const wait_out_rain = "With nothing left for a roof, wait out the rain."
 
+fn has_roofed_twigs(fire: Hearth) -> Bool {
+  fire.stack.pieces.any(piece => any at, segment in piece.segments {
+    segment.kind == :twig and not fire.air.is_under_sky(piece.column + at, piece.row)
+  })
+}
+
 // For a fire that's out, or whose coals are too few to light twigs.
 fn relighting_advice(now: Night) -> Text {
   if now.hearth.lit_match is not none { return "The match is burning. Will it catch?" }
@@ -88,14 +94,18 @@ fn relighting_advice(now: Night) -> Text {
     }
   }
 
+  // The last twigs, or the last wood for a roof, may just have been laid as this hint asked.
+  light_laid_twigs = "Hold a match (5) to the twigs under the roof."
   remedy: Text = if now.stock(:twig) > 0 {
     match roof_for(now) {
       :needless => "Drop some twigs (1), and hold a match to them (5)."
       :keys(keys) => "Drop twigs (1), roof them ({keys}), and then light them (5)."
-      :lacking => wait_out_rain
+      :lacking => if has_roofed_twigs(now.hearth) { light_laid_twigs } else { wait_out_rain }
     }
   } else if now.hearth.count(is_dry) > 0 {
     "Try a match (5) on whatever is dry."
+  } else if has_roofed_twigs(now.hearth) {
+    light_laid_twigs
   } else {
     "There's nothing dry left to light."
   }

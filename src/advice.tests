@@ -279,3 +279,11 @@ test "with no twigs, a log that has dried beside the coals takes one match" {
   now.act(:strike_match(6, 0))
   expect catches(edit now)
 }
+
+test "the hint still asks for the match once the last twigs or the last roof have been laid" {
+  var now = night.staged(:saturday, hours.at(21, 45), cold_ring(), [each(1, 2), each(1, 2), 0, 1])
+  follow(edit now, "(1) (2)")
+  expect next_step(now).contains("(5)")
+  follow(edit now, "(5)")
+  expect catches(edit now)
+}
