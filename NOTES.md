@@ -1,11 +1,10 @@
 # Notes
 
 ## Open questions
-- The ticket puts the hint for waking coals under "Dusk", and says that Friday plays exactly as
-  before. Here it shows on Saturday and Sunday, whenever the open goal needs flames, and Friday keeps
-  its old hints for coals. Should Friday have it too?
-- The ticket doesn't say how light a wind counts as still air. Here it's only no wind at all, as at
-  dusk, so a gale that turns goes straight from one side to the other. Should there be a lull?
+- The ticket says that `t` works for any piece, but the woodpile only keeps counts. A charred piece
+  or a stub would come out of it again as a whole one, and burned fuel would be back, against rule 2
+  and SPEC.md. So `t` refuses a piece that has lost any fuel or length, and says why. Should it throw
+  such a piece away instead, for no count? That would clear the ring, but waste the fuel that's left.
 
 ## Rules that must always hold
 1. Wood catches only where it is dry enough, hot enough and connected to open air.
@@ -18,6 +17,8 @@
    load. A day changes nothing in the ring.
 8. Rules 1 to 3 hold on every night, gale or not.
 9. A careful player can meet all fifteen goals, and an idle one meets none.
+10. Taking lifts out just the piece that the poker touches, and changes no count but that kind's.
+11. A trip in which `t` is never pressed plays just as it would without that key.
 
 ## Other rules
 - Wood dries and catches by segment, so one end of a branch can flame while the other is soaked.
@@ -35,18 +36,28 @@
   for a dead fire asks for a roof.
 - In the gale, shelter is judged once in each tick, after wood has fallen and before any catches or
   goes out. An exposed flame still takes one unit of fuel at a time, but twice as often.
+- The gale has no lull. It goes straight from one side to the other as it turns, and the air is only
+  still at dusk.
 - One match can't light a log, but three in a row light one segment for a few seconds.
 - A trip starts with 16 bundles of twigs, 7 logs, 8 branches and 3 matches. A match can
   only be struck on wood, and only once the last one has gone out. It needs no air, and stays where
-  it was struck, even if that wood falls or is pushed away.
+  it was struck, even if that wood falls, or is pushed or taken away. Its flame doesn't make the
+  wood too hot to take.
+- The hint for waking coals shows on Saturday and Sunday, whenever the open goal needs flames. Friday
+  has its own hints for coals.
 - The hint says that the fire is out for good only once the last match has burned out.
 - Where a hint would name wood that has run out, it names another kind that would do, or says that
-  there's none.
+  there's none. Wood that could be taken back from the ring doesn't count.
 - Coals are too few to light twigs if they wouldn't once uncovered, either where they lie or raked
   into one heap.
 - The hint asks for a heap of 60 coals, and is content with any banked heap that would last until
   dawn.
 - The poker moves one piece by one column, and can't push it into other wood or the stones.
+- Wood that has only been soaked, dried or heated can be taken back, even while it's falling. It
+  comes out of the woodpile again as cold and as damp as its kind always is.
+- When `t` takes nothing, the notice gives the first reason that holds: you're asleep, the poker is
+  in the coals or touches no wood, the piece has a flame, or it has partly burned. When `t` only
+  picks up the poker, there's no notice.
 - A camper coughs for two seconds in smoke, and then takes the nearest free seat that has less than
   two thirds as much. They go by about the last second's smoke, so the new seat may be the worse one
   just then. Sleepers don't notice new smoke.
@@ -57,6 +68,7 @@
 - Time stands still in the help, in a pause, at dawn and while the terminal is too small.
 - Held wood is in a red glove, and a blue box shows where it would land. Without color it's in
   brackets, and tildes show the place. No place is shown if the stack is too high there.
+- In 256 colors, the grass is green where the day or the fire lights it, and dark gray elsewhere.
 - Campers who change seats walk in front of the ring, and hide a little of the fire as they pass.
 - Each dusk begins in still, clear air, with twigs in the hand. Each dawn begins with no errand picked.
 - `n` starts a new trip from a pause or at any dawn. Trips differ only in their wind and smoke, and
