@@ -3,7 +3,7 @@ import ./air { Air }
 import ./coals { Coals }
 import ./heat
 import ./ring { Column, Grid, Row, Side }
-import ./stack { Nudge, Piece, Stack }
+import ./stack { Lift, Nudge, Piece, Stack }
 import ./wood { Kind }
 
 // A match is enough to light a twig, but not to dry a log.
@@ -42,6 +42,13 @@ pub fn Hearth.nudge(edit self, column: Column, row: Row, side: Side) -> Nudge {
   claim @fuel() == (old self).fuel()
 
   @stack.nudge(column, row, side)
+}
+
+pub fn Hearth.lift(edit self, column: Column, row: Row) -> Lift {
+  claim @fuel()
+    == (old self).fuel() - (if result is :lifted(kind) { kind.length * kind.fuel } else { 0 })
+
+  @stack.lift(column, row)
 }
 
 pub fn Hearth.rake(edit self, column: Column, side: Side) -> Bool {

@@ -107,7 +107,14 @@ test "a wet branch that drops over the chimney puts the flames out" {
   expect fire.flame_count() == 0 and fire.has_ember()
 }
 
-type Move = drop(Kind, Column) | nudge(Column, Row, Side) | light(Column, Row) | wait | rain
+type Move =
+  | drop(Kind, Column)
+  | nudge(Column, Row, Side)
+  | lift(Column, Row)
+  | light(Column, Row)
+  | wait
+  | rain
+
 type Moves = List<Move> where it.size <= 30
 
 // A plain search for the sky, which shares nothing with air.stet.
@@ -210,6 +217,7 @@ test "whatever the player does, every flame can breathe and nothing hangs in the
     match move {
       :drop(kind, column) => _ = fire.drop(kind, column)
       :nudge(column, row, side) => _ = fire.nudge(column, row, side)
+      :lift(column, row) => _ = fire.lift(column, row)
       :light(column, row) => fire.hold_match(column, row)
       :wait | :rain => {}
     }

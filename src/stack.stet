@@ -227,6 +227,53 @@ pub fn Stack.nudge(edit self, column: Column, row: Row, side: Side) -> Nudge {
   :moved
 }
 
+// Whether it has no flame, and is as long and as full of fuel as a new piece of this kind.
+spec fn is_unburned(piece: Piece, kind: Kind) -> Bool {
+  piece.segments.size == kind.length and every segment in piece.segments {
+    segment.kind == kind and segment.fuel == kind.fuel and not segment.is_burning
+  }
+}
+
+// Whether there's an unburned piece of this kind in this cell.
+pub spec fn can_lift(pieces: [Piece], column: Int, row: Int, kind: Kind) -> Bool {
+  any piece in pieces { covers(piece, column, row) and is_unburned(piece, kind) }
+}
+
+// Whether `after` is `before` without the piece in this cell, and with nothing else changed.
+pub spec fn has_lifted(before: [Piece], after: [Piece], column: Int, row: Int) -> Bool {
+  any i, piece in before {
+    covers(piece, column, row) and after == before[..i] + before[i + 1..]
+  }
+}
+
+pub type Lift = lifted(Kind) | missed | burning | partly_burned
+
+// Takes out the piece in this cell, whatever lies on it. The woodpile only keeps counts, so a piece
+// that has lost any fuel has to stay, or that fuel would come back.
+pub fn Stack.lift(edit self, column: Column, row: Row) -> Lift {
+  claim if result is :lifted(kind) {
+    has_lifted(old @pieces, @pieces, column, row)
+      and fuel_in(@pieces) == fuel_in(old @pieces) - kind.length * kind.fuel
+  } else {
+    @pieces == old @pieces
+  }
+
+  claim every kind: Kind {
+    (result == :lifted(kind)) == can_lift(old @pieces, column, row, kind)
+  }
+
+  index = @pieces.find_where(piece => piece.overlaps(column, column + 1, row)) else return :missed
+  segments = @pieces[index].segments
+  if segments.any(segment => segment.is_burning) { return :burning }
+
+  kind = segments[0].kind
+  is_whole = segments.size == kind.length
+    and segments.all(segment => segment.kind == kind and segment.fuel == kind.fuel)
+  if not is_whole { return :partly_burned }
+  _ = @pieces.remove(index)
+  :lifted(kind)
+}
+
 // Whether `around` was worked out for exactly these pieces.
 pub spec fn is_air_of(around: Air, pieces: [Piece]) -> Bool {
   every row in 0..ring.rows {
