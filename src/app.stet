@@ -38,10 +38,14 @@ pub type App {
   // the clock back.
   claim every method except [start_new_trip, start_next_night] {
     @night.fuel() <= (old @night).fuel()
-      and @night.has_gained_no_stores(old @night)
+      and @night.matches <= (old @night).matches
       and goals.keeps_met_goals((old @night).progress, @night.progress)
       and @night.day == (old @night).day
       and @night.tick >= (old @night).tick
+  }
+  // Nor does the woodpile grow, unless a piece is taken back.
+  claim every method except [start_new_trip, start_next_night, attempt] {
+    @night.has_gained_no_stores(old @night)
   }
   // A finished night's results never change.
   claim every method except [start_new_trip, start_next_night] {

@@ -23,6 +23,8 @@ pub type Action =
   | drop(Kind, Column)
   | nudge(Column, Row, Side)
   | rake(Column, Side)
+  | lift(Column, Row)
+  | lift_coals
   | strike_match(Column, Row)
 
 pub table Refusal  | message: Str {
@@ -32,6 +34,9 @@ pub table Refusal  | message: Str {
   nothing_to_poke  | "The poker isn't touching any wood."
   wedged           | "That piece is wedged, and won't go that way."
   nothing_to_rake  | "There are no coals to rake that way."
+  too_hot          | "That piece has a flame on it, and is too hot to take."
+  partly_burned    | "That piece has partly burned, so it can't go back in the woodpile."
+  only_coals       | "Coals and ash can't be taken. Raise the poker to some wood."
   match_is_lit     | "The last match is still burning."
   out_of_matches   | "The matchbox is empty."
   nothing_to_light | "Hold the match to some wood first."
@@ -53,8 +58,9 @@ pub type Night {
   claim every method { @fuel() <= (old self).fuel() }
   // A goal that's met stays met.
   claim every method { goals.keeps_met_goals(old @progress, @progress) }
-  // The stores only grow between nights.
-  claim every method { @day == old @day and @has_gained_no_stores(old self) }
+  // The stores only grow between nights, or by a piece that the player takes back.
+  claim every method { @day == old @day and @matches <= old @matches }
+  claim every method except [act] { @has_gained_no_stores(old self) }
 
 pub spec fn Night.has_gained_no_stores(self, before: Night) -> Bool {
   @matches <= before.matches
@@ -148,6 +154,8 @@ spec fn Night.allows(self, action: Action) -> Bool {
     :nudge(column, row, side) => stack.can_slide(pieces, column, row, side)
     :rake(column, side) =>
       @hearth.coals.heaps[column] > 0 and 0 <= column + side.step < ring.columns
+    :lift(column, row) => any kind: Kind { stack.can_lift(pieces, column, row, kind) }
+    :lift_coals => false
     :strike_match(column, row) =>
       @hearth.lit_match is none and @matches > 0 and stack.has_wood_at(pieces, column, row)
   }
@@ -158,7 +166,17 @@ spec fn has_handled(before: [Piece], after: [Piece], action: Action) -> Bool {
   match action {
     :drop(kind, column) => stack.has_added(before, after, kind, column, ring.rows - 1)
     :nudge(column, row, side) => stack.has_slid(before, after, column, row, side)
-    :rake(_, _) | :strike_match(_, _) => after == before
+    :lift(column, row) => stack.has_lifted(before, after, column, row)
+    :rake(_, _) | :lift_coals | :strike_match(_, _) => after == before
+  }
+}
+
+// How many pieces of this kind an action adds to the woodpile.
+spec fn stock_change(before: [Piece], action: Action, kind: Kind) -> Int {
+  match action {
+    :drop(dropped, _) if dropped == kind => -1
+    :lift(column, row) if stack.can_lift(before, column, row, kind) => 1
+    else => 0
   }
 }
 
@@ -190,8 +208,8 @@ pub fn Night.act(edit self, action: Action) {
         heap == heap_after((old @hearth).coals, action, column)
       })
       and every kind: Kind {
-        taken = if action is :drop(dropped, _) and dropped == kind { 1 } else { 0 }
-        @woodpile[Int(kind)] == (old @woodpile)[Int(kind)] - taken
+        change = stock_change((old @hearth).stack.pieces, action, kind)
+        @woodpile[Int(kind)] == (old @woodpile)[Int(kind)] + change
       }
   }
 
@@ -223,6 +241,13 @@ pub fn Night.act(edit self, action: Action) {
       :blocked => fail Refusal.wedged
     }
     :rake(column, side) => if not @hearth.rake(column, side) { fail Refusal.nothing_to_rake }
+    :lift(column, row) => match @hearth.lift(column, row) {
+      :lifted(kind) => @woodpile[Int(kind)] += 1
+      :missed => fail Refusal.nothing_to_poke
+      :burning => fail Refusal.too_hot
+      :partly_burned => fail Refusal.partly_burned
+    }
+    :lift_coals => fail Refusal.only_coals
     :strike_match(column, row) => {
       if @hearth.lit_match is not none { fail Refusal.match_is_lit }
       if @matches == 0 { fail Refusal.out_of_matches }
@@ -260,7 +285,7 @@ pub fn Night.advance(edit self) {
     identical(self, old self)
   }
 
-  // Only the player takes from the stores, and nothing refills them.
+  // Only the player changes the stores.
   claim @woodpile == old @woodpile and @matches == old @matches
 
   // It rains on the fire in just those ticks that count toward the shower.

@@ -283,6 +283,53 @@ test stores_after {
   :matches  => [16, 7, 8, 5]
 }
 
+test "a piece that's taken back adds one to its own kind's count, and leaves the camp as it was" {
+  kind = each(Kind.all)
+  before = Night.new(1)
+  var night = copy before
+  night.act(:drop(kind, 0))
+  night.act(:lift(kind.length - 1, ring.rows - 1))
+  expect night.stores() == [16, 7, 8, 3] and night.hearth == before.hearth
+}
+
+test "a match burns on where it was struck, after its wood is taken" {
+  var night = staged(:friday, 0, Hearth.new(Coals.new()))
+  night.act(:drop(:log, 0))
+  night.wait_until(10)
+  night.act(:strike_match(2, 0))
+  night.act(:lift(2, 0))
+  expect night.hearth.lit_match is some(lit) and (lit.column, lit.row) == (2, 0)
+  expect night.stores() == [16, 7, 8, 2]
+}
+
+// All the fuel in the camp, as if each piece in the woodpile were laid in the ring.
+fn Night.counted_fuel(self) -> Int {
+  Kind.all.sum(kind => @stock(kind) * kind.length * kind.fuel)
+    + @hearth.stack.pieces.sum(piece => piece.segments.sum(segment => segment.fuel))
+    + @hearth.coals.fuel()
+}
+
+test "at no moment of a fire's life does taking wood bring fuel back" {
+  var night = Night.new(1), refusals = List<Refusal>(), taken = 0
+  night.act(:drop(:branch, 0))
+  while night.tick < hours.at(23) {
+    night.wait_until(night.tick + 5)
+    for piece in night.hearth.stack.pieces {
+      var tried = copy night
+      tried.act(:lift(piece.column, piece.row)) catch refusal {
+        refusals.push_unique(refusal)
+        expect tried.hearth == night.hearth and tried.stores() == night.stores()
+        continue
+      }
+
+      expect tried.counted_fuel() == night.counted_fuel()
+      taken += 1
+    }
+  }
+
+  expect taken > 0 and refusals == [:too_hot, :partly_burned]
+}
+
 test "a day leaves the ring as it was, flames and all, and the goals and campers start afresh" {
   var night = Night { ..Night.new(1), day: each(Day.friday, Day.saturday) }
   night.act(:drop(:branch, 4))
