@@ -12,6 +12,7 @@ It needs 80 columns and 20 rows, and looks best in 24-bit color. With fewer than
 |-|-|
 | `1` `2` `3` | Take twigs, a split log or a wet branch. ← and → aim it, and Space drops it |
 | `4` | Take the poker. The arrows aim it, and `a` and `d` push what it touches. Below the wood, it rakes the coals |
+| `t` | With the poker, put the piece that it touches back in the woodpile, even from under other wood. A piece that's in flames or has partly burned has to stay |
 | `5` | Take a match. The arrows aim it, and Space strikes it |
 | `f` `p` `?` `q` | Hurry time along, pause, show the help, and quit |
 | `n` | From a pause or a dawn, start a new trip |

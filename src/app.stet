@@ -7,6 +7,8 @@ import ./hours
 import ./night { Action, Night }
 import ./picture { Palette }
 import ./ring { Side }
+import ./stack
+import ./wood { Kind }
 
 // How long a notice stays up, in beats of the game's timer.
 const notice_beats = 30
@@ -44,7 +46,7 @@ pub type App {
       and @night.tick >= (old @night).tick
   }
   // Nor does the woodpile grow, unless a piece is taken back.
-  claim every method except [start_new_trip, start_next_night, attempt] {
+  claim every method except [start_new_trip, start_next_night, attempt, take_back] {
     @night.has_gained_no_stores(old @night)
   }
   // A finished night's results never change.
@@ -126,6 +128,38 @@ pub fn App.use_tool(edit self) {
 pub fn App.push(edit self, side: Side) {
   if @hand.tool is not :poker { return @hand.pick_up(:poker) }
   if @attempt(@hand.push(side)) { @hand.move(side) }
+}
+
+// Puts the piece that the poker touches back in the woodpile. Like a push, it only picks the poker
+// up if the hand holds something else.
+pub fn App.take_back(edit self) {
+  spec pieces = (old @night).hearth.stack.pieces
+  spec is_able = (old @hand).tool == :poker and (old @night).tick < hours.bedtime
+  claim every kind: Kind {
+    is_taken = is_able and stack.can_lift(pieces, (old @hand).column, (old @hand).row, kind)
+    @night.stock(kind) == (old @night).stock(kind) + (if is_taken { 1 } else { 0 })
+  }
+
+  claim if is_able and any kind: Kind { stack.can_lift(pieces, @hand.column, @hand.row, kind) } {
+    stack.has_lifted(pieces, @night.hearth.stack.pieces, @hand.column, @hand.row)
+  } else {
+    identical(@night, old @night)
+  }
+
+  claim @hand.tool == :poker and @hand.column == (old @hand).column and @hand.row == (old @hand).row
+
+  if @hand.tool is not :poker { return @hand.pick_up(:poker) }
+  before = @night.woodpile
+  if not @attempt(@hand.lift()) { return }
+  for kind in Kind.all {
+    if @night.stock(kind) > before[Int(kind)] { @announce(taken_back(kind)) }
+  }
+}
+
+table taken_back(kind: Kind) -> Str {
+  :twig   => "The bundle of twigs is back in the woodpile."
+  :log    => "The log is back in the woodpile."
+  :branch => "The branch is back in the woodpile."
 }
 
 // One beat of the game's timer.

@@ -54,3 +54,7 @@ pub fn Hand.use_tool(self) -> Action? {
 pub fn Hand.push(self, side: Side) -> Action {
   if @row == in_coals { :rake(@column, side) } else { :nudge(@column, @row, side) }
 }
+
+pub fn Hand.lift(self) -> Action {
+  if @row == in_coals { :lift_coals } else { :lift(@column, @row) }
+}

@@ -65,6 +65,7 @@ fn play(edit game: App) {
   if ui.is_pressed(:char(' ')) { game.use_tool() }
   if ui.is_pressed(:char('a')) { game.push(:left) }
   if ui.is_pressed(:char('d')) { game.push(:right) }
+  if ui.is_pressed(:char('t')) { game.take_back() }
   if ui.is_pressed(:char('f')) { game.toggle_hurry() }
   if ui.is_pressed(:char('p')) or ui.is_pressed(:escape) { game.pause() }
   if ui.is_pressed(:char('?')) { game.show_help() }
@@ -79,6 +80,7 @@ const help = """
   1 2 3   take twigs, a log or a branch; ← → aim it, and Space drops it
   4       take the poker; the arrows aim it, and a and d push with it
           (below the wood, it rakes the coals)
+  t       put the unburned piece at the poker's tip back in the woodpile
   5       take a match; the arrows aim it, and Space strikes it
   f  p    hurry time along, or pause
 
@@ -300,6 +302,6 @@ fn tool_bar(game: App) -> List<Run> {
 
 table tool_help(tool: Tool) -> Str {
   :wood(_) => "←→ aim   Space drop"
-  :poker   => "←→↑↓ aim   a d push"
+  :poker   => "←→↑↓ aim   a d push   t take back"
   :matches => "←→↑↓ aim   Space strike"
 }

@@ -397,3 +397,139 @@ test "Sunday's dawn shows which goals were met on each night, and n starts again
   ])
   expect player.game.night.hearth == Night.new(1).hearth and player.game.results().is_empty()
 }
+
+// Left alone, Friday's ring is cold and empty by 11:00 pm.
+fn at_cold_ring() -> Player {
+  var player = Player.new((80, 20))
+  player.wait_until(hours.at(23))
+  expect player.game.night.hearth.stack.pieces.is_empty()
+    and not player.game.night.hearth.has_ember()
+  player
+}
+
+// Drops the wood that has this key, and waits for it to land.
+fn Player.lay(edit self, key: Str) {
+  @press("{key} ")
+  @wait_until(@game.night.tick + 7)
+}
+
+// Presses t, which has to give this reason and change nothing.
+fn Player.expect_no_take(edit self, reason: Str) {
+  before = copy @game
+  @press("t")
+  @expect_to_see([reason])
+  expect @game.night.hearth == before.night.hearth and @game.hand == before.hand
+  expect @game.night.woodpile == before.night.woodpile
+    and @game.night.matches == before.night.matches
+}
+
+test "t takes a log back by either end or its middle, and the poker stays where it was" {
+  var player = at_cold_ring()
+  player.lay("2")
+  player.expect_to_see(["log ×6"])
+  player.press("4{each(left, "", right).repeat(2)}")
+  held = player.game.hand
+  player.press("t")
+  player.expect_to_see([
+    "The log is back in the woodpile.",
+    "twig ×16",
+    "log ×7",
+    "branch ×8",
+    "match ×3",
+  ])
+  expect player.game.night.hearth.stack.pieces.is_empty() and player.game.hand == held
+  player.expect_no_take("The poker isn't touching any wood.")
+}
+
+test "taking the top log off a full stack makes room for twigs" {
+  var player = at_cold_ring()
+  for _ in 0..7 { player.lay("2") }
+  player.lay("1")
+  player.expect_to_see(["The stack is too high there.", "twig ×16", "log ×0"])
+  lower = player.game.night.hearth.stack.pieces.filter(piece => piece.row < 6)
+
+  player.press("4{up.repeat(6)}t")
+  player.expect_to_see(["log ×1"])
+  expect lower.size == 6 and player.game.night.hearth.stack.pieces == lower
+  player.lay("1")
+  player.expect_to_see(["twig ×15"])
+  expect player.game.night.hearth.stack.segment_at(7, 6)?.kind == :twig
+}
+
+test "a burning log is too hot to take, and coals can't be taken" {
+  var player = Player.new((80, 20))
+  player.press("4{up}")
+  player.expect_no_take("too hot to take")
+  player.wait(5)
+  player.expect_to_see(["split log: burning", "log ×7"])
+  player.press(down.repeat(2))
+  player.expect_no_take("Coals and ash can't be taken.")
+}
+
+test "with wood or a match in hand, t only picks up the poker" {
+  var player = at_cold_ring()
+  player.lay("1")
+  player.press("{each("", "5")}t")
+  expect player.game.hand.tool == :poker and player.game.night.hearth.stack.pieces.size == 1
+  player.expect_to_see(["twig ×15"])
+  player.press("t")
+  player.expect_to_see(["twig ×16", "The bundle of twigs is back in the woodpile."])
+}
+
+test "a log that the shower has soaked comes out of the woodpile only damp" {
+  var player = at_cold_ring()
+  player.lay("2")
+  player.wait_until(hours.at(1, 30))
+  player.press("4")
+  player.expect_to_see(["split log: wet"])
+  player.press("t")
+  player.lay("2")
+  player.press("4")
+  player.expect_to_see(["split log: damp", "log ×6"])
+}
+
+test "nothing is taken from bedtime on, but Friday's branch can be taken on Saturday" {
+  var player = at_cold_ring()
+  player.lay("3")
+  player.wait_until(hours.at(2))
+  player.press("4")
+  player.expect_no_take("You're asleep.")
+  player.press(down)
+  player.expect_no_take("You're asleep.")
+  player.expect_to_see(["branch ×7"])
+
+  player.wait_until(hours.dawn)
+  player.press("3 ")
+  player.expect_to_see([" Saturday  8:00 pm", "branch ×12"])
+  player.press("4t")
+  player.expect_to_see(["branch ×13", "The branch is back in the woodpile."])
+}
+
+test "a log that has charred and gone out can't be traded for a whole one" {
+  var player = at_cold_ring()
+  player.lay("2")
+  for _ in 0..3 {
+    player.press("5 ")
+    player.wait_until(player.game.night.tick + 25)
+  }
+
+  player.wait_until(hours.at(23, 45))
+  player.press("4")
+  expect player.game.night.hearth.stack.segment_at(7, 0) is some(lit) and lit.fuel < 140
+  player.expect_no_take("That piece has partly burned, so it can't go back in the woodpile.")
+}
+
+test "the help and the poker's line give t, in 80 by 20" {
+  var player = Player.new((80, 20))
+  player.press("4f")
+  player.expect_to_see([
+    " ←→↑↓ aim   a d push   t take back   f slow down   p pause   ? help   q quit",
+  ])
+  player.press("?")
+  player.expect_to_see([
+    "t       put the unburned piece",
+    "tend the fire",
+    "╭ Keep the Campfire",
+    "──╯",
+  ])
+}
