@@ -42,13 +42,17 @@ test "without color, held wood is labeled, and its landing place is as long as i
   expect lines[10][37..43] == "~~~~~~" and frame.text().count("~") == 6
 }
 
-// The red, green and blue, from 0 to 5, that a terminal with 256 colors is sent for a cell's upper
-// half. It's none for the grays that follow those colors.
-fn sent_color(frame: Frame, column: Size, row: Size) -> (Int, Int, Int)? {
+// Which of its 256 colors a terminal is sent for a cell's upper half.
+fn sent_number(frame: Frame, column: Size, row: Size) -> Int {
   styles = frame.runs()[row].flat_map(run => List.filled(run.text.char_count(), run.style))
   style = tui.Style { color: styles[column].color }
   sent = tui.format_runs([tui.Run { text: "x", style }], :ansi256)
-  number = sent.cut_text("38;5;").1?.cut('m').0.to_int() else panic("there's no color in {sent}")
+  sent.cut_text("38;5;").1?.cut('m').0.to_int() else panic("there's no color in {sent}")
+}
+
+// That color's red, green and blue, from 0 to 5. It's none for the grays that follow those colors.
+fn sent_color(frame: Frame, column: Size, row: Size) -> (Int, Int, Int)? {
+  number = sent_number(frame, column, row)
   if number >= 232 {
     none
   } else {
@@ -56,7 +60,7 @@ fn sent_color(frame: Frame, column: Size, row: Size) -> (Int, Int, Int)? {
   }
 }
 
-test "in 256 colors, the upper sky is blue, the grass green and a wet branch blue-green" {
+test "in 256 colors, the upper sky is blue, lit grass green and a wet branch blue-green" {
   var fire = Night.new(1).hearth
   expect fire.drop(:branch, 0)
   fire = each(fire, hearth.Hearth.new(coals.Coals.new()))
@@ -64,12 +68,27 @@ test "in 256 colors, the upper sky is blue, the grass green and a wet branch blu
   var frame = Frame.new((min_columns, min_rows))
   draw(edit frame, now, Hand.new(), :indexed)
   expect sent_color(frame, 30, 0) is some((red, _, blue)) and blue > red
-  expect sent_color(frame, 1, 15) is some((_, green, blue)) and green > blue
+  is_lit = fire.has_ember() or now.tick != hours.at(23)
+  expect (sent_color(frame, 1, 15) is some((_, green, blue)) and green > blue) == is_lit
   if fire.has_ember() {
     for column in 25..36 {
       expect sent_color(frame, column, 6) is some((red, green, _)) and green > red
     }
   }
+}
+
+test "in 256 colors, the grass around a cold ring is nearly black all through the dark" {
+  tick = each(hours.at(21), hours.at(0), hours.at(4, 30))
+  now = night.staged(:friday, tick, hearth.Hearth.new(coals.Coals.new()))
+  var frame = Frame.new((min_columns, min_rows))
+  draw(edit frame, now, Hand.new(), :indexed)
+
+  // These are black and the three darkest grays. The bottom row has only stones in its middle.
+  for column in 0..min_columns {
+    if column is not 22..=57 { expect sent_number(frame, column, 15) is 16 | 232..=234 }
+  }
+
+  for row in 11..min_rows { expect sent_number(frame, 0, row) is 16 | 232..=234 }
 }
 
 test "a camper who changes sides passes in front of the fire, and hides a part of it" {

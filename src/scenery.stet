@@ -5,6 +5,9 @@ import ./weather
 
 const horizon = 5
 
+// Grass has about 22 of green in the dead of night, and 51 at dusk.
+const dim_grass = 30.0
+
 // `daylight` and `firelight` each run from 0 to 1.
 pub data Light { daylight: F64, firelight: F64 }
 
@@ -39,7 +42,11 @@ pub fn draw_backdrop(edit canvas: Picture, light: Light, day: Day, tick: Size) {
       is_bare = F64(x * x + 24 * (y + 1) * (y + 1)) < 700.0 + 500.0 * noise(x, y)
       ground = light.on(if is_bare { 0x68482c } else { 0x40542c }, x, y)
       shaded = ground.mix(rgb(0), 0.14 * noise(y, x) + 0.09 * F64(max(y + 2, 0)))
-      canvas.paint(x, y, if is_bare { shaded } else { canvas.keeping_hue(shaded) })
+
+      // The darkest green of 256 colors is too bright for dim grass, which has to go gray. The
+      // noise makes it do so a tuft at a time.
+      is_green = not is_bare and ground.green > dim_grass + 5.0 * noise(x, y, 2)
+      canvas.paint(x, y, if is_green { canvas.keeping_hue(shaded) } else { shaded })
     }
   }
 }
