@@ -17,7 +17,7 @@ It needs 80 columns and 20 rows, and looks best in 24-bit color. With fewer than
 | `f` `p` `?` `q` | Hurry time along, pause, show the help, and quit |
 | `n` | From a pause or a dawn, start a new trip |
 
-Twigs light at once and let air through, so start by laying a log on twigs. Wet branches have to steam dry first, and they smoke while they do. Wood that's packed over coals smothers them, but also makes them last. The poker says what it's touching, and the line under the picture says what the fire needs.
+Twigs light at once and let air through, so start by laying a log on twigs. Wet branches have to steam dry first, and they smoke while they do. Wood that's packed over coals smothers them, but also makes them last. Wood that never caught can be taken back on any night, and is then as damp as its kind always is. The poker says what it's touching, and the line under the picture says what the fire needs.
 
 | Goal | Friday, until | Saturday, until | Sunday, until | What it takes |
 |-|-|-|-|-|
@@ -38,7 +38,8 @@ The rules for wood are proved of the night's own hearth, for every tick and ever
 - **Fuel.** It's counted in whole units, and the camp's total never rises during a night. Nothing that the player does changes that total, and nor does falling or crumbling. Wood only loses fuel to its own flame, a unit at a time, and in a tick a heap of coals gains just what crumbles above it, and loses no more than a unit and a fiftieth of itself. That fuel does burn away, and how fast, is only tested.
 - **Falling.** In each tick, the segments that have burned through become coals, and the rest of their piece is left in place, as one piece on each side of the break. Then each piece with nothing left beneath it drops a row, even if its prop gave way in that same tick, and no other piece moves. A segment isn't burned through while it has a third of its fuel, and is once it has a quarter. The exact point between those is only tested.
 - **Room.** Wood never overlaps other wood, or leaves the ring.
-- **The player.** A drop adds one fresh piece in the top row, a push slides just the piece that the poker touches by one column, and no action changes any other wood. A rake moves one whole heap by one column, and no other action moves any coals. The woodpile only loses the piece that you drop, and the matchbox the match that you strike, and neither is refilled during a night. An action is refused exactly when you're asleep, or it lacks the stock, the room or something to act on, or a match is struck while another burns. A refusal changes nothing in the camp. Which reason a refusal gives is only tested.
+- **The player.** A drop adds one fresh piece in the top row, a push slides just the piece that the poker touches by one column, a take lifts out just that piece, and no action changes any other wood. A rake moves one whole heap by one column, and no other action moves any coals. During a night, the woodpile only loses the piece that you drop and gains the piece that you take back, and the matchbox only loses the match that you strike. An action is refused exactly when you're asleep, or it lacks the stock, the room or something to act on, or a match is struck while another burns, or what you'd take is coals, in flames or partly burned. A refusal changes nothing in the camp. Which reason a refusal gives is only tested.
+- **Taking wood back.** A piece is taken exactly when you're awake, the poker is in hand and touches it, and it has no flame and all of its length and fuel. So burned fuel never comes back that way. Its kind's count goes up by one, no other count changes, and the poker stays where it was. Otherwise the camp is unchanged. That `t` is the key, and the notices, are only tested.
 - **Campers.** No two take the same seat. A camper only gives up a smoky seat, and for one that has had less smoke lately. One who has coughed for long enough does get up, if a seat that nobody takes has less than two thirds of the smoke, takes the nearest such seat, and then gets a step nearer to it in each tick. Measuring the smoke at each seat is only tested.
 - **Goals.** A goal that's met stays met for the rest of its night. Any other comes nearer exactly in those ticks of its own hours in which the camp has what it takes: heat at the kettle, open coals and at most four flames, at least three flames with everyone seated and nobody coughing, a flame, or a flame or coals at dawn. The heat at the kettle, the glow of the open coals, the kettle's pace, and each goal's hours and length are only tested, though no timetable has a gap or an overlap.
 - **Time.** Each beat of the game's timer moves the night on, until dawn. No beat runs past the end of a goal, and hurrying stops there. The fire is told that it's raining in just the ticks that count toward the shower.

@@ -146,6 +146,7 @@ pub fn App.take_back(edit self) {
     identical(@night, old @night)
   }
 
+  claim @night.matches == (old @night).matches
   claim @hand.tool == :poker and @hand.column == (old @hand).column and @hand.row == (old @hand).row
 
   if @hand.tool is not :poker { return @hand.pick_up(:poker) }

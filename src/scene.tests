@@ -83,7 +83,7 @@ test "in 256 colors, the grass around a cold ring is nearly black all through th
   var frame = Frame.new((min_columns, min_rows))
   draw(edit frame, now, Hand.new(), :indexed)
 
-  // These are black and the three darkest grays. The bottom row has only stones in its middle.
+  // These are black and the three darkest grays. The middle of the bottom row has stones in it.
   for column in 0..min_columns {
     if column is not 22..=57 { expect sent_number(frame, column, 15) is 16 | 232..=234 }
   }
