@@ -32,18 +32,28 @@ At Friday's and Saturday's dawns, pick one errand: `1` fetches 6 bundles of twig
 Sunday has a gale, in which an exposed flame uses fuel twice as fast for no more heat. A flame is sheltered in the bottom row, or by unlit log or branch anywhere upwind in its row. The poker says which it is.
 
 ## What's proved
-The rules for wood are proved of the night's own hearth, for every tick and every action, on every night, gale or not.
+These rules hold on every night, gale or not. A *tick* is one step of the fire, a tenth of a second at normal speed, and a *segment* is one column's length of a piece of wood.
 
-- **Catching.** Wood catches exactly when it's dry, hot enough and touching open air, and no wood stays in flames through a tick without air. It only loses water at boiling point. A gap counts as open exactly when a path leads from it to the sky or the side of the ring. Each kind's catching point, how hot the wood gets and how fast it dries are only tested.
-- **Fuel.** It's counted in whole units, and the camp's total never rises during a night. Nothing that the player does changes that total, and nor does falling or crumbling. Wood only loses fuel to its own flame, a unit at a time, and in a tick a heap of coals gains just what crumbles above it, and loses no more than a unit and a fiftieth of itself. That fuel does burn away, and how fast, is only tested.
-- **Falling.** In each tick, the segments that have burned through become coals, and the rest of their piece is left in place, as one piece on each side of the break. Then each piece with nothing left beneath it drops a row, even if its prop gave way in that same tick, and no other piece moves. A segment isn't burned through while it has a third of its fuel, and is once it has a quarter. The exact point between those is only tested.
+The proofs say what each action does to the camp. That a key gives the right action, and that a drop, push, rake or match goes where you aimed it, is only tested. So are the notices, and the times on the clock for bed and for each goal.
+
+- **Catching.** Wood catches exactly when it's dry, hot enough and touching open air, and a flame without air goes out in that tick. Wood only dries at boiling point. A gap counts as open exactly when a path leads from it to the sky or the side of the ring. Each kind's catching point, how hot the wood gets and how fast it dries are only tested.
+- **Fuel.** It's counted in whole units. During a night the camp's total never rises, and your actions, falling and crumbling leave it the same. Wood only loses fuel to its own flame, a unit at a time. In a tick, a heap of coals gains just what crumbles above it, and loses at most one unit plus a fiftieth of the heap. That fuel does burn away, and how fast, is only tested.
+- **Falling.** In each tick, the segments that have burned through become coals, and what's left on each side of the break stays in place as a piece of its own. Then each piece with nothing left beneath it drops a row, and no other piece moves. A segment burns through when it's down to between a third and a quarter of its fuel. The exact point is only tested.
 - **Room.** Wood never overlaps other wood, or leaves the ring.
-- **The player.** A drop adds one fresh piece in the top row, a push slides just the piece that the poker touches by one column, a take lifts out just that piece, and no action changes any other wood. A rake moves one whole heap by one column, and no other action moves any coals. During a night, the woodpile only loses the piece that you drop and gains the piece that you take back, and the matchbox only loses the match that you strike. An action is refused exactly when you're asleep, or it lacks the stock, the room or something to act on, or a match is struck while another burns, or what you'd take is coals, in flames or partly burned. A refusal changes nothing in the camp. Which reason a refusal gives is only tested.
-- **Taking wood back.** A piece is taken exactly when you're awake, the poker is in hand and touches it, and it has no flame and all of its length and fuel. So burned fuel never comes back that way. Its kind's count goes up by one, no other count changes, and the poker stays where it was. Otherwise the camp is unchanged. That `t` is the key, and the notices, are only tested.
-- **Campers.** No two take the same seat. A camper only gives up a smoky seat, and for one that has had less smoke lately. One who has coughed for long enough does get up, if a seat that nobody takes has less than two thirds of the smoke, takes the nearest such seat, and then gets a step nearer to it in each tick. Measuring the smoke at each seat is only tested.
-- **Goals.** A goal that's met stays met for the rest of its night. Any other comes nearer exactly in those ticks of its own hours in which the camp has what it takes: heat at the kettle, open coals and at most four flames, at least three flames with everyone seated and nobody coughing, a flame, or a flame or coals at dawn. The heat at the kettle, the glow of the open coals, the kettle's pace, and each goal's hours and length are only tested, though no timetable has a gap or an overlap.
-- **Time.** Each beat of the game's timer moves the night on, until dawn. No beat runs past the end of a goal, and hurrying stops there. The fire is told that it's raining in just the ticks that count toward the shower.
-- **The trip.** Until you start a new trip, the camp only gains fuel or matches as the next night begins. That takes a picked errand and Friday's or Saturday's dawn. It moves on by one day, adds exactly that errand's load, leaves the ring as it was and starts the goals afresh. A finished night's results never change. Which key picks which errand, and the campers' fresh start, are only tested.
+- **Your actions.** A drop moves one fresh piece from the woodpile to the top row. A push slides one piece by one column, and a rake moves one whole heap by one column. Striking a match uses up one match. None of these changes any other wood, coals or stores.
+- **Refusals.** A drop, push, rake or match is refused exactly when you're asleep, or it lacks the stock, the room or something to act on, or the last match is still burning as you strike another. A refusal changes nothing in the camp.
+- **Taking wood back.** A piece is taken exactly when you're awake, the poker is in hand and touches it, and it has no flame and all of its length and fuel. So burned fuel never comes back that way. Only that piece leaves the ring, its kind's count goes up by one, no other count changes, and the poker stays where it was. If nothing is taken, the camp is unchanged.
+- **Campers.** No two take the same seat. A camper only gives up a smoky seat, and for one that has had less smoke lately. One who has coughed for long enough does get up if a free seat has less than two thirds of the smoke, has no farther to go than the nearest such seat, and gets a step nearer in each tick. That the seat they choose is that much better, that they cough for a while first, and measuring the smoke are only tested.
+- **Goals.** A goal that's met stays met for the rest of its night. One goal's hours begin just as the last one's end. Until it's met, a goal comes nearer in exactly those ticks of its hours in which the camp has what it takes:
+  - The kettle takes enough heat under it.
+  - The marshmallows take enough open coals, and at most four flames.
+  - The story takes at least three flames, with everyone seated and nobody coughing.
+  - The shower takes a flame.
+  - The ember takes a flame or coals at dawn.
+
+  Measuring the kettle's heat and the coals' glow, and how long each goal takes to meet, are only tested.
+- **Time.** Each beat of the game's timer moves the night on, until dawn. No beat runs past the end of a goal's hours, and hurrying stops there. The fire is told that it's raining in just the ticks that count toward the shower.
+- **The trip.** Until you start a new trip, the camp only gains fuel or matches by an errand, picked at Friday's or Saturday's dawn. The next night then begins with exactly that errand's load added, the ring as it was and fresh goals. A finished night's results never change. The campers' fresh start is only tested.
 - **The gale.** The fire is told of a gale only on Sunday, and then whenever the wind blows, and in its direction. A place counts as exposed exactly when there's a gale, it's above the bottom row, and no unlit log or branch lies upwind in its row. That the flames in just those places use fuel twice as fast, for no more heat, is only tested.
 
 ## What's only tested
