@@ -44,3 +44,61 @@ rules or in taking wood back. Both bugs are in the hints.
 - **The hints don't count wood that could be taken back,** as NOTES.md says. With all 16 bundles
   lying unburned in the ring and no roof over them, the hint in the shower is "There's nothing dry
   left to light.", though `t` would give dry twigs. Should it suggest `t`?
+
+## 2027-01-07, a second review of the same code
+I read all of the program again, and looked where the first review hadn't. In the built program I
+tried Ctrl-Z and `fg`, closing the terminal, shrinking it to 1 by 1, shrinking it in a pause and in
+the help, 80 by 200 and 600 by 20, a paste, stray keys, NO_COLOR and TERM=dumb. The careful player
+met all fifteen goals under 600 more winds. In 400 trips of random actions, no wood caught where the
+rain reached it, and no fire came back after the hint had given it up. In those trips I also tried a
+match on every segment whenever a hint said to strike one on wood that was already in the ring.
+
+I found no fault in the fire's rules or the terminal. All three bugs are hints that waste matches
+once the twigs have run out. They're separate from the two above, which are still open.
+
+### Bugs
+1. **The hint asks for one match after another on soaked twigs, until there are none.**
+   - Input: on Friday, burn 15 bundles, by pressing Space every four seconds from dusk. Drop the
+     last one at 12:20 am, in the rain. At 12:35 am the hint rightly says "There's nothing dry left
+     to light." Put a log on top (`2`, Space), and do as the hint then says (`5`, Space).
+   - Right answer: the hint doesn't ask for a match. The poker calls the twigs wet, and a roof
+     doesn't dry them. README.md says that this line tells what the fire needs.
+   - What it did: it said "The fire is out. Hold a match (5) to the twigs under the roof.", and the
+     same after the first and second matches had failed. The third failed too, and at 12:48 am it
+     said "The fire is out for good." The trip had no matches left for Saturday.
+2. **In the rain, the hint for waking coals without twigs leaves out the roof.**
+   - Input: on Friday, burn 10 bundles in the same way, and fetch logs. On Saturday at 9:05 pm, drop
+     the other six, a second apart, and light them (`5`, Space). At 9:35 pm they're coals. Do as the
+     hint says: lay a log beside them (`2` → → → → Space), and at 9:45 pm strike a match on its near
+     end (`5` ← ← Space).
+   - Right answer: it asks for a roof, as it does when there are twigs. NOTES.md says that wood which
+     the rain reaches never catches. There are 9 more logs, and with one of them on top, a column
+     nearer the coals, one match lights the first.
+   - What it did: it said "Bare the coals (4), dry a log (2) beside them, and hold a match to it
+     (5)." The log only got wetter, and both of the remaining matches were lost. A match struck on
+     any part of it, at five-minute steps through the shower, lights nothing.
+3. **The hint asks for a match when the only dry wood is a cold log.**
+   - Input: on Friday, burn 15 bundles in the same way, and fetch logs. On Saturday, drop the last
+     bundle and light it (`1`, Space, `5`, Space). Three seconds later, lay a log beside it
+     (`2` → → → → Space). It dries, and by 8:33 pm the fire is out. Do as the hint says
+     (`5` ← ← Space).
+   - Right answer: the hint doesn't ask for a match. NOTES.md says that one match can't light a log,
+     and that three only light one segment for a few seconds. The two that are left would light
+     twigs fetched for Sunday.
+   - What it did: it said "The fire is out. Try a match (5) on whatever is dry.", and again after
+     the first match had lit nothing. The second left no fire either.
+
+### For the owner to decide
+- **Twigs have to be roofed within about four seconds, and nothing says so.** On Friday's cold ring
+  at 12:20 am, follow "Drop twigs (1), roof them (2 or 3), and then light them (5)." With four
+  seconds between the twigs and the log, the match lights them. With five, it's wasted. The test
+  that README.md describes presses the keys a second and a half apart. Should the hint say to hurry?
+- **"Try a log (2) on their edge" can't work on one heap,** which is what banking leaves. On Friday,
+  use two matches and four bundles at dusk, light the other twelve from 1:15 am, bank the coals at
+  1:55 am, and fetch logs. Saturday begins with 92 coals and that hint. A log never catches at any of
+  its 11 places, and a heap can't be spread out again. Should the hint say that it's no use?
+- **Two hints don't say that more twigs have to burn first.** Relight Friday's cold ring with one
+  bundle at 1:15 am, and the hint asks for a heap of 60 coals until bed, though there are never more
+  than about 25. Three bundles would do. On Saturday at 10:31 pm, one bundle leaves a few coals, and
+  the hint is "Let some logs burn down." A log only smothers them, and once it's pushed aside, the
+  hint asks for logs again.
