@@ -533,3 +533,22 @@ test "the help and the poker's line give t, in 80 by 20" {
     "──╯",
   ])
 }
+
+fn Player.hint(self) -> Text { advice.next_step(@game.night) }
+
+test "coals under the end of a log have to be uncovered, and then light twigs without a match" {
+  var player = Player.new((80, 20))
+  player.skip_to(:saturday)
+  for key in ["1", "1", "5"] { player.lay(key) }
+  player.wait_until(hours.at(20, 17))
+  player.press("4{down}{left}d{right}a")
+  player.lay("2{left}{left}")
+  player.expect_to_see(["Wake the coals: uncover them (4), drop twigs (1) where they glow most."])
+
+  player.press("4a")
+  player.expect_to_see(["Wake the coals: drop twigs (1) where they glow most."])
+  player.lay("1{right.repeat(4)}")
+  expect player.game.night.hearth.stack.segment_at(7, 0)?.kind == :twig
+  player.wait(20)
+  expect player.game.night.hearth.flame_count() > 0 and player.game.night.matches == 2
+}
