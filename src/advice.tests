@@ -1,3 +1,5 @@
+import random
+
 fn night_at(tick: Size) -> Night {
   var now = Night.new(1)
   while now.tick < tick { now.advance() }
@@ -286,4 +288,104 @@ test "the hint still asks for the match once the last twigs or the last roof hav
   expect next_step(now).contains("(5)")
   follow(edit now, "(5)")
   expect catches(edit now)
+}
+
+// No coals, a few, one or two heaps, or a thin bed.
+fn drawn_coals(edit rng: random.Rng) -> coals.Coals {
+  var bed = coals.Coals.new()
+  (heaps, most) = [(0, 0), (0, 0), (1, 15), (1, 70), (2, 40), (5, 12)][rng.below(6)]
+  for _ in 0..heaps { bed.add(rng.between(3, 11), rng.between(1, most)) }
+  bed
+}
+
+fn drawn_action(edit rng: random.Rng, fire: Hearth) -> night.Action {
+  kind = [Kind.twig, :twig, :log, :log, :branch][rng.below(5)]
+  drop: night.Action = :drop(kind, rng.between(0, ring.columns - kind.length))
+  piece = rng.choice(fire.stack.pieces) else return drop
+  side = ring.Side.all[rng.below(2)]
+  match rng.below(10) {
+    0 => :strike_match(piece.column, piece.row)
+    1 => :lift(piece.column, piece.row)
+    2 => :rake(rng.between(3, 11), side)
+    3 | 4 => :nudge(piece.column, piece.row, side)
+    else => drop
+  }
+}
+
+// The moments after each move of a player who acts at random, with little in the stores. Most are
+// in or near a shower, and in some the wood is still falling.
+fn muddled_moments(seed: Int) -> List<Night> {
+  var rng = random.new(seed), moments = List<Night>()
+  for _ in 0..4 {
+    day = [hours.Day.friday, :saturday, :saturday, :sunday][rng.below(4)]
+    tick = weather.shower_start(day) + rng.between(-500, 550)
+    stores: [Size; 4] = [rng.below(4), rng.below(4), rng.below(3), rng.below(4)]
+    var now = night.staged(day, tick, Hearth.new(drawn_coals(edit rng)), stores)
+    for _ in 0..8 {
+      now.act(drawn_action(edit rng, now.hearth)) catch _ {}
+      for _ in 0..[0, 1, 3, 7, 15, 45][rng.below(6)] { now.advance() }
+      moments.push(now)
+    }
+  }
+
+  moments
+}
+
+// Whether twigs that are dropped over this column can catch. The rain is left out, since what it
+// does to them depends on how soon they get their roof.
+fn twigs_catch_over(now: Night, column: Int) -> Bool {
+  dry_day: hours.Day = if now.tick < hours.at(23) { :friday } else { :saturday }
+  for start in max(column - 2, 0)..=min(column, ring.columns - 3) {
+    var tried = night.staged(dry_day, now.tick, now.hearth)
+    for _ in 0..ring.rows {
+      if not tried.hearth.stack.is_clear(start, start + 3, ring.rows - 1) { tried.advance() }
+    }
+
+    tried.act(:drop(:twig, start)) catch _ { continue }
+    if catches(edit tried) { return true }
+  }
+
+  false
+}
+
+fn raked_to(now: Night, heap: Int) -> Night {
+  var raked = copy now
+  for column in 0..heap {
+    raked.act(:rake(column, :right)) catch _ {}
+  }
+
+  for column in reverse heap + 1..ring.columns {
+    raked.act(:rake(column, :left)) catch _ {}
+  }
+
+  raked
+}
+
+fn uncovered(now: Night) -> Night {
+  night.staged(now.day, now.tick, Hearth.new(now.hearth.coals))
+}
+
+test "a hint to drop twigs on coals says to uncover them, if that's what it takes" (seed: u32) {
+  set_time_limit(120s)
+  for moment in muddled_moments(seed) {
+    now = night.staged(moment.day, moment.tick, moment.hearth)
+    hint = next_step(now)
+    if not hint.starts_with("Wake the coals") or hint.contains("uncover") { continue }
+
+    glows = List.filled_by(ring.columns, column => {
+      now.hearth.coals.glow(now.hearth.stack.air(), column, false)
+    })
+
+    heaps = List.filled_by(ring.columns, column => column).filter(column => glows[column] > 0)
+    if hint.contains("heap") {
+      for heap in heaps {
+        raked = raked_to(now, heap)
+        expect twigs_catch_over(raked, heap) or not twigs_catch_over(uncovered(raked), heap)
+      }
+    } else {
+      brightest = heaps.filter(heap => glows[heap] == glows.max())
+      expect brightest.any(heap => twigs_catch_over(now, heap))
+        or not brightest.any(heap => twigs_catch_over(uncovered(now), heap))
+    }
+  }
 }
