@@ -19,6 +19,8 @@
 9. A careful player can meet all fifteen goals, and an idle one meets none.
 10. Taking lifts out just the piece that the poker touches, and changes no count but that kind's.
 11. A trip in which `t` is never pressed plays just as it would without that key.
+12. A hint to drop twigs on coals says to uncover them first, if their cover would keep the twigs
+    from catching.
 
 ## Other rules
 - Wood dries and catches by segment, so one end of a branch can flame while the other is soaked.
@@ -50,6 +52,9 @@
   there's none. Wood that could be taken back from the ring doesn't count.
 - Coals are too few to light twigs if they wouldn't once uncovered, either where they lie or raked
   into one heap.
+- Coals need uncovering unless twigs can be dropped on the brightest heap, miss every log and
+  branch, and then catch, leaving rain aside. Scattered coals need it if any of them has no place
+  over it where twigs would fall to the ground.
 - The hint asks for a heap of 60 coals, and is content with any banked heap that would last until
   dawn.
 - The poker moves one piece by one column, and can't push it into other wood or the stones.

@@ -5,7 +5,7 @@ import ./hand { Hand }
 import ./hearth { Hearth }
 import ./hours
 import ./night { Night }
-import ./ring
+import ./ring { Column }
 import ./weather
 import ./wood { Kind, Segment }
 
@@ -113,35 +113,77 @@ fn relighting_advice(now: Night) -> Text {
   "{if is_out { "The fire is out" } else { "Too few coals" }}. {remedy}"
 }
 
-// Whether twigs would catch in a place where they can fall all the way to the coals.
-fn has_bare_place(fire: Hearth, would_catch: [Bool]) -> Bool {
+// Whether a bundle of twigs can be aimed over this column, in a place that passes the test. The
+// test gets the bundle's first column, and the one just past its last.
+fn has_place_over(column: Column, is_fit: fn(Column, Int) -> Bool) -> Bool {
   length = Kind.twig.length
-  any start in 0..=ring.columns - length {
-    would_catch[start..start + length].has(true) and every column in start..start + length {
-      fire.air.is_open(column, 0) and fire.air.is_under_sky(column, 0)
-    }
+  for start in max(column + 1 - length, 0)..=min(column, ring.columns - length) {
+    if is_fit(start, start + length) { return true }
+  }
+
+  false
+}
+
+// Whether twigs would miss every log and branch, and then catch, if they were dropped on the
+// brightest of the heaps that are hot enough.
+fn can_wake(now: Night, would_catch: [Bool]) -> Bool {
+  fire = now.hearth
+  around = fire.stack.air()
+  glows = List.filled_by(ring.columns, column => {
+    is_hot = would_catch[max(column - 1, 0)..min(column + 2, ring.columns)].has(true)
+    if is_hot { fire.coals.glow(around, column, false) } else { 0 }
+  })
+
+  for column, glow in glows {
+    if glow != glows.max() { continue }
+    can_catch = has_place_over(column, (start, end) => {
+      is_bare = every each in start..end {
+        around.is_open(each, 0) and around.is_under_sky(each, 0)
+      }
+
+      is_bare and fire.would_kindle(start, now.tick)
+    })
+
+    if can_catch { return true }
+  }
+
+  false
+}
+
+// Whether twigs could fall all the way to the coals, whichever heap the others were raked onto.
+fn are_all_bare(fire: Hearth) -> Bool {
+  every column, heap in fire.coals.heaps {
+    heap == 0 or has_place_over(column, (start, end) => fire.stack.landing_row(start, end) == 0)
   }
 }
 
 // For coals that have no flame.
 fn waking_advice(now: Night) -> Text {
   would_catch = hearth.kindling_columns(now.hearth.coals, now.tick)
-  var first_step = ""
-  if not would_catch.has(true) {
+  is_scattered = not would_catch.has(true)
+  if is_scattered {
     var heaped = coals.Coals.new()
     heaped.add(ring.columns / 2, now.hearth.coals.fuel())
     if not hearth.kindling_columns(heaped, now.tick).has(true) { return relighting_advice(now) }
-    first_step = "heap them up (4), "
-  } else if not has_bare_place(now.hearth, would_catch) {
-    first_step = "uncover them (4), "
   }
 
   if now.stock(:twig) == 0 { return waking_without_twigs(now) }
+  is_bare = if is_scattered { are_all_bare(now.hearth) } else { can_wake(now, would_catch) }
+  start = "Wake the coals: {first_step(is_scattered, is_bare)}drop twigs (1)"
   match roof_for(now) {
-    :needless => "Wake the coals: {first_step}drop twigs (1) where they glow most."
-    :keys(keys) => "Wake the coals: {first_step}drop twigs (1) on them, add a roof ({keys})."
+    :needless => "{start} where they glow most."
+    // With both first steps, the line has no room for more.
+    :keys(keys) if is_scattered and not is_bare => "{start}, add a roof ({keys})."
+    :keys(keys) => "{start} on them, add a roof ({keys})."
     :lacking => "The coals still glow. {wait_out_rain}"
   }
+}
+
+table first_step(is_scattered: Bool, is_bare: Bool) -> Str {
+  true  | true  => "heap them up (4), "
+  true  | false => "heap and uncover them (4), "
+  false | false => "uncover them (4), "
+  false | true  => ""
 }
 
 // Solid wood would smother the coals, and one heap beside it isn't quite hot enough for a log.

@@ -198,6 +198,7 @@ test "no hint asks for what has run out, and each fits on a line" {
     bare([5]),
     bare([66]),
     bare([12, 0, 0, 12]),
+    laid_on(bare([12, 0, 0, 12]), [(:branch, 4)]),
     banked(5),
     banked(66),
     Night.new(1).hearth,
@@ -388,4 +389,41 @@ test "a hint to drop twigs on coals says to uncover them, if that's what it take
         or not brightest.any(heap => twigs_catch_over(uncovered(now), heap))
     }
   }
+}
+
+// These pieces, once they've landed on this fire. No coals burn in tick 1.
+fn laid_on(take fire: Hearth, pieces: [(Kind, Column)]) -> Hearth {
+  for (kind, column) in pieces {
+    expect fire.drop(kind, column)
+    for _ in 0..7 { fire.tick(false, 1) }
+  }
+
+  fire
+}
+
+test "scattered coals under a branch have to be both heaped and uncovered" {
+  fire = laid_on(bare([12, 0, 0, 12]), [(:branch, 4)])
+  start = "Wake the coals: heap and uncover them (4), drop twigs (1)"
+  expect next_step(night.staged(:saturday, 0, fire)) == "{start} where they glow most."
+  expect next_step(night.staged(:saturday, hours.at(21, 45), fire))
+    == "{start}, add a roof (2 or 3)."
+}
+
+test "twigs that were dropped as the hint asked aren't called a cover" {
+  var now = night.staged(:saturday, 0, bare([each(20, 66)]))
+  now.act(:drop(:twig, 4))
+  while now.hearth.flame_count() == 0 {
+    expect next_step(now) == "Wake the coals: drop twigs (1) where they glow most."
+    now.advance()
+  }
+}
+
+test "the stub that a careful player banks with has to come off on Sunday" {
+  var now = Night.new(1)
+  for _ in 0..2 {
+    night.play_carefully(edit now)
+    now = now.after_errand(:logs)
+  }
+
+  expect next_step(now).starts_with("Wake the coals: uncover them (4)")
 }

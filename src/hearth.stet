@@ -169,6 +169,20 @@ pub fn kindling_columns(embers: Coals, tick: Size) -> [Bool; ring.columns] {
   has_caught
 }
 
+// Whether a fire without flames would have one, if twigs were dropped here after this tick and no
+// rain fell.
+pub fn Hearth.would_kindle(self, column: Column, tick: Size) -> Bool {
+  var trial = copy self, is_dropped = false
+  for later in 1..=kindling_ticks {
+    // The last piece may not have left the top row yet.
+    is_dropped = is_dropped or trial.drop(:twig, column)
+    trial.tick(false, tick + later)
+    if trial.flame_count() > 0 { return true }
+  }
+
+  false
+}
+
 pub fn Hearth.count(self, is_counted: fn(wood.Segment) -> Bool) -> Int {
   @stack.pieces.sum(piece => piece.segments.count(is_counted))
 }
