@@ -552,3 +552,44 @@ test "coals under the end of a log have to be uncovered, and then light twigs wi
   player.wait(20)
   expect player.game.night.hearth.flame_count() > 0 and player.game.night.matches == 2
 }
+
+// Burns 15 bundles from Friday's dusk, which leaves one.
+fn with_last_bundle() -> Player {
+  var player = Player.new((80, 20))
+  for _ in 0..15 {
+    player.press(" ")
+    player.wait_until(player.game.night.tick + 40)
+  }
+
+  player.wait_until(hours.at(23, 30))
+  player.expect_to_see(["twig ×1 ", "log ×7", "branch ×8", "match ×3"])
+  expect player.game.night.hearth.stack.pieces.is_empty()
+    and not player.game.night.hearth.has_ember()
+  player
+}
+
+// Strikes a match where the hand is, which has to light a flame and leave two matches.
+fn Player.expect_to_light(edit self) {
+  @press("5 ")
+  @wait_until(@game.night.tick + 25)
+  expect @game.night.hearth.flame_count() > 0 and @game.night.matches == 2
+}
+
+test "the last bundle is to be taken back once it's soaked, roof or no roof, and then lights" {
+  var player = with_last_bundle()
+  player.wait_until(hours.at(0, 20))
+  player.press(" ")
+  player.wait_until(hours.at(0, 35))
+  take_back = "The fire is out. Take the wet twigs back with the poker (4, then t)."
+  player.expect_to_see([take_back])
+  player.lay("2")
+  player.expect_to_see([take_back])
+
+  player.press("4t")
+  player.wait(1)
+  player.press("t1 ")
+  player.wait(15)
+  player.lay("2")
+  expect player.hint() == "The fire is out. Hold a match (5) to the twigs under the roof."
+  player.expect_to_light()
+}
