@@ -593,3 +593,20 @@ test "the last bundle is to be taken back once it's soaked, roof or no roof, and
   expect player.hint() == "The fire is out. Hold a match (5) to the twigs under the roof."
   player.expect_to_light()
 }
+
+test "no match is asked for when the only dry wood is the end of a cold log" {
+  var player = with_last_bundle()
+  player.wait_until(hours.dawn)
+  player.press("2 ")
+  player.lay("1")
+  player.press("5 ")
+  player.wait(30)
+  player.lay("2{right.repeat(4)}")
+  player.wait_until(hours.at(20, 35))
+  expect not player.game.night.hearth.has_ember()
+  expect player.game.night.hearth.stack.segment_at(9, 0)?.water == 0
+  player.expect_to_see([
+    "The fire is out. There's nothing left that a match would light.",
+    "match ×2",
+  ])
+}
