@@ -427,3 +427,18 @@ test "the stub that a careful player banks with has to come off on Sunday" {
 
   expect next_step(now).starts_with("Wake the coals: uncover them (4)")
 }
+
+test "in the rain, a log that's dried beside the coals is to be roofed, and then takes one match" {
+  var now = night.staged(:saturday, hours.at(21, 35), bare([66]), [0, 2, 0, 3])
+  recipe = "Bare the coals (4), dry a log (2) beside them, roof it (2), light it (5)."
+  expect next_step(now) == recipe
+  now.act(:drop(:log, 6))
+  for _ in 0..15 { now.advance() }
+  expect next_step(now) == recipe
+  now.act(:drop(:log, 5))
+  expect not catches(edit now)
+  expect next_step(now)
+    == "Bare the coals (4), let the wood under the roof dry, and then light it (5)."
+  now.act(:strike_match(6, 0))
+  expect catches(edit now)
+}

@@ -610,3 +610,23 @@ test "no match is asked for when the only dry wood is the end of a cold log" {
     "match ×2",
   ])
 }
+
+test "under clouds, the last bundle is to be roofed before it gets a match" {
+  var player = with_last_bundle()
+  player.wait_until(each(hours.at(0, 5), hours.at(0, 14), hours.at(0, 30)))
+  player.press(" ")
+  player.wait(10)
+  expect player.hint()
+    == "The fire is out. Add a roof (2 or 3), and then hold a match (5) to the twigs."
+
+  player.press("2 ")
+  expect player.hint().contains("a match (5)") and player.hint().count("(") == 1
+  player.expect_to_light()
+}
+
+test "under a clear sky, the last bundle only needs a match" {
+  var player = with_last_bundle()
+  player.lay("1")
+  player.expect_to_see(["The fire is out. Try a match (5) on whatever is dry."])
+  player.expect_to_light()
+}
