@@ -299,6 +299,14 @@ fn drawn_coals(edit rng: random.Rng) -> coals.Coals {
   bed
 }
 
+// A log or a branch beside a heap, which has dried its end and may have gone cold since.
+fn dried_wood(edit rng: random.Rng) -> Hearth {
+  var fire = bare([rng.between(15, 30)])
+  expect fire.drop([Kind.log, :log, :branch][rng.below(3)], 6)
+  for tick in 0..rng.between(50, 450) { fire.tick(false, tick) }
+  fire
+}
+
 fn drawn_action(edit rng: random.Rng, fire: Hearth) -> night.Action {
   kind = [Kind.twig, :twig, :log, :log, :branch][rng.below(5)]
   drop: night.Action = :drop(kind, rng.between(0, ring.columns - kind.length))
@@ -321,7 +329,8 @@ fn muddled_moments(seed: Int) -> List<Night> {
     day = [hours.Day.friday, :saturday, :saturday, :sunday][rng.below(4)]
     tick = weather.shower_start(day) + rng.between(-500, 550)
     stores: [Size; 4] = [rng.below(4), rng.below(4), rng.below(3), rng.below(4)]
-    var now = night.staged(day, tick, Hearth.new(drawn_coals(edit rng)), stores)
+    fire = if rng.chance(0.2) { dried_wood(edit rng) } else { Hearth.new(drawn_coals(edit rng)) }
+    var now = night.staged(day, tick, fire, stores)
     for _ in 0..8 {
       now.act(drawn_action(edit rng, now.hearth)) catch _ {}
       for _ in 0..[0, 1, 3, 7, 15, 45][rng.below(6)] { now.advance() }
@@ -441,4 +450,67 @@ test "in the rain, a log that's dried beside the coals is to be roofed, and then
     == "Bare the coals (4), let the wood under the roof dry, and then light it (5)."
   now.act(:strike_match(6, 0))
   expect catches(edit now)
+}
+
+// The same moments, each with its own stores and then with no twigs and a match.
+fn moments_without_twigs_too(seed: Int) -> List<Night> {
+  muddled_moments(seed).flat_map(now => {
+    stores: [Size; 4] = [0, now.stock(:log), now.stock(:branch), 1]
+    [now, night.staged(now.day, now.tick, now.hearth, stores)]
+  })
+}
+
+// Whether some segment that passes the test flames, by the time that a match on it has burned out.
+fn one_match_lights(now: Night, is_meant: fn(Segment) -> Bool) -> Bool {
+  for piece in now.hearth.stack.pieces {
+    for at, segment in piece.segments {
+      if not is_meant(segment) { continue }
+      var tried = copy now
+      tried.act(:strike_match(piece.column + at, piece.row))
+      while tried.hearth.lit_match is not none { tried.advance() }
+      if tried.hearth.flame_count() > 0 { return true }
+    }
+  }
+
+  false
+}
+
+fn landed(now: Night) -> Night {
+  var later = copy now
+  loop {
+    rows = later.hearth.stack.pieces.map(piece => piece.row)
+    var next = copy later
+    next.advance()
+    if next.hearth.stack.pieces.map(piece => piece.row) == rows { return later }
+    later = next
+  }
+}
+
+test "when a hint says just to strike a match, one match lights the wood that it names" (
+  seed: u32,
+) {
+  set_time_limit(120s)
+  for now in moments_without_twigs_too(seed) {
+    hint = next_step(now)
+    if not hint.contains("(5)") or hint.count("(") > 1 { continue }
+
+    expect one_match_lights(if hint.contains("once") { landed(now) } else { now }, segment => {
+      if hint.contains("is dry") {
+        segment.water <= Kind.twig.water
+      } else {
+        segment.kind.title.words().any(word => hint.contains(word))
+      }
+    })
+  }
+}
+
+fn gives_up(hint: Str) -> Bool {
+  hint.contains("There's nothing") and hint.ends_with("light.")
+}
+
+test "the hint gives up on the wood in the ring only if no match would light it" (seed: u32) {
+  set_time_limit(120s)
+  for now in moments_without_twigs_too(seed) {
+    if gives_up(next_step(now)) { expect not one_match_lights(now, _ => true) }
+  }
 }
