@@ -514,3 +514,43 @@ test "the hint gives up on the wood in the ring only if no match would light it"
     if gives_up(next_step(now)) { expect not one_match_lights(now, _ => true) }
   }
 }
+
+fn has_roofed_wood(fire: Hearth) -> Bool {
+  around = fire.stack.air()
+  fire.stack.pieces.any(piece => any column in piece.column..piece.end() {
+    not around.is_under_sky(column, piece.row)
+  })
+}
+
+// Whether one match lights twigs or dried wood, once a log has been dropped over them.
+fn roof_and_match_light(now: Night) -> Bool {
+  for start in 0..ring.columns by Kind.log.length {
+    var roofed = night.staged(now.day, now.tick, now.hearth)
+    roofed.act(:drop(:log, start)) catch _ { continue }
+    is_lit = one_match_lights(roofed, segment => {
+      segment.kind == :twig or segment.water < Kind.log.water
+    })
+
+    if is_lit { return true }
+  }
+
+  false
+}
+
+test "under clouds, a hint asks for a match only with a roof, and for a roof if that would do" (
+  seed: u32,
+) {
+  set_time_limit(120s)
+  for now in moments_without_twigs_too(seed) {
+    if weather.cloud_cover(now.day, now.tick) == 0.0 { continue }
+    hint = next_step(now)
+    can_roof = now.stock(:log) + now.stock(:branch) > 0
+    asks_for_roof = ["a roof (", "roof it (", "roof them ("].any(words => hint.contains(words))
+    if hint.contains("(5)") and not asks_for_roof and now.tick < weather.shower_end(now.day) {
+      expect not hint.contains("(1)") and not hint.contains("beside them")
+      expect has_roofed_wood(now.hearth)
+    }
+
+    if gives_up(hint) and can_roof { expect not roof_and_match_light(now) }
+  }
+}
