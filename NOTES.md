@@ -21,6 +21,8 @@
 11. A trip in which `t` is never pressed plays just as it would without that key.
 12. A hint to drop twigs on coals says to uncover them first, if their cover would keep the twigs
     from catching.
+13. When a hint says just to strike a match on wood in the ring, one match struck then can light
+    some of it.
 
 ## Other rules
 - Wood dries and catches by segment, so one end of a branch can flame while the other is soaked.
@@ -34,8 +36,9 @@
   than half the heat and last five times as long. Large heaps burn faster.
 - A flame survives 30 degrees below the heat at which its wood catches.
 - Rain reaches whatever has no log or branch above it. It wets and cools wood, and halves the glow
-  of open coals. Wood that it reaches can go on burning, but never catches, so under clouds the hint
-  for a dead fire asks for a roof.
+  of open coals. Wood that it reaches can go on burning, but never catches.
+- Under clouds, a hint that asks for a match asks for a roof too, unless the wood has one. With
+  nothing left for a roof, it says to wait out the rain, until the rain has stopped.
 - In the gale, shelter is judged once in each tick, after wood has fallen and before any catches or
   goes out. An exposed flame still takes one unit of fuel at a time, but twice as often.
 - The gale has no lull. It goes straight from one side to the other as it turns, and the air is only
@@ -50,6 +53,9 @@
 - The hint says that the fire is out for good only once the last match has burned out.
 - Where a hint would name wood that has run out, it names another kind that would do, or says that
   there's none. Wood that could be taken back from the ring doesn't count.
+- With no twigs in the woodpile, the hint for a dead fire asks for a match on any wood in the ring
+  that one match would light, even if it's damp. If that wood is still falling, it says to let it
+  land. If there's none, it says that there's nothing dry, or else nothing that a match would light.
 - Coals are too few to light twigs if they wouldn't once uncovered, either where they lie or raked
   into one heap.
 - Coals need uncovering unless twigs can be dropped on the brightest heap, miss every log and

@@ -2,7 +2,7 @@
 import ./coals
 import ./goals { Goal, Obstacle }
 import ./hand { Hand }
-import ./hearth { Hearth }
+import ./hearth { Hearth, Tinder }
 import ./hours
 import ./night { Night }
 import ./ring { Column }
@@ -76,10 +76,55 @@ fn roof_for(now: Night) -> Roof {
 
 const wait_out_rain = "With nothing left for a roof, wait out the rain."
 
-fn has_roofed_twigs(fire: Hearth) -> Bool {
-  fire.stack.pieces.any(piece => any at, segment in piece.segments {
-    segment.kind == :twig and not fire.air.is_under_sky(piece.column + at, piece.row)
-  })
+fn tinder_in(now: Night) -> List<Tinder> {
+  now.hearth.tinder(now.tick, tick => weather.is_raining(now.day, tick))
+}
+
+fn would_light(tinder: Tinder) -> Bool { tinder.after_match.is_burning }
+
+table noun(kind: Kind) -> Str {
+  :twig   => "twigs"
+  :log    => "log"
+  :branch => "branch"
+}
+
+// A match stays where it's struck, so it's wasted on wood that's still falling.
+fn hold_match_to(tinder: Tinder) -> Text {
+  kind = tinder.segment.kind
+  place = if tinder.is_roofed { " under the roof" } else { "" }
+  landing = if kind == :twig { ", once they land" } else { ", once it lands" }
+  "Hold a match (5) to the {noun(kind)}{place}{if tinder.is_falling { landing } else { "" }}."
+}
+
+// The last wood for a roof may just have been laid, as the hint asked.
+fn lighting_without_roof(now: Night) -> Text {
+  roofed = tinder_in(now).filter(tinder => tinder.segment.kind == :twig and tinder.is_roofed)
+  best = roofed.filter(would_light).min_by(tinder => tinder.is_falling) else return wait_out_rain
+  hold_match_to(best)
+}
+
+// With no twigs in the woodpile, a match is only of use on what's in the ring.
+fn lighting_without_twigs(now: Night) -> Text {
+  roof = roof_for(now)
+  lightable = tinder_in(now).filter(would_light)
+  best = lightable.min_by(tinder => {
+    (roof != :needless and not tinder.is_roofed, tinder.is_falling, tinder.segment.water)
+  }) else {
+    return if now.hearth.count(is_dry) > 0 {
+      "There's nothing left that a match would light."
+    } else {
+      "There's nothing dry left to light."
+    }
+  }
+
+  match roof {
+    :keys(keys) if not best.is_roofed =>
+      "Add a roof ({keys}), and then hold a match (5) to the {noun(best.segment.kind)}."
+    :lacking if not best.is_roofed => wait_out_rain
+    _ if not is_dry(best.segment) => hold_match_to(best)
+    _ if best.is_falling => "Try a match (5) on whatever is dry, once it lands."
+    else => "Try a match (5) on whatever is dry."
+  }
 }
 
 // For a fire that's out, or whose coals are too few to light twigs.
@@ -94,20 +139,11 @@ fn relighting_advice(now: Night) -> Text {
     }
   }
 
-  // The last twigs, or the last wood for a roof, may just have been laid as this hint asked.
-  light_laid_twigs = "Hold a match (5) to the twigs under the roof."
-  remedy: Text = if now.stock(:twig) > 0 {
-    match roof_for(now) {
-      :needless => "Drop some twigs (1), and hold a match to them (5)."
-      :keys(keys) => "Drop twigs (1), roof them ({keys}), and then light them (5)."
-      :lacking => if has_roofed_twigs(now.hearth) { light_laid_twigs } else { wait_out_rain }
-    }
-  } else if now.hearth.count(is_dry) > 0 {
-    "Try a match (5) on whatever is dry."
-  } else if has_roofed_twigs(now.hearth) {
-    light_laid_twigs
-  } else {
-    "There's nothing dry left to light."
+  remedy: Text = match roof_for(now) {
+    _ if now.stock(:twig) == 0 => lighting_without_twigs(now)
+    :needless => "Drop some twigs (1), and hold a match to them (5)."
+    :keys(keys) => "Drop twigs (1), roof them ({keys}), and then light them (5)."
+    :lacking => lighting_without_roof(now)
   }
 
   "{if is_out { "The fire is out" } else { "Too few coals" }}. {remedy}"

@@ -554,3 +554,34 @@ test "under clouds, a hint asks for a match only with a roof, and for a roof if 
     if gives_up(hint) and can_roof { expect not roof_and_match_light(now) }
   }
 }
+
+test "a roof is asked for if it would brighten a few coals enough for a match to light a log" {
+  var fire = laid_on(bare([25]), [(:log, 6)])
+  for tick in 0..190 { fire.tick(false, tick) }
+  var now = night.staged(:saturday, hours.at(21, 45), fire, [0, 7, 8, 3])
+  for _ in 0..20 {
+    now.advance()
+    expect next_step(now).contains("Add a roof (2 or 3)") == roof_and_match_light(now)
+  }
+}
+
+test "a match is to wait for twigs that are still falling" {
+  var now = night.staged(:friday, hours.at(23), cold_ring(), [1, 7, 8, 3])
+  now.act(:drop(:twig, 6))
+  for _ in 0..6 {
+    expect next_step(now) == "The fire is out. Try a match (5) on whatever is dry, once it lands."
+    now.advance()
+  }
+
+  expect next_step(now) == "The fire is out. Try a match (5) on whatever is dry."
+}
+
+test "with nothing left for a roof, the hint waits out the rain unless roofed twigs would light" {
+  var fire = laid_on(cold_ring(), [(:twig, 6)])
+  (rain, has_roof) = (each(10, 100), each(false, true))
+  for _ in 0..rain { fire.tick(true, 1) }
+  if has_roof { fire = laid_on(fire, [(:log, 5)]) }
+
+  hint = next_step(night.staged(:friday, hours.at(0, 30), fire, [1, 0, 0, 3]))
+  expect hint.ends_with(if has_roof and rain == 10 { "under the roof." } else { wait_out_rain })
+}

@@ -145,6 +145,7 @@ fn flames_of(burning: Stack, around: Air) -> Grid<Size> {
 }
 
 const open_air = Stack.new().air()
+const no_flames: Grid<Size> = [[0; ring.columns]; ring.rows]
 
 // Coals only cool, so twigs that haven't caught by now never will.
 const kindling_ticks = 60
@@ -155,7 +156,7 @@ pub fn kindling_columns(embers: Coals, tick: Size) -> [Bool; ring.columns] {
   var bed = copy embers
   var twigs = [wood.Segment.new(:twig); ring.columns], has_caught = [false; ring.columns]
   for later in 1..=kindling_ticks {
-    spread = heat.spread(open_air, [[0; ring.columns]; ring.rows], glows_of(bed, open_air, false))
+    spread = heat.spread(open_air, no_flames, glows_of(bed, open_air, false))
     row = max(ring.rows - 1 - later, 0)
     for column in 0..ring.columns {
       around = wood.Surroundings { warmth: spread.warmth[row][column], open_faces: 3 }
@@ -181,6 +182,55 @@ pub fn Hearth.would_kindle(self, column: Column, tick: Size) -> Bool {
   }
 
   false
+}
+
+// A segment as it is now, the cell in which it comes to rest, and what one match would make of it.
+pub data Tinder {
+  segment: wood.Segment,
+  column: Column,
+  row: Row,
+  is_falling: Bool,
+  is_roofed: Bool,
+  after_match: wood.Segment,
+}
+
+// Tries a match on each segment of a fire without flames, after this tick. One that lies in the
+// open is tried as if a roof kept the rain off it and the coals. No segment warms another until it
+// has a flame, so they can all be tried at once.
+pub fn Hearth.tinder(self, tick: Size, is_raining: fn(Size) -> Bool) -> List<Tinder> {
+  var trial = copy @stack, bed = copy @coals, around = @air
+  for later in tick + 1..=tick + match_ticks {
+    trial.fall()
+    around = trial.air()
+    dry = heat.spread(around, no_flames, glows_of(bed, around, false))
+    var warmth = heat.spread(around, no_flames, glows_of(bed, around, is_raining(later))).warmth
+    for row in 0..ring.rows {
+      for column in 0..ring.columns {
+        if around.is_under_sky(column, row) { warmth[row][column] = dry.warmth[row][column] }
+        warmth[row][column] += match_heat
+      }
+    }
+
+    trial.burn(around, warmth, false, later)
+    bed.burn(around, later)
+  }
+
+  var found = List<Tinder>()
+  for index, piece in trial.pieces {
+    before = @stack.pieces[index]
+    for at, after_match in piece.segments {
+      found.push(Tinder {
+        segment: before.segments[at],
+        column: piece.column + at,
+        row: piece.row,
+        is_falling: piece.row != before.row,
+        is_roofed: not around.is_under_sky(piece.column + at, piece.row),
+        after_match,
+      })
+    }
+  }
+
+  found
 }
 
 pub fn Hearth.count(self, is_counted: fn(wood.Segment) -> Bool) -> Int {
