@@ -1,4 +1,5 @@
 import random
+import ./stack
 
 fn night_at(tick: Size) -> Night {
   var now = Night.new(1)
@@ -584,4 +585,39 @@ test "with nothing left for a roof, the hint waits out the rain unless roofed tw
 
   hint = next_step(night.staged(:friday, hours.at(0, 30), fire, [1, 0, 0, 3]))
   expect hint.ends_with(if has_roof and rain == 10 { "under the roof." } else { wait_out_rain })
+}
+
+// Whether one match would light this bundle, if it lay by itself in dry weather.
+fn would_light_alone(bundle: stack.Piece) -> Bool {
+  for segment in bundle.segments {
+    var struck = segment
+    for tick in 0..25 {
+      struck.tick(wood.Surroundings { warmth: 400, open_faces: 3 }, tick)
+    }
+
+    if struck.is_burning { return true }
+  }
+
+  false
+}
+
+test "the hint says to take twigs back just when the woodpile has none, and a bundle is soaked" (
+  seed: u32,
+) {
+  set_time_limit(120s)
+  for now in moments_without_twigs_too(seed) {
+    hint = next_step(now)
+    has_soaked = now.hearth.stack.pieces.any(piece => {
+      var tried = copy now
+      tried.act(:lift(piece.column, piece.row)) catch _ { return false }
+      tried.stock(:twig) > now.stock(:twig) and not would_light_alone(piece)
+    })
+
+    is_wanted = has_soaked and now.stock(:twig) == 0 and now.matches > 0
+    is_said = hint.contains("back with the poker (4, then t)")
+    expect is_wanted or not is_said
+
+    // Coals can dry a bundle that a match alone wouldn't.
+    if not now.hearth.has_ember() and now.hearth.lit_match is none { expect is_said == is_wanted }
+  }
 }
