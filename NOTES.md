@@ -1,10 +1,7 @@
 # Notes
 
 ## Open questions
-- The ticket says that `t` works for any piece, but the woodpile only keeps counts. A charred piece
-  or a stub would come out of it again as a whole one, and burned fuel would be back, against rule 2
-  and SPEC.md. So `t` refuses a piece that has lost any fuel or length, and says why. Should it throw
-  such a piece away instead, for no count? That would clear the ring, but waste the fuel that's left.
+None.
 
 ## Rules that must always hold
 1. Wood catches only where it is dry enough, hot enough and connected to open air.
@@ -52,7 +49,9 @@
   has its own hints for coals.
 - The hint says that the fire is out for good only once the last match has burned out.
 - Where a hint would name wood that has run out, it names another kind that would do, or says that
-  there's none. Wood that could be taken back from the ring doesn't count.
+  there's none. Wood that could be taken back from the ring doesn't count, with one exception. With
+  no twigs in the woodpile and a match left, the hints for a dead fire and for waking coals first
+  say to take back any unburned bundle that's too wet for a match, even under a roof.
 - With no twigs in the woodpile, the hint for a dead fire asks for a match on any wood in the ring
   that one match would light, even if it's damp. If that wood is still falling, it says to let it
   land. If there's none, it says that there's nothing dry, or else nothing that a match would light.

@@ -82,6 +82,22 @@ fn tinder_in(now: Night) -> List<Tinder> {
 
 fn would_light(tinder: Tinder) -> Bool { tinder.after_match.is_burning }
 
+const take_back_twigs = "Take the wet twigs back with the poker (4, then t)."
+
+// Whether a bundle could be taken back, and is so wet that a match wouldn't heat any of it enough.
+fn has_soaked_bundle(fire: Hearth, tinder: [Tinder]) -> Bool {
+  for index, piece in fire.stack.pieces {
+    is_soaked = tinder.all(each => {
+      each.piece != index or each.after_match.heat < Kind.twig.catches_at
+    })
+
+    var trial = copy fire.stack
+    if is_soaked and trial.lift(piece.column, piece.row) == :lifted(:twig) { return true }
+  }
+
+  false
+}
+
 table noun(kind: Kind) -> Str {
   :twig   => "twigs"
   :log    => "log"
@@ -105,10 +121,12 @@ fn lighting_without_roof(now: Night) -> Text {
 
 // With no twigs in the woodpile, a match is only of use on what's in the ring.
 fn lighting_without_twigs(now: Night) -> Text {
+  tinder = tinder_in(now)
+  if has_soaked_bundle(now.hearth, tinder) { return take_back_twigs }
+
   roof = roof_for(now)
-  lightable = tinder_in(now).filter(would_light)
-  best = lightable.min_by(tinder => {
-    (roof != :needless and not tinder.is_roofed, tinder.is_falling, tinder.segment.water)
+  best = tinder.filter(would_light).min_by(each => {
+    (roof != :needless and not each.is_roofed, each.is_falling, each.segment.water)
   }) else {
     return if now.hearth.count(is_dry) > 0 {
       "There's nothing left that a match would light."
@@ -224,6 +242,11 @@ table first_step(is_scattered: Bool, is_bare: Bool) -> Str {
 
 // Solid wood would smother the coals, and one heap beside it isn't quite hot enough for a log.
 fn waking_without_twigs(now: Night) -> Text {
+  tinder = tinder_in(now)
+  if now.matches > 0 and has_soaked_bundle(now.hearth, tinder) {
+    return "The coals still glow. {take_back_twigs}"
+  }
+
   kind = first_in_stock(now, [:log, :branch]) else return "The coals still glow. {no_wood}"
   piece = if kind == :log { "a log (2)" } else { "a branch (3)" }
   if now.matches == 0 {

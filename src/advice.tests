@@ -621,3 +621,17 @@ test "the hint says to take twigs back just when the woodpile has none, and a bu
     if not now.hearth.has_ember() and now.hearth.lit_match is none { expect is_said == is_wanted }
   }
 }
+
+test "soaked twigs are worth taking back for live coals too, unless they've partly burned" {
+  var fire = laid_on(bare([66]), [(:twig, 12)])
+  is_burned = each(false, true)
+  if is_burned {
+    fire.hold_match(14, 0)
+    while fire.count(segment => segment.fuel < Kind.twig.fuel) == 0 { fire.tick(false, 5) }
+  }
+
+  for _ in 0..300 { fire.tick(true, 1) }
+  expect fire.flame_count() == 0 and fire.stack.pieces.size == 1
+  hint = next_step(night.staged(:saturday, 0, fire, [0, 7, 8, 3]))
+  expect (hint == "The coals still glow. {take_back_twigs}") == not is_burned
+}

@@ -185,7 +185,9 @@ pub fn Hearth.would_kindle(self, column: Column, tick: Size) -> Bool {
 }
 
 // A segment as it is now, the cell in which it comes to rest, and what one match would make of it.
+// `piece` is the index of its piece in the stack.
 pub data Tinder {
+  piece: Size,
   segment: wood.Segment,
   column: Column,
   row: Row,
@@ -220,6 +222,7 @@ pub fn Hearth.tinder(self, tick: Size, is_raining: fn(Size) -> Bool) -> List<Tin
     before = @stack.pieces[index]
     for at, after_match in piece.segments {
       found.push(Tinder {
+        piece: index,
         segment: before.segments[at],
         column: piece.column + at,
         row: piece.row,
