@@ -35,7 +35,8 @@ None.
 - Rain reaches whatever has no log or branch above it. It wets and cools wood, and halves the glow
   of open coals. Wood that it reaches can go on burning, but never catches.
 - Under clouds, a hint that asks for a match asks for a roof too, unless the wood has one. With
-  nothing left for a roof, it says to wait out the rain, until the rain has stopped.
+  nothing left for a roof, it says to wait out the rain, until the rain has stopped. A piece that
+  it asks you to dry doesn't count as a roof. The last twigs on live coals need a roof and no match.
 - In the gale, shelter is judged once in each tick, after wood has fallen and before any catches or
   goes out. An exposed flame still takes one unit of fuel at a time, but twice as often.
 - The gale has no lull. It goes straight from one side to the other as it turns, and the air is only

@@ -64,13 +64,16 @@ table roof_keys(logs: Size, branches: Size) -> Str? {
   _ | _ => "2 or 3"
 }
 
-// What it takes to keep the rain off new twigs.
+// What it takes to keep the rain off new wood.
 type Roof = needless | keys(Text) | lacking
 
-// Wood that the rain reaches never catches, and the shower may start before the twigs are lit.
-fn roof_for(now: Night) -> Roof {
+// Wood that the rain reaches never catches, and the shower may start before the wood is lit.
+// `spent` is a piece that the hint has already asked for, which can't also be the roof.
+fn roof_for(now: Night, spent: Kind? = none) -> Roof {
   if weather.cloud_cover(now.day, now.tick) == 0.0 { return :needless }
-  if roof_keys(now.stock(:log), now.stock(:branch)) is some(keys) { return :keys(keys) }
+  logs = now.stock(:log) - if spent == :log { 1 } else { 0 }
+  branches = now.stock(:branch) - if spent == :branch { 1 } else { 0 }
+  if roof_keys(logs, branches) is some(keys) { return :keys(keys) }
   if now.tick < weather.shower_end(now.day) { :lacking } else { :needless }
 }
 
@@ -221,7 +224,7 @@ fn waking_advice(now: Night) -> Text {
     if not hearth.kindling_columns(heaped, now.tick).has(true) { return relighting_advice(now) }
   }
 
-  if now.stock(:twig) == 0 { return waking_without_twigs(now) }
+  if now.stock(:twig) == 0 { return waking_without_twigs(now, would_catch) }
   is_bare = if is_scattered { are_all_bare(now.hearth) } else { can_wake(now, would_catch) }
   start = "Wake the coals: {first_step(is_scattered, is_bare)}drop twigs (1)"
   match roof_for(now) {
@@ -241,10 +244,22 @@ table first_step(is_scattered: Bool, is_bare: Bool) -> Str {
 }
 
 // Solid wood would smother the coals, and one heap beside it isn't quite hot enough for a log.
-fn waking_without_twigs(now: Night) -> Text {
+fn waking_without_twigs(now: Night, would_catch: [Bool]) -> Text {
   tinder = tinder_in(now)
   if now.matches > 0 and has_soaked_bundle(now.hearth, tinder) {
     return "The coals still glow. {take_back_twigs}"
+  }
+
+  // The last twigs, or the last wood for a roof, may just have been laid as a hint asked.
+  roof = roof_for(now)
+  laid = tinder.filter(each => each.row == 0 and would_catch[each.column])
+  twigs = laid.filter(each => each.segment.kind == :twig)
+  if roof is :keys(keys) and not twigs.is_empty() and not twigs.any(each => each.is_roofed) {
+    return "Wake the coals: add a roof ({keys}) over the twigs."
+  }
+
+  if roof != :needless and now.matches > 0 and laid.any(each => each.is_roofed) {
+    return "Bare the coals (4), let the wood under the roof dry, and then light it (5)."
   }
 
   kind = first_in_stock(now, [:log, :branch]) else return "The coals still glow. {no_wood}"
@@ -253,7 +268,13 @@ fn waking_without_twigs(now: Night) -> Text {
     return "Wake the coals: bare them (4), and try {piece} on their edge."
   }
 
-  "Bare the coals (4), dry {piece} beside them, and hold a match to it (5)."
+  match roof_for(now, spent: kind) {
+    :needless => "Bare the coals (4), dry {piece} beside them, and hold a match to it (5)."
+    :keys(keys) => "Bare the coals (4), dry {piece} beside them, roof it ({keys}), light it (5)."
+    :lacking if roof is :keys(keys) and not laid.is_empty() =>
+      "Bare the coals (4), add a roof ({keys}) to the wood by them, dry it, light it (5)."
+    :lacking => "The coals still glow. {wait_out_rain}"
+  }
 }
 
 table plural(kind: Kind) -> Str {

@@ -444,7 +444,8 @@ test "in the rain, a log that's dried beside the coals is to be roofed, and then
   expect next_step(now) == recipe
   now.act(:drop(:log, 6))
   for _ in 0..15 { now.advance() }
-  expect next_step(now) == recipe
+  expect next_step(now)
+    == "Bare the coals (4), add a roof (2) to the wood by them, dry it, light it (5)."
   now.act(:drop(:log, 5))
   expect not catches(edit now)
   expect next_step(now)
@@ -634,4 +635,23 @@ test "soaked twigs are worth taking back for live coals too, unless they've part
   expect fire.flame_count() == 0 and fire.stack.pieces.size == 1
   hint = next_step(night.staged(:saturday, 0, fire, [0, 7, 8, 3]))
   expect (hint == "The coals still glow. {take_back_twigs}") == not is_burned
+}
+
+test "in the rain, the last twigs on the coals are to be roofed, and then catch by themselves" {
+  var now = night.staged(:saturday, hours.at(21, 35), bare([66]), [1, 7, 8, each(0, 3)])
+  now.act(:drop(:twig, 4))
+  for _ in 0..15 { now.advance() }
+  expect next_step(now) == "Wake the coals: add a roof (2 or 3) over the twigs."
+  now.act(:drop(:log, 3))
+  expect catches(edit now)
+}
+
+test "in the rain, one log can't be both the fuel and its roof" {
+  branches = each(0, 1)
+  hint = next_step(night.staged(:saturday, hours.at(21, 35), bare([66]), [0, 1, branches, 3]))
+  expect hint.ends_with(if branches == 0 { wait_out_rain } else { "roof it (3), light it (5)." })
+}
+
+test "every drawn moment's hint fits on a line" (seed: u32) {
+  for now in moments_without_twigs_too(seed) { expect next_step(now).char_count() < 80 }
 }
