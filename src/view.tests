@@ -630,3 +630,18 @@ test "under a clear sky, the last bundle only needs a match" {
   player.expect_to_see(["The fire is out. Try a match (5) on whatever is dry."])
   player.expect_to_light()
 }
+
+test "once the matches are gone, the fire is out for tonight, or on Sunday for good" {
+  day = each(Day.all)
+  var player = Player.new((80, 20))
+  player.skip_to(day)
+  player.wait_until(hours.at(23))
+  player.lay("2")
+  for _ in 0..3 {
+    player.press("5 ")
+    player.wait_until(player.game.night.tick + 200)
+  }
+
+  expect player.game.night.matches == 0
+  expect player.hint() == "The fire is out for {if day == :sunday { "good" } else { "tonight" }}."
+}
