@@ -655,3 +655,19 @@ test "in the rain, one log can't be both the fuel and its roof" {
 test "every drawn moment's hint fits on a line" (seed: u32) {
   for now in moments_without_twigs_too(seed) { expect next_step(now).char_count() < 80 }
 }
+
+// Whether fetching matches at dawn, and then doing as the hint says, lights the next night's fire.
+fn can_be_saved(now: Night) -> Bool {
+  if now.day.next() is none { return false }
+  var later = night.staged(now.day, hours.dawn, cold_ring(), [1, 0, 0, 0]).after_errand(:matches)
+  follow(edit later, next_step(later))
+  catches(edit later)
+}
+
+test "no hint calls the fire out for good while a later night could light it" (seed: u32) {
+  for now in muddled_moments(seed) {
+    hint = next_step(now)
+    if hint.contains("for good") { expect not can_be_saved(now) }
+    if hint.contains("for tonight") { expect can_be_saved(now) }
+  }
+}
