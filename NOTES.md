@@ -48,7 +48,8 @@ None.
   wood too hot to take.
 - The hint for waking coals shows on Saturday and Sunday, whenever the open goal needs flames. Friday
   has its own hints for coals.
-- The hint says that the fire is out for good only once the last match has burned out.
+- The hint says that the fire is out for tonight, or on Sunday for good, only once the last match
+  has burned out.
 - Where a hint would name wood that has run out, it names another kind that would do, or says that
   there's none. Wood that could be taken back from the ring doesn't count, with one exception. With
   no twigs in the woodpile and a match left, the hints for a dead fire and for waking coals first

@@ -153,10 +153,13 @@ fn relighting_advice(now: Night) -> Text {
   if now.hearth.lit_match is not none { return "The match is burning. Will it catch?" }
   is_out = not now.hearth.has_ember()
   if now.matches == 0 {
-    return if is_out {
+    if not is_out { return "Too few coals to wake. The fire is dying." }
+
+    // More matches can be fetched before another night.
+    return if now.day.next() is none {
       "The fire is out for good."
     } else {
-      "Too few coals to wake. The fire is dying."
+      "The fire is out for tonight."
     }
   }
 

@@ -78,7 +78,7 @@ test "a large heap isn't called lasting until it's covered" {
   expect bedtime_hint(Hearth.new(bed), Goal.ember.start(:friday)).starts_with("Before bed")
 }
 
-test "a dead fire is out for good only once the last match has gone" {
+test "a dead fire is out for the night only once the last match has gone" {
   var now = night_at(hours.at(23))
   now.act(:drop(:branch, 0))
   for _ in 0..3 {
@@ -88,7 +88,7 @@ test "a dead fire is out for good only once the last match has gone" {
   }
 
   for _ in 0..30 { now.advance() }
-  expect next_step(now) == "The fire is out for good."
+  expect next_step(now) == "The fire is out for tonight."
 }
 
 test "the fire isn't called out for good while the last match is still burning" {
