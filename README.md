@@ -19,6 +19,8 @@ It needs 80 columns and 20 rows, and looks best in 24-bit color. With fewer than
 
 Twigs light at once and let air through, so start by laying a log on twigs. Wet branches have to steam dry first, and they smoke while they do. Wood that's packed over coals smothers them, but also makes them last. Wood that never caught can be taken back on any night, and is then as damp as its kind always is. The poker says what it's touching, and the line under the picture says what the fire needs.
 
+Those hints have their limits. In the rain, twigs need their roof within about four seconds. A log may not catch beside a single heap of coals. And a few coals may need more twigs burned on them before they're of use.
+
 | Goal | Friday, until | Saturday, until | Sunday, until | What it takes |
 |-|-|-|-|-|
 | Boil the kettle | 9:30 pm | 9:30 pm | 9:30 pm | Tall flames in the middle of the ring |
@@ -57,7 +59,11 @@ The proofs say what each action does to the camp. That a key gives the right act
 - **The gale.** The fire is told of a gale only on Sunday, and then whenever the wind blows, and in its direction. A place counts as exposed exactly when there's a gale, it's above the bottom row, and no unlit log or branch lies upwind in its row. That the flames in just those places use fuel twice as fast, for no more heat, is only tested.
 
 ## What's only tested
-Besides what's named above: how heat spreads, what rain does, banking, the smoke, the wind and the clouds, the hints, the keys, the game's speed and the drawing. Under drawn moves, every tick's collapse and every flame's air are also compared with a plain model, and so is each flame's use of fuel in a gale. A scripted player meets all fifteen goals under many winds, and an idle one meets none. Friday's hint for a dead fire is followed at every tick from 11:00 pm until just before bed, and has to light it. The hints are read through all three nights with every mix of stores that have run out.
+Besides what's named above: how heat spreads, what rain does, banking, the smoke, the wind and the clouds, the hints, the keys, the game's speed and the drawing. Under drawn moves, every tick's collapse and every flame's air are also compared with a plain model, and so is each flame's use of fuel in a gale. A scripted player meets all fifteen goals under many winds, and an idle one meets none. Friday's hint for a dead fire is followed at every tick from 11:00 pm until just before bed, and has to light it. The hints are read through all three nights with every mix of stores that have run out. They're also tried on the rings that drawn moves leave, in any weather:
+- When a hint says just to strike a match, one match lights some of the wood that it names. When it gives up on the ring, no match would, even under a new roof if it's cloudy.
+- When a hint says to drop twigs on coals and not to uncover them, their cover doesn't stop the twigs. That's tried without the rain.
+- Until the rain is over, no hint under clouds asks for a match without a roof, unless the ring has one.
+- With the fire out and no twigs in the woodpile, the hint says to take a bundle back exactly when there's a match left, and an unburned bundle that's too wet for it.
 
 ## What's checked as it runs
 Indexes and arithmetic that the compiler couldn't prove safe. The proofs are about calls that return, so they don't rule out a crash or a hang.
