@@ -4,6 +4,8 @@
 None.
 
 ## Rules that must always hold
+These hold on every night, gale or not.
+
 1. Wood catches only where it is dry enough, hot enough and connected to open air.
 2. Fuel is counted in whole units, and never comes back once it has burned.
 3. A piece with nothing left beneath it always falls.
@@ -12,40 +14,46 @@ None.
 6. A goal that's met stays met, and a finished night's results never change.
 7. Over a trip, the camp gains fuel or matches only by its two errands, each once and by exactly its
    load. A day changes nothing in the ring.
-8. Rules 1 to 3 hold on every night, gale or not.
-9. A careful player can meet all fifteen goals, and an idle one meets none.
-10. Taking lifts out just the piece that the poker touches, and changes no count but that kind's.
-11. A trip in which `t` is never pressed plays just as it would without that key.
-12. A hint to drop twigs on coals says to uncover them first, if their cover would keep the twigs
+8. A careful player can meet all fifteen goals, and an idle one meets none.
+9. Taking wood back removes just the piece that the poker touches, and changes no count but that
+   kind's.
+10. A hint to drop twigs on coals says to uncover them first, if their cover would keep the twigs
     from catching.
-13. When a hint says just to strike a match on wood in the ring, one match struck then can light
+11. When a hint says just to strike a match on wood in the ring, one match struck then can light
     some of it.
 
 ## Other rules
+
+### The fire
 - Wood dries and catches by segment, so one end of a branch can flame while the other is soaked.
+- A flame survives 30 degrees below the heat at which its wood catches.
 - Pieces lie flat and never tip, so one segment with wood under it holds up a whole piece.
-- A loose piece falls one row in each tenth of a second, and what rested on it follows.
-- A segment that burns through trickles down to the coals, even past other wood. What's left on
-  each side of it is a piece of its own.
-- Air comes from the sky and both sides of the ring, and doesn't pass between corners. A sealed
-  gap is drawn gray.
+- A segment that burns through trickles down to the coals, even past other wood.
+- Air doesn't pass between corners.
 - Coals take up no room. They're banked when the cell above them has no air, and then they give less
   than half the heat and last five times as long. Large heaps burn faster.
-- A flame survives 30 degrees below the heat at which its wood catches.
+
+### The weather
 - Rain reaches whatever has no log or branch above it. It wets and cools wood, and halves the glow
   of open coals. Wood that it reaches can go on burning, but never catches.
+- In the gale, shelter is judged once in each tick, after wood has fallen and before any catches or
+  goes out.
+- The gale has no lull. It goes straight from one side to the other as it turns, and the air is only
+  still at dusk.
+
+### Matches and the poker
+- A match needs no air, and stays where it was struck, even if that wood falls, or is pushed or
+  taken away. Its flame doesn't make the wood too hot to take.
+- One match can't light a log, but three in a row light one segment for a few seconds.
+- Wood can be taken back even while it's falling or hot, and it comes out of the woodpile cold.
+- When `t` takes nothing, the notice gives the first reason that holds: you're asleep, the poker is
+  in the coals or touches no wood, the piece has a flame, or it has partly burned. When `t` only
+  picks up the poker, there's no notice.
+
+### The hints
 - Under clouds, a hint that asks for a match asks for a roof too, unless the wood has one. With
   nothing left for a roof, it says to wait out the rain, until the rain has stopped. A piece that
   it asks you to dry doesn't count as a roof. The last twigs on live coals need a roof and no match.
-- In the gale, shelter is judged once in each tick, after wood has fallen and before any catches or
-  goes out. An exposed flame still takes one unit of fuel at a time, but twice as often.
-- The gale has no lull. It goes straight from one side to the other as it turns, and the air is only
-  still at dusk.
-- One match can't light a log, but three in a row light one segment for a few seconds.
-- A trip starts with 16 bundles of twigs, 7 logs, 8 branches and 3 matches. A match can
-  only be struck on wood, and only once the last one has gone out. It needs no air, and stays where
-  it was struck, even if that wood falls, or is pushed or taken away. Its flame doesn't make the
-  wood too hot to take.
 - The hint for waking coals shows on Saturday and Sunday, whenever the open goal needs flames. Friday
   has its own hints for coals.
 - The hint says that the fire is out for tonight, or on Sunday for good, only once the last match
@@ -64,24 +72,22 @@ None.
   over it where twigs would fall to the ground.
 - The hint asks for a heap of 60 coals, and is content with any banked heap that would last until
   dawn.
-- The poker moves one piece by one column, and can't push it into other wood or the stones.
-- Wood that has only been soaked, dried or heated can be taken back, even while it's falling. It
-  comes out of the woodpile again as cold and as damp as its kind always is.
-- When `t` takes nothing, the notice gives the first reason that holds: you're asleep, the poker is
-  in the coals or touches no wood, the piece has a flame, or it has partly burned. When `t` only
-  picks up the poker, there's no notice.
+
+### The campers, the goals and the clock
 - A camper coughs for two seconds in smoke, and then takes the nearest free seat that has less than
   two thirds as much. They go by about the last second's smoke, so the new seat may be the worse one
   just then. Sleepers don't notice new smoke.
 - The kettle cools if it hasn't boiled yet. Progress on the other goals is kept when it's interrupted.
-- A flame at dawn counts as an ember. A missed goal ends neither the night nor the trip.
-- From 2:00 am the player can do nothing to the fire, and time runs ten times as fast. Hurrying runs
-  it four times as fast, and stops when the next goal begins.
-- Time stands still in the help, in a pause, at dawn and while the terminal is too small.
+- A missed goal ends neither the night nor the trip.
+- From 2:00 am time runs ten times as fast, and hurrying runs it four times as fast. It stands still
+  in the help, in a pause, at dawn and while the terminal is too small.
+- A trip starts with 16 bundles of twigs, 7 logs, 8 branches and 3 matches. Trips differ only in
+  their wind and smoke, and nothing is saved.
+- Each dusk begins in still, clear air, with twigs in the hand. Each dawn begins with no errand picked.
+
+### The picture
 - Held wood is in a red glove, and a blue box shows where it would land. Without color it's in
   brackets, and tildes show the place. No place is shown if the stack is too high there.
+- A sealed gap is drawn gray.
 - In 256 colors, the grass is green where the day or the fire lights it, and dark gray elsewhere.
 - Campers who change seats walk in front of the ring, and hide a little of the fire as they pass.
-- Each dusk begins in still, clear air, with twigs in the hand. Each dawn begins with no errand picked.
-- `n` starts a new trip from a pause or at any dawn. Trips differ only in their wind and smoke, and
-  nothing is saved.
