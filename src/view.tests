@@ -3,6 +3,7 @@ const left = "\x1b[D"
 const right = "\x1b[C"
 const up = "\x1b[A"
 const down = "\x1b[B"
+const escape = "\x1b"
 
 type Player { game: App, session: ui.Session }
 
@@ -644,4 +645,114 @@ test "once the matches are gone, the fire is out for tonight, or on Sunday for g
 
   expect player.game.night.matches == 0
   expect player.hint() == "The fire is out for {if day == :sunday { "good" } else { "tonight" }}."
+}
+
+test "Enter or Escape closes the help, and Escape, Space or p ends a pause" {
+  var player = Player { game: App.new(1, :full), session: ui.Session.new((80, 24)) }
+  player.wait(1)
+  player.press("\r")
+  player.wait(5)
+  expect player.game.night.tick == 5
+
+  player.press("?")
+  expect player.game.screen == :help
+  player.press(escape)
+  expect player.game.screen == :tending
+
+  player.press(escape)
+  player.expect_to_see(["Paused"])
+  player.press(each(escape, " ", "p"))
+  player.wait(5)
+  expect player.game.night.tick == 10 and player.game.night.stock(:twig) == 16
+}
+
+test "Space doesn't push with the poker, or strike a match while the last one burns" {
+  var player = Player.new()
+  player.press("4 ")
+  player.expect_to_see(["Push with the poker by pressing a or d."])
+  player.press("5{up}  ")
+  player.expect_to_see(["The last match is still burning.", "match ×2"])
+}
+
+test "the poker finds cold ash, wood that has no air, and a sealed gap" {
+  var player = at_cold_ring()
+  player.press("4{down}")
+  player.expect_to_see(["cold ash"])
+  player.press("d")
+  player.expect_to_see(["There are no coals to rake that way."])
+
+  for keys in ["1 ", "2{left.repeat(4)} ", "{right.repeat(8)} ", "{left.repeat(4)} "] {
+    player.press(keys)
+    player.wait(10)
+  }
+
+  player.press("4")
+  player.expect_to_see(["twig: dry, but it has no air, 36 fuel"])
+  player.press("t")
+  player.expect_to_see(["a sealed gap, with no air"])
+}
+
+test "each goal that's missed is announced as its time runs out" {
+  var player = Player.new()
+  for (tick, notice) in [
+    (hours.at(23), "The marshmallows are eaten raw."),
+    (hours.at(0, 15), "Nobody will ever know how the story ends."),
+    (hours.at(1), "The rain got the better of the fire."),
+  ] {
+    player.wait_until(tick)
+    player.expect_to_see([notice])
+  }
+}
+
+test "the marshmallows' hint asks for coals, and then for lower flames" {
+  var player = Player.new()
+  player.wait_until(hours.at(22))
+  player.expect_to_see(["Toasting takes a wide, open bed of coals. Let some logs burn down."])
+  for keys in [" ", " ", " ", "5 "] {
+    player.press(keys)
+    player.wait(10)
+  }
+
+  player.wait_until(hours.at(22, 10))
+  player.expect_to_see(["The flames would scorch the marshmallows. Let them die down."])
+}
+
+test "with no match left, a fire of a few coals is dying, and then out for tonight" {
+  var player = Player.new()
+  player.skip_to(:saturday)
+  player.press(" ")
+  player.wait(10)
+  for _ in 0..3 {
+    player.press("5 ")
+    player.wait(30)
+  }
+
+  player.wait_until(hours.at(20, 24))
+  player.expect_to_see(["Too few coals to wake. The fire is dying."])
+  player.wait_until(hours.at(20, 30))
+  player.expect_to_see(["The fire is out for tonight."])
+}
+
+// Leaves Friday alone until this tick, then drops one bundle, and lights it a second later.
+fn relit_at(tick: Size) -> Player {
+  var player = Player.new()
+  player.wait_until(tick)
+  player.press(" ")
+  player.wait(10)
+  player.press("5 ")
+  player
+}
+
+test "a fire that's lit just before bed is to be banked, and then glows while everyone sleeps" {
+  var player = relit_at(hours.at(1, 50))
+  player.wait_until(hours.at(1, 55))
+  player.expect_to_see(["Before bed at 2:00 am, rake 60 coals into a heap (4), and cover it (3)."])
+  player.wait_until(hours.at(2, 2))
+  player.expect_to_see(["Everyone sleeps. Something still glows."])
+}
+
+test "the story's hint asks for flames once one bundle has burned down" {
+  var player = relit_at(hours.at(23))
+  player.wait_until(hours.at(23, 20))
+  player.expect_to_see(["It's too dark for a story. Get some flames going."])
 }
