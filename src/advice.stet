@@ -1,13 +1,12 @@
 // Puts the state of the fire into words, so that a player can tell what's wrong and what to try.
 import ./coals
 import ./goals { Goal, Obstacle }
-import ./hand { Hand }
 import ./hearth { Hearth, Tinder }
 import ./hours
 import ./night { Night }
 import ./ring { Column }
 import ./weather
-import ./wood { Kind, Segment }
+import ./wood { Kind }
 
 // A banked heap of this size lasts from the end of the shower until dawn, with a little to spare.
 const lasting_heap = 60
@@ -131,7 +130,7 @@ fn lighting_without_twigs(now: Night) -> Text {
   best = tinder.filter(would_light).min_by(each => {
     (roof != :needless and not each.is_roofed, each.is_falling, each.segment.water)
   }) else {
-    return if now.hearth.count(is_dry) > 0 {
+    return if now.hearth.count(segment => segment.feels_dry()) > 0 {
       "There's nothing left that a match would light."
     } else {
       "There's nothing dry left to light."
@@ -142,7 +141,7 @@ fn lighting_without_twigs(now: Night) -> Text {
     :keys(keys) if not best.is_roofed =>
       "Add a roof ({keys}), and then hold a match (5) to the {noun(best.segment.kind)}."
     :lacking if not best.is_roofed => wait_out_rain
-    _ if not is_dry(best.segment) => hold_match_to(best)
+    _ if not best.segment.feels_dry() => hold_match_to(best)
     _ if best.is_falling => "Try a match (5) on whatever is dry, once it lands."
     else => "Try a match (5) on whatever is dry."
   }
@@ -337,41 +336,4 @@ fn banking_advice(now: Night) -> Text {
   }
 
   "There's nothing left to bank the coals with. Bed is at 2:00 am."
-}
-
-// Describes what the tip of the poker or the match is touching.
-pub fn inspect(now: Night, held: Hand) -> Text? {
-  fire = now.hearth
-  if held.tool is :wood(_) { return none }
-  if held.row == hand.in_coals {
-    heap = fire.coals.heaps[held.column]
-    if heap == 0 { return "cold ash" }
-    cover = if coals.is_banked(fire.air, held.column) { "banked" } else { "in the open" }
-    return "{heap.with_noun("coal", "coals")}, {cover}"
-  }
-
-  if fire.stack.segment_at(held.column, held.row) is some(segment) {
-    has_air = fire.air.open_faces(held.column, held.row) > 0
-    var state: Text = condition(segment, has_air)
-    if segment.is_burning and weather.has_gale(now.day) {
-      is_exposed = fire.stack.is_exposed(held.column, held.row, now.gale())
-      state += if is_exposed { ", exposed to the gale" } else { ", sheltered" }
-    }
-
-    return "{segment.kind.title}: {state}, {segment.fuel} fuel"
-  }
-
-  if fire.air.is_stale(held.column, held.row) { "a sealed gap, with no air" } else { none }
-}
-
-// Wood counts as dry here if it has no more water than fresh twigs do.
-fn is_dry(segment: Segment) -> Bool { segment.water <= Kind.twig.water }
-
-fn condition(segment: Segment, has_air: Bool) -> Str {
-  if segment.is_burning { return "burning" }
-  if segment.is_steaming() { return "steaming dry" }
-  if segment.water > Kind.log.water { return "wet" }
-  if not is_dry(segment) { return "damp" }
-  if not has_air { return "dry, but it has no air" }
-  "dry, but not hot enough"
 }

@@ -1,5 +1,8 @@
 import random
+import ./hand { Hand }
+import ./inspection { inspect }
 import ./stack
+import ./wood { Segment }
 
 fn night_at(tick: Size) -> Night {
   var now = Night.new(1)

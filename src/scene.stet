@@ -1,10 +1,10 @@
 // Puts the whole camp together in one picture, from back to front.
 import extra/tui { Frame }
-import ./advice
 import ./camper_art
 import ./fire_art
 import ./goal_art
 import ./hand { Hand }
+import ./inspection
 import ./night { Night }
 import ./picture { Palette, Picture }
 import ./scenery { Light }
@@ -47,7 +47,9 @@ pub fn draw(edit frame: Frame, now: Night, held: Hand, palette: Palette) {
       fire_art.label_hand(edit canvas, held, now.hearth, has_stock(now, held))
     }
 
-    if advice.inspect(now, held) is some(text) { canvas.write(-(text.size / (2 * zoom)), 23, text) }
+    if inspection.inspect(now, held) is some(text) {
+      canvas.write(-(text.size / (2 * zoom)), 23, text)
+    }
   }
 
   canvas.show(edit frame, zoom)

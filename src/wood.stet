@@ -55,6 +55,9 @@ pub fn Segment.is_burned_through(self) -> Bool {
   @fuel <= @kind.coal_fuel
 }
 
+// The player is told that wood is dry if it has no more water than fresh twigs do.
+pub fn Segment.feels_dry(self) -> Bool { @water <= Kind.twig.water }
+
 pub fn Segment.is_steaming(self) -> Bool { @water > 0 and @heat >= boiling_point }
 
 // Hot, dry wood that isn't in flames gives off smoke.
