@@ -27,12 +27,19 @@ pub fn next_step(now: Night) -> Text {
   if not fire.has_ember() { return relighting_advice(now) }
 
   goal = now.goal()
-  if goal == :ember { return banking_advice(now) }
   if now.progress.is_met(goal) {
     next = goals.current(now.day, goal.end(now.day) + 1)
     start = hours.clock_text(next.start(now.day))
     return "Next, at {start}: {next.title}. Don't let the fire go out."
   }
+
+  trouble = if goal == :ember { banking_advice(now) } else { tending_advice(now, goal) }
+  trouble else going_well(goal)
+}
+
+// Returns none if nothing stands between the fire and this goal.
+fn tending_advice(now: Night, goal: Goal) -> Text? {
+  fire = now.hearth
 
   // Friday's fire is lit for the player, and marshmallows need no flame.
   if fire.flame_count() == 0 and now.day != :friday and goal != :marshmallows {
@@ -43,11 +50,7 @@ pub fn next_step(now: Night) -> Text {
     return "The coals are smothered. Push some wood aside with the poker (4)."
   }
 
-  if goal.obstacle(now.conditions()) is some(obstacle) {
-    obstacle_advice(obstacle, now)
-  } else {
-    going_well(goal)
-  }
+  obstacle_advice(try goal.obstacle(now.conditions()), now)
 }
 
 // The first of these kinds that hasn't run out.
@@ -100,10 +103,13 @@ fn has_soaked_bundle(fire: Hearth, tinder: [Tinder]) -> Bool {
   false
 }
 
-table noun(kind: Kind) -> Str {
-  :twig   => "twigs"
-  :log    => "log"
-  :branch => "branch"
+// What the hints call one piece of a kind, and several. One piece of twigs is a whole bundle.
+data Noun { one: Str, many: Str }
+
+table noun(kind: Kind) -> Noun {
+  :twig   => Noun { one: "twigs", many: "twigs" }
+  :log    => Noun { one: "log", many: "logs" }
+  :branch => Noun { one: "branch", many: "branches" }
 }
 
 // A match stays where it's struck, so it's wasted on wood that's still falling.
@@ -111,7 +117,7 @@ fn hold_match_to(tinder: Tinder) -> Text {
   kind = tinder.segment.kind
   place = if tinder.is_roofed { " under the roof" } else { "" }
   landing = if kind == :twig { ", once they land" } else { ", once it lands" }
-  "Hold a match (5) to the {noun(kind)}{place}{if tinder.is_falling { landing } else { "" }}."
+  "Hold a match (5) to the {noun(kind).one}{place}{if tinder.is_falling { landing } else { "" }}."
 }
 
 // The last wood for a roof may just have been laid, as the hint asked.
@@ -139,7 +145,7 @@ fn lighting_without_twigs(now: Night) -> Text {
 
   match roof {
     :keys(keys) if not best.is_roofed =>
-      "Add a roof ({keys}), and then hold a match (5) to the {noun(best.segment.kind)}."
+      "Add a roof ({keys}), and then hold a match (5) to the {noun(best.segment.kind).one}."
     :lacking if not best.is_roofed => wait_out_rain
     _ if not best.segment.feels_dry() => hold_match_to(best)
     _ if best.is_falling => "Try a match (5) on whatever is dry, once it lands."
@@ -279,12 +285,6 @@ fn waking_without_twigs(now: Night, would_catch: [Bool]) -> Text {
   }
 }
 
-table plural(kind: Kind) -> Str {
-  :twig   => "twigs"
-  :log    => "logs"
-  :branch => "branches"
-}
-
 fn obstacle_advice(obstacle: Obstacle, now: Night) -> Text {
   best = first_in_stock(now, [:log, :branch, :twig])
   match obstacle {
@@ -293,14 +293,19 @@ fn obstacle_advice(obstacle: Obstacle, now: Night) -> Text {
         none => no_wood
         some(:twig) => "Pile on twigs."
         some(kind) =>
-          "Lay {plural(kind)} on {if now.stock(:twig) > 0 { "twigs" } else { "the fire" }}."
+          "Lay {noun(kind).many} on {if now.stock(:twig) > 0 { "twigs" } else { "the fire" }}."
       }
 
       "The kettle needs tall flames right under it. {remedy}"
     }
     :scorching => "The flames would scorch the marshmallows. Let them die down."
     :too_few_coals => {
-      remedy: Text = if best is some(kind) { "Let some {plural(kind)} burn down." } else { no_wood }
+      remedy: Text = if best is some(kind) {
+        "Let some {noun(kind).many} burn down."
+      } else {
+        no_wood
+      }
+
       "Toasting takes a wide, open bed of coals. {remedy}"
     }
     :too_dark if best is none => "It's too dark for a story. {no_wood}"
@@ -309,7 +314,6 @@ fn obstacle_advice(obstacle: Obstacle, now: Night) -> Text {
     :no_flame if best?.is_solid == true =>
       "Keep a flame alive in the rain. Wood on top makes a roof."
     :no_flame => "There's no flame in the rain, and nothing left for a roof."
-    :no_ember => "There isn't an ember left."
   }
 }
 
@@ -321,11 +325,12 @@ table going_well(goal: Goal) -> Str {
   :ember        => "That heap should last, if what covers it doesn't burn. Bed is at 2:00 am."
 }
 
-fn banking_advice(now: Night) -> Text {
+// Returns none once there's a banked heap that would last until dawn.
+fn banking_advice(now: Night) -> Text? {
   fire = now.hearth
   for column in 0..ring.columns {
     is_large = coals.lasts_if_banked(fire.coals.heaps[column], now.tick, hours.dawn)
-    if is_large and coals.is_banked(fire.air, column) { return going_well(:ember) }
+    if is_large and coals.is_banked(fire.air, column) { return none }
   }
 
   raking = "Before bed at 2:00 am, rake {lasting_heap} coals into a heap (4)"

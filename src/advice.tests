@@ -34,7 +34,7 @@ test "it says when the coals are smothered" {
 }
 
 fn bedtime_hint(fire: Hearth, tick: Size) -> Text {
-  banking_advice(night.staged(:friday, tick, fire))
+  banking_advice(night.staged(:friday, tick, fire)) else going_well(:ember)
 }
 
 // One heap under a wet branch. No coals burn in tick 1, so the heap is still whole.

@@ -67,15 +67,9 @@ const toasting_glow = 1200
 const most_toasting_flames = 4
 const story_flames = 3
 
-// What stands between the player and the goal just now.
-pub type Obstacle =
-  | kettle_slow
-  | scorching
-  | too_few_coals
-  | too_dark
-  | restless
-  | no_flame
-  | no_ember
+// What stands between the player and the goal just now. The ember has none, since only the dawn
+// decides it.
+pub type Obstacle = kettle_slow | scorching | too_few_coals | too_dark | restless | no_flame
 
 pub fn Goal.obstacle(self, now: Conditions) -> Obstacle? {
   match self {
@@ -85,7 +79,6 @@ pub fn Goal.obstacle(self, now: Conditions) -> Obstacle? {
     :story if now.flames < story_flames => :too_dark
     :story if not now.is_settled => :restless
     :shower if now.flames == 0 => :no_flame
-    :ember if not now.has_ember => :no_ember
     else => none
   }
 }
@@ -95,7 +88,7 @@ pub fn Goal.points_for(self, now: Conditions, tick: Size) -> Int {
   match self {
     :kettle => (now.kettle_heat - kettle_loss) / heat_per_point
     :marshmallows | :story | :shower => if @obstacle(now) is none { 1 } else { 0 }
-    :ember => if @obstacle(now) is none and tick == hours.dawn { 1 } else { 0 }
+    :ember => if now.has_ember and tick == hours.dawn { 1 } else { 0 }
   }
 }
 
