@@ -1,17 +1,28 @@
 // Puts the state of the fire into words, so that a player can tell what's wrong and what to try.
 import ./coals
 import ./goals { Goal, Obstacle }
-import ./hearth { Hearth, Tinder }
+import ./hearth { Tinder }
 import ./hours
 import ./night { Night }
-import ./ring { Column }
-import ./weather
+import ./remedy { Lighting, Poking, Remedy, Roof, Roofing, Waking }
+import ./ring
 import ./wood { Kind }
 
 // A banked heap of this size lasts from the end of the shower until dawn, with a little to spare.
 const lasting_heap = 60
 
 const no_wood = "The woodpile is empty."
+const wait_out_rain = "With nothing left for a roof, wait out the rain."
+const take_back_twigs = "Take the wet twigs back with the poker (4, then t)."
+
+// What the hints call one piece of a kind, and several. One piece of twigs is a whole bundle.
+data Noun { one: Str, many: Str }
+
+table noun(kind: Kind) -> Noun {
+  :twig   => Noun { one: "twigs", many: "twigs" }
+  :log    => Noun { one: "log", many: "logs" }
+  :branch => Noun { one: "branch", many: "branches" }
+}
 
 // The most useful thing to tell the player just now.
 pub fn next_step(now: Night) -> Text {
@@ -24,7 +35,7 @@ pub fn next_step(now: Night) -> Text {
     }
   }
 
-  if not fire.has_ember() { return relighting_advice(now) }
+  if not fire.has_ember() { return remedy_advice(remedy.choose(now)) }
 
   goal = now.goal()
   if now.progress.is_met(goal) {
@@ -43,7 +54,7 @@ fn tending_advice(now: Night, goal: Goal) -> Text? {
 
   // Friday's fire is lit for the player, and marshmallows need no flame.
   if fire.flame_count() == 0 and now.day != :friday and goal != :marshmallows {
-    return waking_advice(now)
+    return remedy_advice(remedy.choose(now))
   }
 
   if fire.flame_count() == 0 and fire.open_glow() == 0 {
@@ -53,260 +64,24 @@ fn tending_advice(now: Night, goal: Goal) -> Text? {
   obstacle_advice(try goal.obstacle(now.conditions()), now)
 }
 
-// The first of these kinds that hasn't run out.
-fn first_in_stock(now: Night, kinds: [Kind]) -> Kind? {
-  kinds.first_where(kind => now.stock(kind) > 0)
-}
-
-// The keys for the wood that's left to make a roof.
-table roof_keys(logs: Size, branches: Size) -> Str? {
-  0 | 0 => none
-  _ | 0 => "2"
-  0 | _ => "3"
-  _ | _ => "2 or 3"
-}
-
-// What it takes to keep the rain off new wood.
-type Roof = needless | keys(Text) | lacking
-
-// Wood that the rain reaches never catches, and the shower may start before the wood is lit.
-// `spent` is a piece that the hint has already asked for, which can't also be the roof.
-fn roof_for(now: Night, spent: Kind? = none) -> Roof {
-  if weather.cloud_cover(now.day, now.tick) == 0.0 { return :needless }
-  logs = now.stock(:log) - if spent == :log { 1 } else { 0 }
-  branches = now.stock(:branch) - if spent == :branch { 1 } else { 0 }
-  if roof_keys(logs, branches) is some(keys) { return :keys(keys) }
-  if now.tick < weather.shower_end(now.day) { :lacking } else { :needless }
-}
-
-const wait_out_rain = "With nothing left for a roof, wait out the rain."
-
-fn tinder_in(now: Night) -> List<Tinder> {
-  now.hearth.tinder(now.tick, tick => weather.is_raining(now.day, tick))
-}
-
-fn would_light(tinder: Tinder) -> Bool { tinder.after_match.is_burning }
-
-const take_back_twigs = "Take the wet twigs back with the poker (4, then t)."
-
-// Whether a bundle could be taken back, and is so wet that a match wouldn't heat any of it enough.
-fn has_soaked_bundle(fire: Hearth, tinder: [Tinder]) -> Bool {
-  for index, piece in fire.stack.pieces {
-    is_soaked = tinder.all(each => {
-      each.piece != index or each.after_match.heat < Kind.twig.catches_at
-    })
-
-    var trial = copy fire.stack
-    if is_soaked and trial.lift(piece.column, piece.row) == :lifted(:twig) { return true }
-  }
-
-  false
-}
-
-// What the hints call one piece of a kind, and several. One piece of twigs is a whole bundle.
-data Noun { one: Str, many: Str }
-
-table noun(kind: Kind) -> Noun {
-  :twig   => Noun { one: "twigs", many: "twigs" }
-  :log    => Noun { one: "log", many: "logs" }
-  :branch => Noun { one: "branch", many: "branches" }
-}
-
-// A match stays where it's struck, so it's wasted on wood that's still falling.
-fn hold_match_to(tinder: Tinder) -> Text {
-  kind = tinder.segment.kind
-  place = if tinder.is_roofed { " under the roof" } else { "" }
-  landing = if kind == :twig { ", once they land" } else { ", once it lands" }
-  "Hold a match (5) to the {noun(kind).one}{place}{if tinder.is_falling { landing } else { "" }}."
-}
-
-// The last wood for a roof may just have been laid, as the hint asked.
-fn lighting_without_roof(now: Night) -> Text {
-  roofed = tinder_in(now).filter(tinder => tinder.segment.kind == :twig and tinder.is_roofed)
-  best = roofed.filter(would_light).min_by(tinder => tinder.is_falling) else return wait_out_rain
-  hold_match_to(best)
-}
-
-// With no twigs in the woodpile, a match is only of use on what's in the ring.
-fn lighting_without_twigs(now: Night) -> Text {
-  tinder = tinder_in(now)
-  if has_soaked_bundle(now.hearth, tinder) { return take_back_twigs }
-
-  roof = roof_for(now)
-  best = tinder.filter(would_light).min_by(each => {
-    (roof != :needless and not each.is_roofed, each.is_falling, each.segment.water)
-  }) else {
-    return if now.hearth.count(segment => segment.feels_dry()) > 0 {
-      "There's nothing left that a match would light."
-    } else {
-      "There's nothing dry left to light."
-    }
-  }
-
-  match roof {
-    :keys(keys) if not best.is_roofed =>
-      "Add a roof ({keys}), and then hold a match (5) to the {noun(best.segment.kind).one}."
-    :lacking if not best.is_roofed => wait_out_rain
-    _ if not best.segment.feels_dry() => hold_match_to(best)
-    _ if best.is_falling => "Try a match (5) on whatever is dry, once it lands."
-    else => "Try a match (5) on whatever is dry."
-  }
-}
-
-// For a fire that's out, or whose coals are too few to light twigs.
-fn relighting_advice(now: Night) -> Text {
-  if now.hearth.lit_match is not none { return "The match is burning. Will it catch?" }
-  is_out = not now.hearth.has_ember()
-  if now.matches == 0 {
-    if not is_out { return "Too few coals to wake. The fire is dying." }
-
-    // More matches can be fetched before another night.
-    return if now.day.next() is none {
-      "The fire is out for good."
-    } else {
-      "The fire is out for tonight."
-    }
-  }
-
-  remedy: Text = match roof_for(now) {
-    _ if now.stock(:twig) == 0 => lighting_without_twigs(now)
-    :needless => "Drop some twigs (1), and hold a match to them (5)."
-    :keys(keys) => "Drop twigs (1), roof them ({keys}), and then light them (5)."
-    :lacking => lighting_without_roof(now)
-  }
-
-  "{if is_out { "The fire is out" } else { "Too few coals" }}. {remedy}"
-}
-
-// Whether a bundle of twigs can be aimed over this column, in a place that passes the test. The
-// test gets the bundle's first column, and the one just past its last.
-fn has_place_over(column: Column, is_fit: fn(Column, Int) -> Bool) -> Bool {
-  length = Kind.twig.length
-  for start in max(column + 1 - length, 0)..=min(column, ring.columns - length) {
-    if is_fit(start, start + length) { return true }
-  }
-
-  false
-}
-
-// Whether twigs would miss every log and branch, and then catch, if they were dropped on the
-// brightest of the heaps that are hot enough.
-fn can_wake(now: Night, would_catch: [Bool]) -> Bool {
-  fire = now.hearth
-  around = fire.stack.air()
-  glows = List.filled_by(ring.columns, column => {
-    is_hot = would_catch[max(column - 1, 0)..min(column + 2, ring.columns)].has(true)
-    if is_hot { fire.coals.glow(around, column, false) } else { 0 }
-  })
-
-  for column, glow in glows {
-    if glow != glows.max() { continue }
-    can_catch = has_place_over(column, (start, end) => {
-      is_bare = every each in start..end {
-        around.is_open(each, 0) and around.is_under_sky(each, 0)
-      }
-
-      is_bare and fire.would_kindle(start, now.tick)
-    })
-
-    if can_catch { return true }
-  }
-
-  false
-}
-
-// Whether twigs could fall all the way to the coals, whichever heap the others were raked onto.
-fn are_all_bare(fire: Hearth) -> Bool {
-  every column, heap in fire.coals.heaps {
-    heap == 0 or has_place_over(column, (start, end) => fire.stack.landing_row(start, end) == 0)
-  }
-}
-
-// For coals that have no flame.
-fn waking_advice(now: Night) -> Text {
-  would_catch = hearth.kindling_columns(now.hearth.coals, now.tick)
-  is_scattered = not would_catch.has(true)
-  if is_scattered {
-    var heaped = coals.Coals.new()
-    heaped.add(ring.columns / 2, now.hearth.coals.fuel())
-    if not hearth.kindling_columns(heaped, now.tick).has(true) { return relighting_advice(now) }
-  }
-
-  if now.stock(:twig) == 0 { return waking_without_twigs(now, would_catch) }
-  is_bare = if is_scattered { are_all_bare(now.hearth) } else { can_wake(now, would_catch) }
-  start = "Wake the coals: {first_step(is_scattered, is_bare)}drop twigs (1)"
-  match roof_for(now) {
-    :needless => "{start} where they glow most."
-    // With both first steps, the line has no room for more.
-    :keys(keys) if is_scattered and not is_bare => "{start}, add a roof ({keys})."
-    :keys(keys) => "{start} on them, add a roof ({keys})."
-    :lacking => "The coals still glow. {wait_out_rain}"
-  }
-}
-
-table first_step(is_scattered: Bool, is_bare: Bool) -> Str {
-  true  | true  => "heap them up (4), "
-  true  | false => "heap and uncover them (4), "
-  false | false => "uncover them (4), "
-  false | true  => ""
-}
-
-// Solid wood would smother the coals, and one heap beside it isn't quite hot enough for a log.
-fn waking_without_twigs(now: Night, would_catch: [Bool]) -> Text {
-  tinder = tinder_in(now)
-  if now.matches > 0 and has_soaked_bundle(now.hearth, tinder) {
-    return "The coals still glow. {take_back_twigs}"
-  }
-
-  // The last twigs, or the last wood for a roof, may just have been laid as a hint asked.
-  roof = roof_for(now)
-  laid = tinder.filter(each => each.row == 0 and would_catch[each.column])
-  twigs = laid.filter(each => each.segment.kind == :twig)
-  if roof is :keys(keys) and not twigs.is_empty() and not twigs.any(each => each.is_roofed) {
-    return "Wake the coals: add a roof ({keys}) over the twigs."
-  }
-
-  if roof != :needless and now.matches > 0 and laid.any(each => each.is_roofed) {
-    return "Bare the coals (4), let the wood under the roof dry, and then light it (5)."
-  }
-
-  kind = first_in_stock(now, [:log, :branch]) else return "The coals still glow. {no_wood}"
-  piece = if kind == :log { "a log (2)" } else { "a branch (3)" }
-  if now.matches == 0 {
-    return "Wake the coals: bare them (4), and try {piece} on their edge."
-  }
-
-  match roof_for(now, spent: kind) {
-    :needless => "Bare the coals (4), dry {piece} beside them, and hold a match to it (5)."
-    :keys(keys) => "Bare the coals (4), dry {piece} beside them, roof it ({keys}), light it (5)."
-    :lacking if roof is :keys(keys) and not laid.is_empty() =>
-      "Bare the coals (4), add a roof ({keys}) to the wood by them, dry it, light it (5)."
-    :lacking => "The coals still glow. {wait_out_rain}"
-  }
-}
-
 fn obstacle_advice(obstacle: Obstacle, now: Night) -> Text {
-  best = first_in_stock(now, [:log, :branch, :twig])
+  best = now.first_in_stock([:log, :branch, :twig])
   match obstacle {
     :kettle_slow => {
-      remedy: Text = match best {
+      fix: Text = match best {
         none => no_wood
         some(:twig) => "Pile on twigs."
         some(kind) =>
           "Lay {noun(kind).many} on {if now.stock(:twig) > 0 { "twigs" } else { "the fire" }}."
       }
 
-      "The kettle needs tall flames right under it. {remedy}"
+      "The kettle needs tall flames right under it. {fix}"
     }
     :scorching => "The flames would scorch the marshmallows. Let them die down."
     :too_few_coals => {
-      remedy: Text = if best is some(kind) {
-        "Let some {noun(kind).many} burn down."
-      } else {
-        no_wood
-      }
+      fix: Text = if best is some(kind) { "Let some {noun(kind).many} burn down." } else { no_wood }
 
-      "Toasting takes a wide, open bed of coals. {remedy}"
+      "Toasting takes a wide, open bed of coals. {fix}"
     }
     :too_dark if best is none => "It's too dark for a story. {no_wood}"
     :too_dark => "It's too dark for a story. Get some flames going."
@@ -341,4 +116,89 @@ fn banking_advice(now: Night) -> Text? {
   }
 
   "There's nothing left to bank the coals with. Bed is at 2:00 am."
+}
+
+fn remedy_advice(chosen: Remedy) -> Text {
+  match chosen {
+    :wake(step) => waking_advice(step)
+    :watch_match => "The match is burning. Will it catch?"
+    :light_dead_fire(step) => "The fire is out. {lighting_advice(step)}"
+    :light_dying_fire(step) => "Too few coals. {lighting_advice(step)}"
+    :dying_without_match => "Too few coals to wake. The fire is dying."
+    :out_for_tonight => "The fire is out for tonight."
+    :out_for_good => "The fire is out for good."
+  }
+}
+
+fn waking_advice(step: Waking) -> Text {
+  match step {
+    :drop_twigs(poking, roof) =>
+      "Wake the coals: {poking_words(poking)}drop twigs (1){after_twigs(poking, roof)}."
+    :take_back_twigs => "The coals still glow. {take_back_twigs}"
+    :roof_laid_twigs(roofing) => "Wake the coals: add a roof ({keys(roofing)}) over the twigs."
+    :light_roofed_wood =>
+      "Bare the coals (4), let the wood under the roof dry, and then light it (5)."
+    :dry_and_light(kind, :needless) =>
+      "Bare the coals (4), dry {a_piece(kind)} beside them, and hold a match to it (5)."
+    :dry_and_light(kind, :add(roofing)) => "Bare the coals (4), dry {a_piece(kind)} beside them, roof it ({keys(roofing)}), light it (5)."
+    :roof_laid_wood(roofing) =>
+      "Bare the coals (4), add a roof ({keys(roofing)}) to the wood by them, dry it, light it (5)."
+    :lay_on_edge(kind) => "Wake the coals: bare them (4), and try {a_piece(kind)} on their edge."
+    :wait_out_rain => "The coals still glow. {wait_out_rain}"
+    :no_wood => "The coals still glow. {no_wood}"
+  }
+}
+
+table poking_words(poking: Poking) -> Str {
+  :nothing          => ""
+  :heap             => "heap them up (4), "
+  :uncover          => "uncover them (4), "
+  :heap_and_uncover => "heap and uncover them (4), "
+}
+
+fn after_twigs(poking: Poking, roof: Roof) -> Text {
+  :add(roofing) = roof else return " where they glow most"
+
+  // With both jobs for the poker, the line has no room to say where the twigs go.
+  place = if poking == :heap_and_uncover { "" } else { " on them" }
+  "{place}, add a roof ({keys(roofing)})"
+}
+
+fn lighting_advice(step: Lighting) -> Text {
+  match step {
+    :light_new_twigs(:needless) => "Drop some twigs (1), and hold a match to them (5)."
+    :light_new_twigs(:add(roofing)) =>
+      "Drop twigs (1), roof them ({keys(roofing)}), and then light them (5)."
+    :take_back_twigs => take_back_twigs
+    :light_dry_wood(tinder) if tinder.is_falling =>
+      "Try a match (5) on whatever is dry, once it lands."
+    :light_dry_wood(_) => "Try a match (5) on whatever is dry."
+    :light(tinder, :needless) => hold_match_to(tinder)
+    :light(tinder, :add(roofing)) => {
+      target = noun(tinder.segment.kind).one
+      "Add a roof ({keys(roofing)}), and then hold a match (5) to the {target}."
+    }
+    :wait_out_rain => wait_out_rain
+    :nothing_would_light => "There's nothing left that a match would light."
+    :nothing_dry => "There's nothing dry left to light."
+  }
+}
+
+// A match stays where it's struck, so it's wasted on wood that's still falling.
+fn hold_match_to(tinder: Tinder) -> Text {
+  kind = tinder.segment.kind
+  place = if tinder.is_roofed { " under the roof" } else { "" }
+  landing = if kind == :twig { ", once they land" } else { ", once it lands" }
+  "Hold a match (5) to the {noun(kind).one}{place}{if tinder.is_falling { landing } else { "" }}."
+}
+
+table keys(roofing: Roofing) -> Str {
+  :log    => "2"
+  :branch => "3"
+  :either => "2 or 3"
+}
+
+// A piece of solid wood, with the key that takes it.
+fn a_piece(kind: Kind) -> Str {
+  if kind == :log { "a log (2)" } else { "a branch (3)" }
 }

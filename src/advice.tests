@@ -1,7 +1,10 @@
 import random
 import ./hand { Hand }
+import ./hearth { Hearth }
 import ./inspection { inspect }
+import ./ring { Column }
 import ./stack
+import ./weather
 import ./wood { Segment }
 
 fn night_at(tick: Size) -> Night {

@@ -135,6 +135,11 @@ pub fn Night.after_errand(self, chosen: Errand) -> Night {
 
 pub fn Night.stock(self, kind: Kind) -> Size { @woodpile[Int(kind)] }
 
+// The first of these kinds that hasn't run out.
+pub fn Night.first_in_stock(self, kinds: [Kind]) -> Kind? {
+  kinds.first_where(kind => @stock(kind) > 0)
+}
+
 pub fn Night.goal(self) -> Goal { goals.current(@day, @tick) }
 
 // The side that the gale blows toward. It's none on other nights, and in still air.
