@@ -1,11 +1,11 @@
 // Puts the state of the fire into words, so that a player can tell what's wrong and what to try.
 import ./coals
 import ./goals { Goal, Obstacle }
-import ./hearth { Tinder }
 import ./hours
 import ./night { Night }
 import ./remedy { Lighting, Poking, Remedy, Roof, Roofing, Waking }
 import ./ring
+import ./trial { Tinder }
 import ./wood { Kind }
 
 // A banked heap of this size lasts from the end of the shower until dawn, with a little to spare.

@@ -1,14 +1,14 @@
 // The fire as a whole: the stack, the coals under it, and the air and heat that move between them.
 import ./air { Air }
 import ./coals { Coals }
-import ./heat
+import ./heat { Heat }
 import ./ring { Column, Grid, Row, Side }
 import ./stack { Lift, Nudge, Piece, Stack }
 import ./wood { Kind }
 
 // A match is enough to light a twig, but not to dry a log.
-const match_heat = 400
-const match_ticks = 25
+pub const match_heat = 400
+pub const match_ticks = 25
 
 pub data Match { column: Column, row: Row, ticks_left: Size }
 
@@ -63,6 +63,8 @@ pub fn Hearth.hold_match(edit self, column: Column, row: Row) {
   @lit_match = Match { column, row, ticks_left: match_ticks }
 }
 
+pub fn Hearth.put_out_match(edit self) { @lit_match = none }
+
 // All that a tick does to the wood: what has burned through crumbles, what's then loose falls a
 // row, and each segment burns where it has come to lie.
 pub spec fn has_ticked(before: Hearth, after: Hearth) -> Bool {
@@ -106,30 +108,50 @@ pub fn Hearth.tick(edit self, is_raining: Bool, tick: Size, gale: Side? = none) 
   claim coals_are_fed(old self, self)
 
   @crumbled = @stack.crumble(edit @coals)
+  @settle()
+  @flames = flames_of(@stack, @air)
+  spread = @heat(@flames, is_raining)
+  @escaping = spread.escaping
+  @burn(spread.warmth, is_raining, tick, gale)
+}
+
+// The next three are steps of a tick, which trial.stet also takes on a copy of the fire.
+
+// Drops each loose piece by a row, and finds the air around the wood where it then lies.
+pub fn Hearth.settle(edit self) {
   @stack.fall()
   @air = @stack.air()
-  @flames = flames_of(@stack, @air)
+}
 
-  var spread = heat.spread(@air, @flames, glows_of(@coals, @air, is_raining))
-  @escaping = spread.escaping
+// The heat from these flames, the coals and any match that's lit.
+pub fn Hearth.heat(self, flames: Grid<Size>, is_raining: Bool) -> Heat {
+  var glows: [Size; ring.columns] = [0; ring.columns]
+  for column in 0..ring.columns { glows[column] = @coals.glow(@air, column, is_raining) }
 
+  var spread = heat.spread(@air, flames, glows)
+  if @lit_match is some(lit) { spread.warmth[lit.row][lit.column] += match_heat }
+  spread
+}
+
+// Burns the wood in this warmth, and the coals and the match, for one tick.
+pub fn Hearth.burn(
+  edit self,
+  warmth: Grid<Size>,
+  is_raining: Bool,
+  tick: Size,
+  gale: Side? = none,
+) {
+  proved require stack.is_air_of(@air, @stack.pieces)
+
+  @stack.burn(@air, warmth, is_raining, tick, gale)
+  @coals.burn(@air, tick)
   if @lit_match is some(lit) {
-    spread.warmth[lit.row][lit.column] += match_heat
     @lit_match = if lit.ticks_left > 1 {
       Match { ..lit, ticks_left: lit.ticks_left - 1 }
     } else {
       none
     }
   }
-
-  @stack.burn(@air, spread.warmth, is_raining, tick, gale)
-  @coals.burn(@air, tick)
-}
-
-fn glows_of(bed: Coals, around: Air, is_raining: Bool) -> [Size; ring.columns] {
-  var glows: [Size; ring.columns] = [0; ring.columns]
-  for column in 0..ring.columns { glows[column] = bed.glow(around, column, is_raining) }
-  glows
 }
 
 fn flames_of(burning: Stack, around: Air) -> Grid<Size> {
@@ -142,98 +164,6 @@ fn flames_of(burning: Stack, around: Air) -> Grid<Size> {
   }
 
   flames
-}
-
-const open_air = Stack.new().air()
-const no_flames: Grid<Size> = [[0; ring.columns]; ring.rows]
-
-// Coals only cool, so twigs that haven't caught by now never will.
-const kindling_ticks = 60
-
-// The columns in which twigs would catch, if they were dropped on these coals after this tick, with
-// no other wood and no rain.
-pub fn kindling_columns(embers: Coals, tick: Size) -> [Bool; ring.columns] {
-  var bed = copy embers
-  var twigs = [wood.Segment.new(:twig); ring.columns], has_caught = [false; ring.columns]
-  for later in 1..=kindling_ticks {
-    spread = heat.spread(open_air, no_flames, glows_of(bed, open_air, false))
-    row = max(ring.rows - 1 - later, 0)
-    for column in 0..ring.columns {
-      around = wood.Surroundings { warmth: spread.warmth[row][column], open_faces: 3 }
-      twigs[column].tick(around, tick + later)
-      if twigs[column].is_burning { has_caught[column] = true }
-    }
-
-    bed.burn(open_air, tick + later)
-  }
-
-  has_caught
-}
-
-// Whether a fire without flames would have one, if twigs were dropped here after this tick and no
-// rain fell.
-pub fn Hearth.would_kindle(self, column: Column, tick: Size) -> Bool {
-  var trial = copy self, is_dropped = false
-  for later in 1..=kindling_ticks {
-    // The last piece may not have left the top row yet.
-    is_dropped = is_dropped or trial.drop(:twig, column)
-    trial.tick(false, tick + later)
-    if trial.flame_count() > 0 { return true }
-  }
-
-  false
-}
-
-// A segment as it is now, the cell in which it comes to rest, and what one match would make of it.
-// `piece` is the index of its piece in the stack.
-pub data Tinder {
-  piece: Size,
-  segment: wood.Segment,
-  column: Column,
-  row: Row,
-  is_falling: Bool,
-  is_roofed: Bool,
-  after_match: wood.Segment,
-}
-
-// Tries a match on each segment of a fire without flames, after this tick. One that lies in the
-// open is tried as if a roof kept the rain off it and the coals. No segment warms another until it
-// has a flame, so they can all be tried at once.
-pub fn Hearth.tinder(self, tick: Size, is_raining: fn(Size) -> Bool) -> List<Tinder> {
-  var trial = copy @stack, bed = copy @coals, around = @air
-  for later in tick + 1..=tick + match_ticks {
-    trial.fall()
-    around = trial.air()
-    dry = heat.spread(around, no_flames, glows_of(bed, around, false))
-    var warmth = heat.spread(around, no_flames, glows_of(bed, around, is_raining(later))).warmth
-    for row in 0..ring.rows {
-      for column in 0..ring.columns {
-        if around.is_under_sky(column, row) { warmth[row][column] = dry.warmth[row][column] }
-        warmth[row][column] += match_heat
-      }
-    }
-
-    trial.burn(around, warmth, false, later)
-    bed.burn(around, later)
-  }
-
-  var found = List<Tinder>()
-  for index, piece in trial.pieces {
-    before = @stack.pieces[index]
-    for at, after_match in piece.segments {
-      found.push(Tinder {
-        piece: index,
-        segment: before.segments[at],
-        column: piece.column + at,
-        row: piece.row,
-        is_falling: piece.row != before.row,
-        is_roofed: not around.is_under_sky(piece.column + at, piece.row),
-        after_match,
-      })
-    }
-  }
-
-  found
 }
 
 pub fn Hearth.count(self, is_counted: fn(wood.Segment) -> Bool) -> Int {

@@ -2,10 +2,11 @@
 //
 // Each function here tries its remedies from the best to the worst, and the first that applies
 // wins.
-import ./coals
-import ./hearth { Hearth, Tinder }
+import ./coals { Coals }
+import ./hearth { Hearth }
 import ./night { Night }
 import ./ring { Column }
+import ./trial { Tinder }
 import ./weather
 import ./wood { Kind }
 
@@ -131,7 +132,7 @@ fn best_to_light(now: Night, tinder: [Tinder]) -> Tinder? {
 }
 
 fn tinder_in(now: Night) -> List<Tinder> {
-  now.hearth.tinder(now.tick, tick => weather.is_raining(now.day, tick))
+  trial.tinder(now.hearth, now.tick, tick => weather.is_raining(now.day, tick))
 }
 
 // Whether a bundle could be taken back, and is so wet that a match wouldn't heat any of it enough.
@@ -141,8 +142,8 @@ fn has_soaked_bundle(fire: Hearth, tinder: [Tinder]) -> Bool {
       each.piece != index or each.after_match.heat < Kind.twig.catches_at
     })
 
-    var trial = copy fire.stack
-    if is_soaked and trial.lift(piece.column, piece.row) == :lifted(:twig) { return true }
+    var tried = copy fire.stack
+    if is_soaked and tried.lift(piece.column, piece.row) == :lifted(:twig) { return true }
   }
 
   false
@@ -150,7 +151,7 @@ fn has_soaked_bundle(fire: Hearth, tinder: [Tinder]) -> Bool {
 
 // Returns none if the coals are too few to light twigs, even in one heap.
 fn waking(now: Night) -> Waking? {
-  would_catch = hearth.kindling_columns(now.hearth.coals, now.tick)
+  would_catch = hot_columns(now.hearth.coals, now.tick)
   is_scattered = not would_catch.has(true)
   if is_scattered and not would_do_in_one_heap(now) { return none }
   if now.stock(:twig) == 0 { return waking_without_twigs(now, would_catch) }
@@ -165,10 +166,17 @@ fn waking(now: Night) -> Waking? {
   :drop_twigs(poking, roof)
 }
 
+// The columns in which twigs would catch, if these coals had no other wood on or around them.
+fn hot_columns(bed: Coals, tick: Size) -> [Bool; ring.columns] {
+  length = Kind.twig.length
+  side_by_side: List<Column> = List.filled_by(ring.columns / length, index => index * length)
+  trial.kindling_columns(Hearth.new(bed), side_by_side, tick)
+}
+
 fn would_do_in_one_heap(now: Night) -> Bool {
-  var heaped = coals.Coals.new()
+  var heaped = Coals.new()
   heaped.add(ring.columns / 2, now.hearth.coals.fuel())
-  hearth.kindling_columns(heaped, now.tick).has(true)
+  hot_columns(heaped, now.tick).has(true)
 }
 
 // Twigs wake coals best, so soaked ones are worth taking back. Next comes the wood that lies where
@@ -235,7 +243,7 @@ fn can_wake(now: Night, would_catch: [Bool]) -> Bool {
         around.is_open(each, 0) and around.is_under_sky(each, 0)
       }
 
-      is_bare and fire.would_kindle(start, now.tick)
+      is_bare and trial.kindling_columns(fire, [start], now.tick).has(true)
     })
 
     if can_catch { return true }

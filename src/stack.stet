@@ -183,6 +183,8 @@ fn Stack.is_held_up(self, piece: Piece) -> Bool {
   piece.row == 0 or not @is_clear(piece.column, piece.end(), piece.row - 1)
 }
 
+pub fn Stack.is_at_rest(self) -> Bool { @pieces.all(piece => @is_held_up(piece)) }
+
 // Drops each loose piece by one row. Whatever rested on one is loose at the next call, so a stack
 // comes down a layer at a time.
 pub fn Stack.fall(edit self) {

@@ -60,6 +60,9 @@ pub fn Segment.feels_dry(self) -> Bool { @water <= Kind.twig.water }
 
 pub fn Segment.is_steaming(self) -> Bool { @water > 0 and @heat >= boiling_point }
 
+// Whether this much warmth would ever bring it to its catching point.
+pub fn Segment.could_catch_in(self, warmth: Size) -> Bool { night_air + warmth >= @kind.catches_at }
+
 // Hot, dry wood that isn't in flames gives off smoke.
 pub fn Segment.is_smoldering(self) -> Bool { not @is_burning and @heat > 2 * boiling_point }
 
