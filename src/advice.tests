@@ -321,7 +321,7 @@ fn drawn_action(edit rng: random.Rng, fire: Hearth) -> night.Action {
   side = ring.Side.all[rng.below(2)]
   match rng.below(10) {
     0 => :strike_match(piece.column, piece.row)
-    1 => :lift(piece.column, piece.row)
+    1 => :take_back(piece.column, piece.row)
     2 => :rake(rng.between(3, 11), side)
     3 | 4 => :nudge(piece.column, piece.row, side)
     else => drop
@@ -616,7 +616,7 @@ test "the hint says to take twigs back just when the woodpile has none, and a bu
     hint = next_step(now)
     has_soaked = now.hearth.stack.pieces.any(piece => {
       var tried = copy now
-      tried.act(:lift(piece.column, piece.row)) catch _ { return false }
+      tried.act(:take_back(piece.column, piece.row)) catch _ { return false }
       tried.stock(:twig) > now.stock(:twig) and not would_light_alone(piece)
     })
 

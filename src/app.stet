@@ -136,12 +136,13 @@ pub fn App.take_back(edit self) {
   spec pieces = (old @night).hearth.stack.pieces
   spec is_able = (old @hand).tool == :poker and (old @night).tick < hours.bedtime
   claim every kind: Kind {
-    is_taken = is_able and stack.can_lift(pieces, (old @hand).column, (old @hand).row, kind)
+    is_taken = is_able and stack.can_take_back(pieces, (old @hand).column, (old @hand).row, kind)
     @night.stock(kind) == (old @night).stock(kind) + (if is_taken { 1 } else { 0 })
   }
 
-  claim if is_able and any kind: Kind { stack.can_lift(pieces, @hand.column, @hand.row, kind) } {
-    stack.has_lifted(pieces, @night.hearth.stack.pieces, @hand.column, @hand.row)
+  claim if is_able
+      and any kind: Kind { stack.can_take_back(pieces, @hand.column, @hand.row, kind) } {
+    stack.has_taken_back(pieces, @night.hearth.stack.pieces, @hand.column, @hand.row)
   } else {
     identical(@night, old @night)
   }
@@ -151,7 +152,7 @@ pub fn App.take_back(edit self) {
 
   if @hand.tool is not :poker { return @hand.pick_up(:poker) }
   before = @night.woodpile
-  if not @attempt(@hand.lift()) { return }
+  if not @attempt(@hand.take_back()) { return }
   for kind in Kind.all {
     if @night.stock(kind) > before[Int(kind)] { @announce(taken_back(kind)) }
   }

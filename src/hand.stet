@@ -55,6 +55,6 @@ pub fn Hand.push(self, side: Side) -> Action {
   if @row == in_coals { :rake(@column, side) } else { :nudge(@column, @row, side) }
 }
 
-pub fn Hand.lift(self) -> Action {
-  if @row == in_coals { :lift_coals } else { :lift(@column, @row) }
+pub fn Hand.take_back(self) -> Action {
+  if @row == in_coals { :take_back_coals } else { :take_back(@column, @row) }
 }

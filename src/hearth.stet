@@ -3,7 +3,7 @@ import ./air { Air }
 import ./coals { Coals }
 import ./heat { Heat }
 import ./ring { Column, Grid, Row, Side }
-import ./stack { Lift, Nudge, Piece, Stack }
+import ./stack { TakeBack, Nudge, Piece, Stack }
 import ./wood { Kind }
 
 // A match is enough to light a twig, but not to dry a log.
@@ -44,11 +44,11 @@ pub fn Hearth.nudge(edit self, column: Column, row: Row, side: Side) -> Nudge {
   @stack.nudge(column, row, side)
 }
 
-pub fn Hearth.lift(edit self, column: Column, row: Row) -> Lift {
+pub fn Hearth.take_back(edit self, column: Column, row: Row) -> TakeBack {
   claim @fuel()
-    == (old self).fuel() - (if result is :lifted(kind) { kind.length * kind.fuel } else { 0 })
+    == (old self).fuel() - (if result is :taken(kind) { kind.length * kind.fuel } else { 0 })
 
-  @stack.lift(column, row)
+  @stack.take_back(column, row)
 }
 
 pub fn Hearth.rake(edit self, column: Column, side: Side) -> Bool {

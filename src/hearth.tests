@@ -110,7 +110,7 @@ test "a wet branch that drops over the chimney puts the flames out" {
 type Move =
   | drop(Kind, Column)
   | nudge(Column, Row, Side)
-  | lift(Column, Row)
+  | take_back(Column, Row)
   | light(Column, Row)
   | wait
   | rain
@@ -217,7 +217,7 @@ test "whatever the player does, every flame can breathe and nothing hangs in the
     match move {
       :drop(kind, column) => _ = fire.drop(kind, column)
       :nudge(column, row, side) => _ = fire.nudge(column, row, side)
-      :lift(column, row) => _ = fire.lift(column, row)
+      :take_back(column, row) => _ = fire.take_back(column, row)
       :light(column, row) => fire.hold_match(column, row)
       :wait | :rain => {}
     }

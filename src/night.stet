@@ -23,8 +23,8 @@ pub type Action =
   | drop(Kind, Column)
   | nudge(Column, Row, Side)
   | rake(Column, Side)
-  | lift(Column, Row)
-  | lift_coals
+  | take_back(Column, Row)
+  | take_back_coals
   | strike_match(Column, Row)
 
 pub table Refusal  | message: Str {
@@ -159,8 +159,8 @@ spec fn Night.allows(self, action: Action) -> Bool {
     :nudge(column, row, side) => stack.can_slide(pieces, column, row, side)
     :rake(column, side) =>
       @hearth.coals.heaps[column] > 0 and 0 <= column + side.step < ring.columns
-    :lift(column, row) => any kind: Kind { stack.can_lift(pieces, column, row, kind) }
-    :lift_coals => false
+    :take_back(column, row) => any kind: Kind { stack.can_take_back(pieces, column, row, kind) }
+    :take_back_coals => false
     :strike_match(column, row) =>
       @hearth.lit_match is none and @matches > 0 and stack.has_wood_at(pieces, column, row)
   }
@@ -171,8 +171,8 @@ spec fn has_handled(before: [Piece], after: [Piece], action: Action) -> Bool {
   match action {
     :drop(kind, column) => stack.has_added(before, after, kind, column, ring.rows - 1)
     :nudge(column, row, side) => stack.has_slid(before, after, column, row, side)
-    :lift(column, row) => stack.has_lifted(before, after, column, row)
-    :rake(_, _) | :lift_coals | :strike_match(_, _) => after == before
+    :take_back(column, row) => stack.has_taken_back(before, after, column, row)
+    :rake(_, _) | :take_back_coals | :strike_match(_, _) => after == before
   }
 }
 
@@ -180,7 +180,7 @@ spec fn has_handled(before: [Piece], after: [Piece], action: Action) -> Bool {
 spec fn stock_change(before: [Piece], action: Action, kind: Kind) -> Int {
   match action {
     :drop(dropped, _) if dropped == kind => -1
-    :lift(column, row) if stack.can_lift(before, column, row, kind) => 1
+    :take_back(column, row) if stack.can_take_back(before, column, row, kind) => 1
     else => 0
   }
 }
@@ -246,13 +246,13 @@ pub fn Night.act(edit self, action: Action) {
       :blocked => fail Refusal.wedged
     }
     :rake(column, side) => if not @hearth.rake(column, side) { fail Refusal.nothing_to_rake }
-    :lift(column, row) => match @hearth.lift(column, row) {
-      :lifted(kind) => @woodpile[Int(kind)] += 1
+    :take_back(column, row) => match @hearth.take_back(column, row) {
+      :taken(kind) => @woodpile[Int(kind)] += 1
       :missed => fail Refusal.nothing_to_poke
       :burning => fail Refusal.too_hot
       :partly_burned => fail Refusal.partly_burned
     }
-    :lift_coals => fail Refusal.only_coals
+    :take_back_coals => fail Refusal.only_coals
     :strike_match(column, row) => {
       if @hearth.lit_match is not none { fail Refusal.match_is_lit }
       if @matches == 0 { fail Refusal.out_of_matches }

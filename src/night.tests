@@ -288,7 +288,7 @@ test "a piece that's taken back adds one to its own kind's count, and leaves the
   before = Night.new(1)
   var night = copy before
   night.act(:drop(kind, 0))
-  night.act(:lift(kind.length - 1, ring.rows - 1))
+  night.act(:take_back(kind.length - 1, ring.rows - 1))
   expect night.stores() == [16, 7, 8, 3] and night.hearth == before.hearth
 }
 
@@ -297,7 +297,7 @@ test "a match burns on where it was struck, after its wood is taken" {
   night.act(:drop(:log, 0))
   night.wait_until(10)
   night.act(:strike_match(2, 0))
-  night.act(:lift(2, 0))
+  night.act(:take_back(2, 0))
   expect night.hearth.lit_match is some(lit) and (lit.column, lit.row) == (2, 0)
   expect night.stores() == [16, 7, 8, 2]
 }
@@ -316,7 +316,7 @@ test "at no moment of a fire's life does taking wood bring fuel back" {
     night.wait_until(night.tick + 5)
     for piece in night.hearth.stack.pieces {
       var tried = copy night
-      tried.act(:lift(piece.column, piece.row)) catch refusal {
+      tried.act(:take_back(piece.column, piece.row)) catch refusal {
         refusals.push_unique(refusal)
         expect tried.hearth == night.hearth and tried.stores() == night.stores()
         continue

@@ -143,7 +143,7 @@ fn has_soaked_bundle(fire: Hearth, tinder: [Tinder]) -> Bool {
     })
 
     var tried = copy fire.stack
-    if is_soaked and tried.lift(piece.column, piece.row) == :lifted(:twig) { return true }
+    if is_soaked and tried.take_back(piece.column, piece.row) == :taken(:twig) { return true }
   }
 
   false

@@ -237,31 +237,31 @@ spec fn is_unburned(piece: Piece, kind: Kind) -> Bool {
 }
 
 // Whether there's an unburned piece of this kind in this cell.
-pub spec fn can_lift(pieces: [Piece], column: Int, row: Int, kind: Kind) -> Bool {
+pub spec fn can_take_back(pieces: [Piece], column: Int, row: Int, kind: Kind) -> Bool {
   any piece in pieces { covers(piece, column, row) and is_unburned(piece, kind) }
 }
 
 // Whether `after` is `before` without the piece in this cell, and with nothing else changed.
-pub spec fn has_lifted(before: [Piece], after: [Piece], column: Int, row: Int) -> Bool {
+pub spec fn has_taken_back(before: [Piece], after: [Piece], column: Int, row: Int) -> Bool {
   any i, piece in before {
     covers(piece, column, row) and after == before[..i] + before[i + 1..]
   }
 }
 
-pub type Lift = lifted(Kind) | missed | burning | partly_burned
+pub type TakeBack = taken(Kind) | missed | burning | partly_burned
 
 // Takes out the piece in this cell, whatever lies on it. The woodpile only keeps counts, so a piece
 // that has lost any fuel has to stay, or that fuel would come back.
-pub fn Stack.lift(edit self, column: Column, row: Row) -> Lift {
-  claim if result is :lifted(kind) {
-    has_lifted(old @pieces, @pieces, column, row)
+pub fn Stack.take_back(edit self, column: Column, row: Row) -> TakeBack {
+  claim if result is :taken(kind) {
+    has_taken_back(old @pieces, @pieces, column, row)
       and fuel_in(@pieces) == fuel_in(old @pieces) - kind.length * kind.fuel
   } else {
     @pieces == old @pieces
   }
 
   claim every kind: Kind {
-    (result == :lifted(kind)) == can_lift(old @pieces, column, row, kind)
+    (result == :taken(kind)) == can_take_back(old @pieces, column, row, kind)
   }
 
   index = @pieces.find_where(piece => piece.overlaps(column, column + 1, row)) else return :missed
@@ -273,7 +273,7 @@ pub fn Stack.lift(edit self, column: Column, row: Row) -> Lift {
     and segments.all(segment => segment.kind == kind and segment.fuel == kind.fuel)
   if not is_whole { return :partly_burned }
   _ = @pieces.remove(index)
-  :lifted(kind)
+  :taken(kind)
 }
 
 // Whether `around` was worked out for exactly these pieces.

@@ -121,10 +121,10 @@ fn Stack.blaze(edit self, columns: (Column, Column), row: Row, gale: Side?, tick
   before - @pieces.sum(piece => piece.segments.sum(segment => segment.fuel))
 }
 
-test "a piece is lifted by any of its segments, even from under other wood, which then falls" {
+test "a piece is taken back by any of its segments, even from under other wood, which then falls" {
   var stack = stack_of([(:twig, 0, 0), (:log, 3, 0), (:twig, 8, 0), (:twig, 4, 1)])
-  expect stack.lift(3, 1) == :missed
-  expect stack.lift(each(3..=7), 0) == :lifted(:log)
+  expect stack.take_back(3, 1) == :missed
+  expect stack.take_back(each(3..=7), 0) == :taken(:log)
   expect stack.sketch() == """
     ....ttt........
     ttt.....ttt....
@@ -137,7 +137,7 @@ test "a flame at one end keeps the whole piece in the ring" {
   var stack = stack_of([(:branch, 0, 0)])
   expect stack.blaze((6, 6), 0, none, 150) > 0
   before = copy stack
-  expect stack.lift(each(0..7), 0) == :burning and stack == before
+  expect stack.take_back(each(0..7), 0) == :burning and stack == before
 }
 
 test "a piece that has lost a single unit of fuel stays, once its flame is out" {
@@ -150,14 +150,14 @@ test "a piece that has lost a single unit of fuel stays, once its flame is out" 
   }
 
   before = copy stack
-  expect stack.lift(0, 0) == :partly_burned and stack == before
+  expect stack.take_back(0, 0) == :partly_burned and stack == before
 }
 
 test "the stubs of a broken piece stay, though no flame has touched them" {
   var stack = stack_of([(:log, 0, 0)]), bed = Coals.new()
   expect stack.burn_through(2, 0, edit bed) == [(2, 0)]
   column = each(0, 1, 3, 4)
-  expect stack.segment_at(column, 0)?.fuel == 140 and stack.lift(column, 0) == :partly_burned
+  expect stack.segment_at(column, 0)?.fuel == 140 and stack.take_back(column, 0) == :partly_burned
 }
 
 // What a log in columns 7 to 11 loses in three seconds, once it's in flames from end to end.
