@@ -4,7 +4,7 @@ import ./errand { Errand }
 import ./goals { Goal, Progress }
 import ./hand { Hand }
 import ./hours
-import ./night { Action, Night }
+import ./night { Action, Night, Refusal }
 import ./picture { Palette }
 import ./ring { Side }
 import ./stack
@@ -110,12 +110,27 @@ fn App.announce(edit self, text: Str) { @notice = Notice { text, beats_left: not
 // Returns whether it was done. If it wasn't, a notice says why.
 fn App.attempt(edit self, action: Action) -> Bool {
   @night.act(action) catch refusal {
-    suggests_twigs = refusal == :nothing_to_light and @night.stock(:twig) > 0
-    @announce(refusal.message + if suggests_twigs { " Twigs work best." } else { "" })
+    @announce(refused(refusal, has_twigs: @night.stock(:twig) > 0))
     return false
   }
 
   true
+}
+
+table refused(refusal: Refusal, has_twigs: Bool) -> Str {
+  :asleep           | _     => "You're asleep. The fire is on its own now."
+  :out_of_wood      | _     => "There are no more of those in the woodpile."
+  :no_room          | _     => "The stack is too high there."
+  :nothing_to_poke  | _     => "The poker isn't touching any wood."
+  :wedged           | _     => "That piece is wedged, and won't go that way."
+  :nothing_to_rake  | _     => "There are no coals to rake that way."
+  :too_hot          | _     => "That piece has a flame on it, and is too hot to take."
+  :partly_burned    | _     => "That piece has partly burned, so it can't go back in the woodpile."
+  :only_coals       | _     => "Coals and ash can't be taken. Raise the poker to some wood."
+  :match_is_lit     | _     => "The last match is still burning."
+  :out_of_matches   | _     => "The matchbox is empty."
+  :nothing_to_light | true  => "Hold the match to some wood first. Twigs work best."
+  :nothing_to_light | false => "Hold the match to some wood first."
 }
 
 pub fn App.use_tool(edit self) {
@@ -151,11 +166,9 @@ pub fn App.take_back(edit self) {
   claim @hand.tool == :poker and @hand.column == (old @hand).column and @hand.row == (old @hand).row
 
   if @hand.tool is not :poker { return @hand.pick_up(:poker) }
-  before = @night.woodpile
-  if not @attempt(@hand.take_back()) { return }
-  for kind in Kind.all {
-    if @night.stock(kind) > before[Int(kind)] { @announce(taken_back(kind)) }
-  }
+  touched = @hand.touched_in(@night.hearth.stack)
+  is_taken = @attempt(@hand.take_back())
+  if is_taken and touched is some(segment) { @announce(taken_back(segment.kind)) }
 }
 
 table taken_back(kind: Kind) -> Str {

@@ -73,7 +73,7 @@ fn fill_cell(edit canvas: Picture, column: Int, row: Int, color: Rgb, opacity: F
 
 fn draw_coals(edit canvas: Picture, fire: Hearth, tick: Size) {
   for column, heap in fire.coals.heaps {
-    fill_cell(edit canvas, column, hand.in_coals, rgb(0x2c2828), 0.8)
+    fill_cell(edit canvas, column, ring.in_coals, rgb(0x2c2828), 0.8)
     if heap == 0 { continue }
 
     glow = if coals.is_banked(fire.air, column) { 0.55 } else { 1.0 }
@@ -220,7 +220,7 @@ pub fn label_fire(edit canvas: Picture, fire: Hearth) {
   }
 
   for column, heap in fire.coals.heaps {
-    canvas.write(x_of(column), 2 * hand.in_coals, if heap > 0 { "oo" } else { "__" })
+    canvas.write(x_of(column), 2 * ring.in_coals, if heap > 0 { "oo" } else { "__" })
   }
 }
 

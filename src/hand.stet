@@ -1,13 +1,10 @@
 // What the player is holding, and where. It turns key presses into the night's actions.
 import ./night { Action }
-import ./ring { Column, Side }
-import ./wood { Kind }
+import ./ring { Column, Reach, Row, Side, in_coals }
+import ./stack { Stack }
+import ./wood { Kind, Segment }
 
 pub type Tool = wood(Kind) | poker | matches
-
-// The poker reaches one row below the stack, into the coals.
-pub const in_coals = -1
-type Reach = Int where in_coals <= it < ring.rows
 
 // A piece of wood is aimed by its middle, so `column` stops short of the stones.
 pub type Hand {
@@ -55,6 +52,7 @@ pub fn Hand.push(self, side: Side) -> Action {
   if @row == in_coals { :rake(@column, side) } else { :nudge(@column, @row, side) }
 }
 
-pub fn Hand.take_back(self) -> Action {
-  if @row == in_coals { :take_back_coals } else { :take_back(@column, @row) }
-}
+pub fn Hand.take_back(self) -> Action { :take_back(@column, @row) }
+
+// The wood at the tip of the poker or the match.
+pub fn Hand.touched_in(self, laid: Stack) -> Segment? { laid.segment_at(@column, try Row.of(@row)) }

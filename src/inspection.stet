@@ -2,6 +2,7 @@
 import ./coals
 import ./hand { Hand }
 import ./night { Night }
+import ./ring
 import ./weather
 import ./wood { Kind, Segment }
 
@@ -9,14 +10,14 @@ import ./wood { Kind, Segment }
 pub fn inspect(now: Night, held: Hand) -> Text? {
   fire = now.hearth
   if held.tool is :wood(_) { return none }
-  if held.row == hand.in_coals {
+  if held.row == ring.in_coals {
     heap = fire.coals.heaps[held.column]
     if heap == 0 { return "cold ash" }
     cover = if coals.is_banked(fire.air, held.column) { "banked" } else { "in the open" }
     return "{heap.with_noun("coal", "coals")}, {cover}"
   }
 
-  if fire.stack.segment_at(held.column, held.row) is some(segment) {
+  if held.touched_in(fire.stack) is some(segment) {
     has_air = fire.air.open_faces(held.column, held.row) > 0
     var state: Text = condition(segment, has_air)
     if segment.is_burning and weather.has_gale(now.day) {

@@ -6,7 +6,7 @@ import ./errand { Errand }
 import ./goals { Conditions, Goal, Progress }
 import ./hearth { Hearth }
 import ./hours { Day }
-import ./ring { Column, Row, Side }
+import ./ring { Column, Reach, Row, Side }
 import ./smoke { Smoke }
 import ./stack { Piece }
 import ./weather { Wind }
@@ -23,24 +23,22 @@ pub type Action =
   | drop(Kind, Column)
   | nudge(Column, Row, Side)
   | rake(Column, Side)
-  | take_back(Column, Row)
-  | take_back_coals
+  | take_back(Column, Reach)
   | strike_match(Column, Row)
 
-pub table Refusal  | message: Str {
-  asleep           | "You're asleep. The fire is on its own now."
-  out_of_wood      | "There are no more of those in the woodpile."
-  no_room          | "The stack is too high there."
-  nothing_to_poke  | "The poker isn't touching any wood."
-  wedged           | "That piece is wedged, and won't go that way."
-  nothing_to_rake  | "There are no coals to rake that way."
-  too_hot          | "That piece has a flame on it, and is too hot to take."
-  partly_burned    | "That piece has partly burned, so it can't go back in the woodpile."
-  only_coals       | "Coals and ash can't be taken. Raise the poker to some wood."
-  match_is_lit     | "The last match is still burning."
-  out_of_matches   | "The matchbox is empty."
-  nothing_to_light | "Hold the match to some wood first."
-}
+pub type Refusal =
+  | asleep
+  | out_of_wood
+  | no_room
+  | nothing_to_poke
+  | wedged
+  | nothing_to_rake
+  | too_hot
+  | partly_burned
+  | only_coals
+  | match_is_lit
+  | out_of_matches
+  | nothing_to_light
 
 pub type Night {
   pub readonly day: Day = :friday,
@@ -160,7 +158,6 @@ spec fn Night.allows(self, action: Action) -> Bool {
     :rake(column, side) =>
       @hearth.coals.heaps[column] > 0 and 0 <= column + side.step < ring.columns
     :take_back(column, row) => any kind: Kind { stack.can_take_back(pieces, column, row, kind) }
-    :take_back_coals => false
     :strike_match(column, row) =>
       @hearth.lit_match is none and @matches > 0 and stack.has_wood_at(pieces, column, row)
   }
@@ -172,7 +169,7 @@ spec fn has_handled(before: [Piece], after: [Piece], action: Action) -> Bool {
     :drop(kind, column) => stack.has_added(before, after, kind, column, ring.rows - 1)
     :nudge(column, row, side) => stack.has_slid(before, after, column, row, side)
     :take_back(column, row) => stack.has_taken_back(before, after, column, row)
-    :rake(_, _) | :take_back_coals | :strike_match(_, _) => after == before
+    :rake(_, _) | :strike_match(_, _) => after == before
   }
 }
 
@@ -246,13 +243,13 @@ pub fn Night.act(edit self, action: Action) {
       :blocked => fail Refusal.wedged
     }
     :rake(column, side) => if not @hearth.rake(column, side) { fail Refusal.nothing_to_rake }
+    :take_back(_, row) if row == ring.in_coals => fail Refusal.only_coals
     :take_back(column, row) => match @hearth.take_back(column, row) {
       :taken(kind) => @woodpile[Int(kind)] += 1
       :missed => fail Refusal.nothing_to_poke
       :burning => fail Refusal.too_hot
       :partly_burned => fail Refusal.partly_burned
     }
-    :take_back_coals => fail Refusal.only_coals
     :strike_match(column, row) => {
       if @hearth.lit_match is not none { fail Refusal.match_is_lit }
       if @matches == 0 { fail Refusal.out_of_matches }

@@ -6,6 +6,10 @@ pub const rows = 7
 pub type Column = Int where 0 <= it < columns
 pub type Row = Int where 0 <= it < rows
 
+// The poker reaches one row below the stack, into the coals.
+pub const in_coals = -1
+pub type Reach = Int where in_coals <= it < rows
+
 pub table Side | step: Int {
   left         | -1
   right        | 1
