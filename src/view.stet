@@ -4,7 +4,7 @@ import extra/tui { Frame, Run, Style }
 import ./advice
 import ./app { App }
 import ./errand { Errand }
-import ./goals { Goal }
+import ./goals { Goal, Progress }
 import ./hand { Tool }
 import ./hours { Day }
 import ./night { Night }
@@ -44,18 +44,20 @@ pub fn show(edit game: App) {
   if ui.is_pressed(:char('q')) { ui.quit() }
 }
 
-const tool_keys: [(Char, Tool)] = [
-  ('1', :wood(:twig)),
-  ('2', :wood(:log)),
-  ('3', :wood(:branch)),
-  ('4', :poker),
-  ('5', :matches),
-]
+const tools: [Tool] = [:wood(:twig), :wood(:log), :wood(:branch), :poker, :matches]
+
+table tool_key(tool: Tool) -> Char {
+  :wood(:twig)   => '1'
+  :wood(:log)    => '2'
+  :wood(:branch) => '3'
+  :poker         => '4'
+  :matches       => '5'
+}
 
 fn play(edit game: App) {
   if ui.every("beat", hours.tick_length) { game.beat() }
-  for (key, tool) in tool_keys {
-    if ui.is_pressed(:char(key)) { game.hand.pick_up(tool) }
+  for tool in tools {
+    if ui.is_pressed(:char(tool_key(tool))) { game.hand.pick_up(tool) }
   }
 
   if ui.is_pressed(:left) { game.hand.move(:left) }
@@ -115,12 +117,9 @@ fn pause_dialog(edit game: App) {
 }
 
 // Each errand has the key of the tool that it brings.
-const errand_keys: [(Char, Errand)] = [
-  ('1', :twigs),
-  ('2', :logs),
-  ('3', :branches),
-  ('5', :matches),
-]
+fn errand_key(offered: Errand) -> Char {
+  tool_key(if offered.kind is some(kind) { :wood(kind) } else { :matches })
+}
 
 // Where the second column of the dawn's dialog starts.
 const second_column = 32
@@ -128,7 +127,7 @@ const second_column = 32
 fn sunrise_dialog(edit game: App, next: Day) {
   dialog("Dawn", 76, () => {
     goals_and_timetable(game.night, next)
-    ui.label(verdict(game.night.progress.met_count()), style: strong)
+    ui.label(verdict("night", game.night.progress.met_count(), Goal.all.size), style: strong)
     ui.label("")
     ui.label(forecast(next))
     ui.label(stores_left(game.night))
@@ -149,7 +148,7 @@ fn goals_and_timetable(past: Night, next: Day) {
     coming = goals.timetable(next)[index]
     line([
       goal_mark(past, goal),
-      Run { text: goal.title.pad_end(second_column - 2) },
+      Run { text: goal.title.pad_end(second_column - mark_width) },
       Run { text: "until {hours.clock_text(coming.end(next)).pad_start(8)} {coming.title}" },
     ])
   }
@@ -172,52 +171,56 @@ fn stores_left(now: Night) -> Text {
 
 fn offer_errands(edit game: App) {
   ui.label("Pick one errand for the day:", style: strong)
-  for pair in errand_keys.chunks(2) {
-    line(pair.map(((key, offered)) => {
+  for pair in Errand.all.chunks(2) {
+    line(pair.map(offered => {
       is_picked = game.picked == offered
-      text = "({if is_picked { "*" } else { " " }}) {key} fetch {offered.load} {offered.noun}"
+      mark = if is_picked { "*" } else { " " }
+      text = "({mark}) {errand_key(offered)} fetch {offered.load} {offered.noun}"
       Run { text: text.pad_end(second_column), style: if is_picked { alert } else { Style {} } }
     }))
   }
 
-  for (key, offered) in errand_keys {
-    if ui.is_pressed(:char(key)) { game.pick(offered) }
+  for offered in Errand.all {
+    if ui.is_pressed(:char(errand_key(offered))) { game.pick(offered) }
   }
 }
 
-table verdict(goals_met: Int) -> Str {
-  5     => "A perfect night. You keep the fire."
-  3..=4 => "A good night. They'll camp again."
-  1..=2 => "A smoky night, but it had its moments."
-  else  => "A cold night. Try more twigs and gaps."
+// Sums up a night or a trip, by how many of its goals were met.
+fn verdict(outing: Str, met: Int, total: Int) -> Text {
+  if met == total { return "A perfect {outing}. You keep the fire." }
+  if 2 * met > total { return "A good {outing}. They'll camp again." }
+  if met > 0 { return "A smoky {outing}, but it had its moments." }
+  "A cold {outing}. Try more twigs and gaps."
 }
+
+// The trip's results have a column for the goals' titles, and then one for each day. A mark is
+// indented, so that it lies near the middle of its day's name.
+const goal_width = 28
+const day_width = 10
+const mark_indent = 2
 
 fn trip_dialog(edit game: App) {
   dialog("Dawn, and the end of the trip", 62, () => {
-    days = Day.all.map(day => day.title.pad_end(10)).join("")
-    ui.label("".pad_end(28) + days, style: strong)
-    for goal in Goal.all {
-      var runs: List<Run> = [Run { text: goal.title.pad_end(30) }]
-      for progress in game.results() {
-        runs += [result_mark(progress.is_met(goal)), Run { text: "".pad_end(8) }]
-      }
-
-      line(runs)
-    }
+    days = Day.all.map(day => day.title.pad_end(day_width)).join("")
+    ui.label(" ".repeat(goal_width) + days, style: strong)
+    for goal in Goal.all { line(result_row(goal, game.results())) }
 
     met = game.results().sum(progress => progress.met_count())
+    total = Day.all.size * Goal.all.size
     ui.label("")
-    ui.label("{met} of {Day.all.size * Goal.all.size} goals. {trip_verdict(met)}", style: strong)
+    ui.label("{met} of {total} goals. {verdict("trip", met, total)}", style: strong)
     ui.label("")
     offer_new_trip(edit game)
   })
 }
 
-table trip_verdict(goals_met: Int) -> Str {
-  15     => "A perfect trip. You keep the fire."
-  8..=14 => "A good trip. They'll camp again."
-  1..=7  => "A smoky trip, but it had its moments."
-  else   => "A cold trip. Try more twigs and gaps."
+fn result_row(goal: Goal, results: [Progress]) -> List<Run> {
+  var runs: List<Run> = [Run { text: goal.title.pad_end(goal_width + mark_indent) }]
+  for progress in results {
+    runs += [result_mark(progress.is_met(goal)), Run { text: " ".repeat(day_width - mark_width) }]
+  }
+
+  runs
 }
 
 fn offer_new_trip(edit game: App) {
@@ -274,6 +277,9 @@ fn goal_bar(now: Night) -> List<Run> {
   runs
 }
 
+// A goal's mark, and the space after it.
+const mark_width = 2
+
 fn goal_mark(now: Night, goal: Goal) -> Run {
   is_met = now.progress.is_met(goal)
   if is_met or now.tick >= goal.end(now.day) { return result_mark(is_met) }
@@ -286,14 +292,18 @@ fn result_mark(is_met: Bool) -> Run {
 
 fn tool_bar(game: App) -> List<Run> {
   var runs = List<Run>()
-  for (key, tool) in tool_keys {
+  for tool in tools {
     title = match tool {
       :wood(kind) => "{kind.title} ×{game.night.stock(kind)}"
       :poker => "poker"
       :matches => "match ×{game.night.matches}"
     }
 
-    runs.push(Run { text: " {key} {title} ", style: Style { reverse: tool == game.hand.tool } })
+    runs.push(Run {
+      text: " {tool_key(tool)} {title} ",
+      style: Style { reverse: tool == game.hand.tool },
+    })
+
     runs.push(Run { text: " " })
   }
 

@@ -55,8 +55,8 @@ test "the poker follows the piece that it pushes" {
 
 test "each number key takes its own tool" {
   var player = Player.new()
-  tools: [Tool; 5] = [:wood(:twig), :wood(:log), :wood(:branch), :poker, :matches]
-  for index, tool in reverse tools {
+  in_order: [Tool; 5] = [:wood(:twig), :wood(:log), :wood(:branch), :poker, :matches]
+  for index, tool in reverse in_order {
     player.press("{index + 1}")
     expect player.game.hand.tool == tool
   }
@@ -181,10 +181,18 @@ test "from bedtime, time runs ten times as fast, hurried or not" {
 }
 
 test verdict {
-  5 => "A perfect night. You keep the fire."
-  4 => "A good night. They'll camp again."
-  1 => "A smoky night, but it had its moments."
-  0 => "A cold night. Try more twigs and gaps."
+  "night", 5, 5  => "A perfect night. You keep the fire."
+  "night", 4, 5  => "A good night. They'll camp again."
+  "night", 3, 5  => "A good night. They'll camp again."
+  "night", 2, 5  => "A smoky night, but it had its moments."
+  "night", 1, 5  => "A smoky night, but it had its moments."
+  "night", 0, 5  => "A cold night. Try more twigs and gaps."
+  "trip", 15, 15 => "A perfect trip. You keep the fire."
+  "trip", 14, 15 => "A good trip. They'll camp again."
+  "trip", 8, 15  => "A good trip. They'll camp again."
+  "trip", 7, 15  => "A smoky trip, but it had its moments."
+  "trip", 1, 15  => "A smoky trip, but it had its moments."
+  "trip", 0, 15  => "A cold trip. Try more twigs and gaps."
 }
 
 test "the night ends at dawn, with its results" {
@@ -339,13 +347,6 @@ test "Sunday's dawn ends the trip, and offers no errand" {
     "0 of 15 goals. A cold trip. Try more twigs and gaps.",
   ])
   expect not player.screen().contains("errand") and player.game.night.stock(:twig) == 28
-}
-
-test trip_verdict {
-  15 => "A perfect trip. You keep the fire."
-  14 => "A good trip. They'll camp again."
-  1  => "A smoky trip, but it had its moments."
-  0  => "A cold trip. Try more twigs and gaps."
 }
 
 test "the help explains the trip and the gale, and still has room for its keys" {
