@@ -13,10 +13,6 @@ fn ghost_pixels(top: Size, tick: Size) -> Int {
   shown
 }
 
-test "the whole ghost shows on a terminal of 20 rows" {
-  expect ghost_pixels(26, 0) == ghost.count("#")
-}
-
 test "the whole ghost shows at any height of terminal, however it bobs" {
   rows = each(scene.min_rows..=24)
   for tick in 0..40 { expect ghost_pixels(2 * rows - 6, tick) == ghost.count("#") }

@@ -114,12 +114,10 @@ pub fn Progress.met_count(self) -> Int { Goal.all.count(goal => @is_met(goal)) }
 pub fn Progress.share(self, goal: Goal) -> F64 { F64(@points[Int(goal)]) / F64(goal.needed) }
 
 pub fn Progress.tick(edit self, now: Conditions, day: Day, tick: Size) {
-  // A goal that's met stays met, and none is met outside its own hours.
+  // A goal that's met stays met.
   claim keeps_met_goals(old self, self)
-  claim every goal: Goal {
-    if @is_met(goal) and not (old self).is_met(goal) { goal.start(day) < tick <= goal.end(day) }
-  }
 
+  // A goal comes nearer exactly when it's open and earns points, so none is met outside its hours.
   claim every goal: Goal {
     is_open = goal.start(day) < tick <= goal.end(day) and not (old self).is_met(goal)
     (@earned(goal) > (old self).earned(goal)) == (is_open and goal.points_for(now, tick) > 0)

@@ -400,7 +400,6 @@ fn Piece.burn(
 ) {
   require @end() <= ring.columns
   claim has_burned_in_place(old self, self, around)
-  claim @column == old @column and @row == old @row and @segments.size == old @segments.size
   claim @segments.sum(segment => segment.fuel) <= (old @segments).sum(segment => segment.fuel)
   claim every at, segment in @segments {
     if segment.is_burning { air.touches_air(around.steps, @column + at, @row) }

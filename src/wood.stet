@@ -87,7 +87,9 @@ pub fn Segment.flame(self, open_faces: Size) -> Size {
   if @is_burning { draft(open_faces).heat } else { 0 }
 }
 
-// Whether one tick could turn `before` into `after`, under the rules for catching and for fuel.
+// Whether one tick could turn `before` into `after`. Wood catches exactly when it's dry, hot enough
+// and in the air, and it goes out without air. It only dries at boiling point. Only a flame uses
+// fuel, and it takes one unit at a time.
 pub spec fn is_one_tick_on(before: Segment, after: Segment, has_air: Bool) -> Bool {
   needed = before.kind.catches_at - if before.is_burning { flame_margin } else { 0 }
   after.kind == before.kind
@@ -98,16 +100,6 @@ pub spec fn is_one_tick_on(before: Segment, after: Segment, has_air: Bool) -> Bo
 
 // Runs the tick with this number.
 pub fn Segment.tick(edit self, around: Surroundings, tick: Size) {
-  // It catches exactly when it's dry, hot enough and in the air, and it goes out without air.
-  claim if not old @is_burning {
-    @is_burning == (@water == 0 and @heat >= @kind.catches_at and around.open_faces > 0)
-  }
-
-  claim if @is_burning { around.open_faces > 0 }
-
-  // Only a flame uses fuel, and it takes one unit at a time.
-  claim @fuel == old @fuel or (@is_burning and @fuel == old @fuel - 1)
-  claim @kind == old @kind
   claim is_one_tick_on(old self, self, around.open_faces > 0)
 
   chill = if around.is_rained_on { rain_chill } else { 0 }
