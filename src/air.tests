@@ -1,5 +1,6 @@
-// The last line lies on the ground, and # is solid wood.
-fn air_in(lines: [Str]) -> Air {
+// The air around a picture of a stack, for tests here or in another module. The last line lies on
+// the ground, and # is solid wood.
+pub fn air_in(lines: [Str]) -> Air {
   var is_solid = [[false; ring.columns]; ring.rows]
   for row, line in lines.reversed() {
     for column, mark in line.bytes { is_solid[row][column] = mark == '#' }

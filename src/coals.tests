@@ -1,11 +1,7 @@
-fn air_with_wood_at(columns: [Column]) -> Air {
-  var is_solid = [[false; ring.columns]; ring.rows]
-  for column in columns { is_solid[0][column] = true }
-  Air.around(is_solid)
-}
+import ./air { air_in }
 
 test "banked coals are cooler than open ones, and last five times as long" {
-  air = air_with_wood_at([2])
+  air = air_in(["..#"])
   var coals = Coals.new()
   coals.add(2, 40)
   coals.add(9, 40)
@@ -16,16 +12,14 @@ test "banked coals are cooler than open ones, and last five times as long" {
 }
 
 test "coals under a sealed gap are banked, though no wood lies on them" {
-  var is_solid = [[false; ring.columns]; ring.rows]
-  for (column, row) in [(1, 0), (2, 1), (3, 0)] { is_solid[row][column] = true }
-  air = Air.around(is_solid)
+  air = air_in(["..#", ".#.#"])
   var coals = Coals.new()
   coals.add(2, 40)
   expect is_banked(air, 2) and coals.glow(air, 2, false) == 170
 }
 
 test "rain dims only the coals that it can reach" {
-  air = air_with_wood_at([2])
+  air = air_in(["..#"])
   var coals = Coals.new()
   coals.add(2, 40)
   coals.add(9, 40)
@@ -33,9 +27,8 @@ test "rain dims only the coals that it can reach" {
 }
 
 test "a roof keeps the rain off coals that still have air" {
-  var is_solid = [[false; ring.columns]; ring.rows]
-  is_solid[each(1..ring.rows)][2] = true
-  air = Air.around(is_solid)
+  rows_under_roof: List<Str> = List.filled(each(1..ring.rows), "")
+  air = air_in(["..#"] + rows_under_roof)
   var coals = Coals.new()
   coals.add(2, 40)
   coals.add(3, 40)
@@ -43,7 +36,7 @@ test "a roof keeps the rain off coals that still have air" {
 }
 
 test "even a huge heap burns out within four minutes in the open" {
-  air = air_with_wood_at([])
+  air = air_in([])
   var coals = Coals.new()
   coals.add(7, 1000)
   for tick in 1..=2400 { coals.burn(air, tick) }

@@ -73,10 +73,16 @@ test "any heap comes to rest with wood or the ground under each piece" (
   }
 }
 
+// The warmth of a blowtorch that's held to these columns of this row, from the first to the last.
+fn blowtorch(columns: (Column, Column), row: Row) -> Grid<Size> {
+  var warmth: Grid<Size> = [[0; ring.columns]; ring.rows]
+  for column in columns.0..=columns.1 { warmth[row][column] = 900 }
+  warmth
+}
+
 // Holds a blowtorch to one cell until something crumbles.
 fn Stack.burn_through(edit self, column: Column, row: Row, edit bed: Coals) -> List<(Column, Row)> {
-  var warmth: Grid<Size> = [[0; ring.columns]; ring.rows]
-  warmth[row][column] = 900
+  warmth = blowtorch((column, column), row)
   around = @air()
   for tick in 0..2000 {
     @burn(around, warmth, false, tick)
@@ -113,8 +119,7 @@ test "buried wood doesn't burn, however hot it gets" {
 
 // Keeps these columns of this row hot, and returns how much fuel the stack loses.
 fn Stack.blaze(edit self, columns: (Column, Column), row: Row, gale: Side?, ticks: Size) -> Int {
-  var warmth: Grid<Size> = [[0; ring.columns]; ring.rows]
-  for column in columns.0..=columns.1 { warmth[row][column] = 900 }
+  warmth = blowtorch(columns, row)
   before = @pieces.sum(piece => piece.segments.sum(segment => segment.fuel))
   around = @air()
   for tick in 0..ticks { @burn(around, warmth, false, tick, gale) }
