@@ -1,6 +1,6 @@
 import random
 import ./hand { Hand }
-import ./hearth { Hearth }
+import ./hearth { Hearth, ring_with }
 import ./inspection { inspect }
 import ./ring { Column }
 import ./stack
@@ -40,15 +40,8 @@ fn bedtime_hint(fire: Hearth, tick: Size) -> Text {
   banking_advice(night.staged(:friday, tick, fire)) else going_well(:ember)
 }
 
-// One heap under a wet branch. No coals burn in tick 1, so the heap is still whole.
-fn banked(heap: Size) -> Hearth {
-  var bed = coals.Coals.new()
-  bed.add(7, heap)
-  var fire = Hearth.new(bed)
-  expect fire.drop(:branch, 4)
-  for _ in 0..7 { fire.tick(false, 1) }
-  fire
-}
+// One heap under a wet branch.
+fn banked(heap: Size) -> Hearth { ring_with([(7, heap)], [(:branch, 4)]) }
 
 test "a heap that's called lasting does last, and a smaller one isn't praised" {
   (heap, lasts) = each((52, false), (53, true), (lasting_heap, true))
@@ -79,9 +72,8 @@ test "a covered heap is called lasting exactly if it does last" (heap: Heap, ear
 }
 
 test "a large heap isn't called lasting until it's covered" {
-  var bed = coals.Coals.new()
-  bed.add(7, 2 * lasting_heap)
-  expect bedtime_hint(Hearth.new(bed), Goal.ember.start(:friday)).starts_with("Before bed")
+  fire = ring_with([(7, 2 * lasting_heap)])
+  expect bedtime_hint(fire, Goal.ember.start(:friday)).starts_with("Before bed")
 }
 
 test "a dead fire is out for the night only once the last match has gone" {
@@ -148,7 +140,7 @@ test "only the poker and the match inspect what they touch" {
 }
 
 test "every piece of advice fits on a line" {
-  now = night.staged(:friday, 0, cold_ring(), each_stores())
+  now = night.staged(:friday, 0, ring_with(), each_stores())
   expect obstacle_advice(each(Obstacle.all), now).char_count() < 79
   expect going_well(each(Goal.all)).char_count() < 79
 }
@@ -164,25 +156,16 @@ test "the poker says whether a flame is exposed, but only on Sunday" {
     and log.contains("exposed") == (day == :sunday)
 }
 
-fn cold_ring() -> Hearth { Hearth.new(coals.Coals.new()) }
-
 // Every mix of what has run out and what hasn't.
 fn each_stores() -> [Size; 4] { [each(0, 1), each(0, 1), each(0, 1), each(0, 1)] }
 
-// Bare coals, from column 5 on.
-fn bare(heaps: [Size]) -> Hearth {
-  var bed = coals.Coals.new()
-  for index, heap in heaps { bed.add(5 + index, heap) }
-  Hearth.new(bed)
-}
-
 test "with no logs, the kettle's hint asks for branches" {
-  now = night.staged(:friday, 0, bare([40]), [16, 0, 8, 3])
+  now = night.staged(:friday, 0, ring_with([(5, 40)]), [16, 0, 8, 3])
   expect next_step(now) == "The kettle needs tall flames right under it. Lay branches on twigs."
 }
 
 test "with no branches, the hint covers the heap with a log, which does keep it" {
-  var now = night.staged(:friday, hours.at(1, 20), bare([lasting_heap]), [16, 7, 0, 3])
+  var now = night.staged(:friday, hours.at(1, 20), ring_with([(5, lasting_heap)]), [16, 7, 0, 3])
   expect next_step(now).ends_with("and cover it (2).")
   now.act(:drop(:log, 3))
   while not now.is_over() { now.advance() }
@@ -190,7 +173,7 @@ test "with no branches, the hint covers the heap with a log, which does keep it"
 }
 
 test "with no twigs, the hint asks for a match only if the ring has dry wood" {
-  var fire = cold_ring()
+  var fire = ring_with()
   kind: Kind? = each(none, some(Kind.branch), some(Kind.twig))
   if kind is some(laid) { expect fire.drop(laid, 0) }
   hint = next_step(night.staged(:friday, 0, fire, [0, 7, 8, 3]))
@@ -201,11 +184,11 @@ test "no hint asks for what has run out, and each fits on a line" {
   stores = each_stores()
   words = [["twig", "(1"], ["log", "(2"], ["branch", "3)"], ["match", "(5"]]
   for fire in [
-    cold_ring(),
-    bare([5]),
-    bare([66]),
-    bare([12, 0, 0, 12]),
-    laid_on(bare([12, 0, 0, 12]), [(:branch, 4)]),
+    ring_with(),
+    ring_with([(5, 5)]),
+    ring_with([(5, 66)]),
+    ring_with([(5, 12), (8, 12)]),
+    ring_with([(5, 12), (8, 12)], [(:branch, 4)]),
     banked(5),
     banked(66),
     Night.new(1).hearth,
@@ -256,15 +239,18 @@ test "Friday's heap of 66 lights Saturday's twigs, but a heap of 5 takes a match
 }
 
 test "the hint asks for a match exactly if a heap wouldn't light twigs" {
-  var now =
-    night.staged(each(hours.Day.saturday, hours.Day.sunday), each(0, 5, 11), bare([each(1..=30)]))
+  var now = night.staged(
+    each(hours.Day.saturday, hours.Day.sunday),
+    each(0, 5, 11),
+    ring_with([(5, each(1..=30))]),
+  )
   hint = next_step(now)
   now.act(:drop(:twig, 6))
   expect catches(edit now) == not hint.contains("match")
 }
 
 test "scattered coals are worth heaping up before a match is spent" {
-  var now = saturday_after(bare([12, 0, 0, 12]))
+  var now = saturday_after(ring_with([(5, 12), (8, 12)]))
   expect next_step(now).starts_with("Wake the coals: heap them up (4)")
   is_raked = each(false, true)
   if is_raked {
@@ -276,13 +262,14 @@ test "scattered coals are worth heaping up before a match is spent" {
 }
 
 test "following the hint wakes the coals, or lights a dead fire, in Saturday's shower" {
-  var now = night.staged(:saturday, hours.at(21, 30) + each(-20, 0, 200), bare([0, 0, each(0, 66)]))
+  var now =
+    night.staged(:saturday, hours.at(21, 30) + each(-20, 0, 200), ring_with([(7, each(0, 66))]))
   follow(edit now, next_step(now))
   expect catches(edit now)
 }
 
 test "with no twigs, a log that has dried beside the coals takes one match" {
-  var now = night.staged(:saturday, 0, bare([66]), [0, 7, 8, 3])
+  var now = night.staged(:saturday, 0, ring_with([(5, 66)]), [0, 7, 8, 3])
   expect next_step(now).contains("dry a log (2) beside them")
   now.act(:drop(:log, 6))
   expect not catches(edit now)
@@ -291,7 +278,7 @@ test "with no twigs, a log that has dried beside the coals takes one match" {
 }
 
 test "the hint still asks for the match once the last twigs or the last roof have been laid" {
-  var now = night.staged(:saturday, hours.at(21, 45), cold_ring(), [each(1, 2), each(1, 2), 0, 1])
+  var now = night.staged(:saturday, hours.at(21, 45), ring_with(), [each(1, 2), each(1, 2), 0, 1])
   follow(edit now, "(1) (2)")
   expect next_step(now).contains("(5)")
   follow(edit now, "(5)")
@@ -299,16 +286,14 @@ test "the hint still asks for the match once the last twigs or the last roof hav
 }
 
 // No coals, a few, one or two heaps, or a thin bed.
-fn drawn_coals(edit rng: random.Rng) -> coals.Coals {
-  var bed = coals.Coals.new()
+fn drawn_coals(edit rng: random.Rng) -> Hearth {
   (heaps, most) = [(0, 0), (0, 0), (1, 15), (1, 70), (2, 40), (5, 12)][rng.below(6)]
-  for _ in 0..heaps { bed.add(rng.between(3, 11), rng.between(1, most)) }
-  bed
+  ring_with(List.filled_by(heaps, _ => (rng.between(3, 11), rng.between(1, most))))
 }
 
 // A log or a branch beside a heap, which has dried its end and may have gone cold since.
 fn dried_wood(edit rng: random.Rng) -> Hearth {
-  var fire = bare([rng.between(15, 30)])
+  var fire = ring_with([(5, rng.between(15, 30))])
   expect fire.drop([Kind.log, :log, :branch][rng.below(3)], 6)
   for tick in 0..rng.between(50, 450) { fire.tick(false, tick) }
   fire
@@ -336,7 +321,7 @@ fn muddled_moments(seed: Int) -> List<Night> {
     day = [hours.Day.friday, :saturday, :saturday, :sunday][rng.below(4)]
     tick = weather.shower_start(day) + rng.between(-500, 550)
     stores: [Size; 4] = [rng.below(4), rng.below(4), rng.below(3), rng.below(4)]
-    fire = if rng.chance(0.2) { dried_wood(edit rng) } else { Hearth.new(drawn_coals(edit rng)) }
+    fire = if rng.chance(0.2) { dried_wood(edit rng) } else { drawn_coals(edit rng) }
     var now = night.staged(day, tick, fire, stores)
     for _ in 0..8 {
       now.act(drawn_action(edit rng, now.hearth)) catch _ {}
@@ -407,18 +392,8 @@ test "a hint to drop twigs on coals says to uncover them, if that's what it take
   }
 }
 
-// These pieces, once they've landed on this fire. No coals burn in tick 1.
-fn laid_on(take fire: Hearth, pieces: [(Kind, Column)]) -> Hearth {
-  for (kind, column) in pieces {
-    expect fire.drop(kind, column)
-    for _ in 0..7 { fire.tick(false, 1) }
-  }
-
-  fire
-}
-
 test "scattered coals under a branch have to be both heaped and uncovered" {
-  fire = laid_on(bare([12, 0, 0, 12]), [(:branch, 4)])
+  fire = ring_with([(5, 12), (8, 12)], [(:branch, 4)])
   start = "Wake the coals: heap and uncover them (4), drop twigs (1)"
   expect next_step(night.staged(:saturday, 0, fire)) == "{start} where they glow most."
   expect next_step(night.staged(:saturday, hours.at(21, 45), fire))
@@ -426,7 +401,7 @@ test "scattered coals under a branch have to be both heaped and uncovered" {
 }
 
 test "twigs that were dropped as the hint asked aren't called a cover" {
-  var now = night.staged(:saturday, 0, bare([each(20, 66)]))
+  var now = night.staged(:saturday, 0, ring_with([(5, each(20, 66))]))
   now.act(:drop(:twig, 4))
   while now.hearth.flame_count() == 0 {
     expect next_step(now) == "Wake the coals: drop twigs (1) where they glow most."
@@ -445,7 +420,7 @@ test "the stub that a careful player banks with has to come off on Sunday" {
 }
 
 test "in the rain, a log that's dried beside the coals is to be roofed, and then takes one match" {
-  var now = night.staged(:saturday, hours.at(21, 35), bare([66]), [0, 2, 0, 3])
+  var now = night.staged(:saturday, hours.at(21, 35), ring_with([(5, 66)]), [0, 2, 0, 3])
   recipe = "Bare the coals (4), dry a log (2) beside them, roof it (2), light it (5)."
   expect next_step(now) == recipe
   now.act(:drop(:log, 6))
@@ -564,7 +539,7 @@ test "under clouds, a hint asks for a match only with a roof, and for a roof if 
 }
 
 test "a roof is asked for if it would brighten a few coals enough for a match to light a log" {
-  var fire = laid_on(bare([25]), [(:log, 6)])
+  var fire = ring_with([(5, 25)], [(:log, 6)])
   for tick in 0..190 { fire.tick(false, tick) }
   var now = night.staged(:saturday, hours.at(21, 45), fire, [0, 7, 8, 3])
   for _ in 0..20 {
@@ -574,7 +549,7 @@ test "a roof is asked for if it would brighten a few coals enough for a match to
 }
 
 test "a match is to wait for twigs that are still falling" {
-  var now = night.staged(:friday, hours.at(23), cold_ring(), [1, 7, 8, 3])
+  var now = night.staged(:friday, hours.at(23), ring_with(), [1, 7, 8, 3])
   now.act(:drop(:twig, 6))
   for _ in 0..6 {
     expect next_step(now) == "The fire is out. Try a match (5) on whatever is dry, once it lands."
@@ -585,10 +560,10 @@ test "a match is to wait for twigs that are still falling" {
 }
 
 test "with nothing left for a roof, the hint waits out the rain unless roofed twigs would light" {
-  var fire = laid_on(cold_ring(), [(:twig, 6)])
+  var fire = ring_with(pieces: [(:twig, 6)])
   (rain, has_roof) = (each(10, 100), each(false, true))
   for _ in 0..rain { fire.tick(true, 1) }
-  if has_roof { fire = laid_on(fire, [(:log, 5)]) }
+  if has_roof { hearth.lay(edit fire, :log, 5) }
 
   hint = next_step(night.staged(:friday, hours.at(0, 30), fire, [1, 0, 0, 3]))
   expect hint.ends_with(if has_roof and rain == 10 { "under the roof." } else { wait_out_rain })
@@ -630,7 +605,7 @@ test "the hint says to take twigs back just when the woodpile has none, and a bu
 }
 
 test "soaked twigs are worth taking back for live coals too, unless they've partly burned" {
-  var fire = laid_on(bare([66]), [(:twig, 12)])
+  var fire = ring_with([(5, 66)], [(:twig, 12)])
   is_burned = each(false, true)
   if is_burned {
     fire.hold_match(14, 0)
@@ -644,7 +619,7 @@ test "soaked twigs are worth taking back for live coals too, unless they've part
 }
 
 test "in the rain, the last twigs on the coals are to be roofed, and then catch by themselves" {
-  var now = night.staged(:saturday, hours.at(21, 35), bare([66]), [1, 7, 8, each(0, 3)])
+  var now = night.staged(:saturday, hours.at(21, 35), ring_with([(5, 66)]), [1, 7, 8, each(0, 3)])
   now.act(:drop(:twig, 4))
   for _ in 0..15 { now.advance() }
   expect next_step(now) == "Wake the coals: add a roof (2 or 3) over the twigs."
@@ -654,7 +629,8 @@ test "in the rain, the last twigs on the coals are to be roofed, and then catch 
 
 test "in the rain, one log can't be both the fuel and its roof" {
   branches = each(0, 1)
-  hint = next_step(night.staged(:saturday, hours.at(21, 35), bare([66]), [0, 1, branches, 3]))
+  hint =
+    next_step(night.staged(:saturday, hours.at(21, 35), ring_with([(5, 66)]), [0, 1, branches, 3]))
   expect hint.ends_with(if branches == 0 { wait_out_rain } else { "roof it (3), light it (5)." })
 }
 
@@ -665,7 +641,7 @@ test "every drawn moment's hint fits on a line" (seed: u32) {
 // Whether fetching matches at dawn, and then doing as the hint says, lights the next night's fire.
 fn can_be_saved(now: Night) -> Bool {
   if now.day.next() is none { return false }
-  var later = night.staged(now.day, hours.dawn, cold_ring(), [1, 0, 0, 0]).after_errand(:matches)
+  var later = night.staged(now.day, hours.dawn, ring_with(), [1, 0, 0, 0]).after_errand(:matches)
   follow(edit later, next_step(later))
   catches(edit later)
 }

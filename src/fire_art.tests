@@ -1,3 +1,4 @@
+import ./hearth { ring_with }
 import ./night { Night }
 
 fn drawn(fire: Hearth) -> Picture {
@@ -10,11 +11,11 @@ fn pixel(canvas: Picture, x: Int, y: Int) -> Rgb { canvas.get(x, y) else panic("
 
 test "flames rise over burning wood, and a cold ring is dark" {
   expect pixel(drawn(Night.new(1).hearth), 0, 4).red > 150.0
-  expect pixel(drawn(Hearth.new(coals.Coals.new())), 0, 4) == rgb(0)
+  expect pixel(drawn(ring_with()), 0, 4) == rgb(0)
 }
 
 test "wet wood looks bluer than dry wood" {
-  var fire = Hearth.new(coals.Coals.new())
+  var fire = ring_with()
   expect fire.drop(:branch, 0) and fire.drop(:log, 8)
   branch = pixel(drawn(fire), x_of(3), 13)
   log = pixel(drawn(fire), x_of(10), 13)

@@ -1,14 +1,22 @@
-// Drops the pieces in turn onto coals that lie under these columns, with a second between them.
-fn laid(coal_columns: [Column], pieces: [(Kind, Column)]) -> Hearth {
+// A ring for a test, here or in another module. `heaps` has each heap's column and size, and the
+// pieces are laid in turn.
+pub fn ring_with(heaps: [(Column, Size)] = [], pieces: [(Kind, Column)] = []) -> Hearth {
   var bed = Coals.new()
-  for column in coal_columns { bed.add(column, 60) }
+  for (column, heap) in heaps { bed.add(column, heap) }
   var fire = Hearth.new(bed)
-  for (kind, column) in pieces {
-    expect fire.drop(kind, column)
-    _ = fire.run(1)
-  }
-
+  for (kind, column) in pieces { lay(edit fire, kind, column) }
   fire
+}
+
+// A large heap in each column from the first to the last.
+pub fn bed_across(first: Column, last: Column) -> List<(Column, Size)> {
+  List.filled_by(last - first + 1, index => (first + index, 60))
+}
+
+// Drops a piece, and lets it land. Nothing burns away in tick 1, so the heaps stay whole.
+pub fn lay(edit fire: Hearth, kind: Kind, column: Column) {
+  expect fire.drop(kind, column)
+  for _ in 0..ring.rows { fire.tick(false, 1) }
 }
 
 // Returns the most segments that were in flames at once.
@@ -23,7 +31,7 @@ fn Hearth.run(edit self, seconds: Size) -> Int {
 }
 
 test "a match lights a twig, which burns to coals and goes out" {
-  var fire = laid([], [(:twig, 6)])
+  var fire = ring_with(pieces: [(:twig, 6)])
   fire.hold_match(6, 0)
   expect fire.run(20) == 3
   expect fire.stack.pieces.is_empty() and fire.has_ember()
@@ -31,7 +39,7 @@ test "a match lights a twig, which burns to coals and goes out" {
 }
 
 test "a flame counts as an ember before it has left any coals" {
-  var fire = laid([], [(:twig, 6)])
+  var fire = ring_with(pieces: [(:twig, 6)])
   expect not fire.has_ember()
   fire.hold_match(6, 0)
   expect fire.run(2) > 0
@@ -39,13 +47,13 @@ test "a flame counts as an ember before it has left any coals" {
 }
 
 test "a match alone lights neither a log nor a wet branch" {
-  var fire = laid([], [(each(Kind.log, Kind.branch), 4)])
+  var fire = ring_with(pieces: [(each(Kind.log, Kind.branch), 4)])
   fire.hold_match(4, 0)
   expect fire.run(20) == 0
 }
 
 test "a match lights the wood that it's held to, and burns for two and a half seconds" {
-  var fire = laid([], [(:log, 4), (:log, 4), (:log, 4), (:twig, 5)])
+  var fire = ring_with(pieces: [(:log, 4), (:log, 4), (:log, 4), (:twig, 5)])
   fire.hold_match(6, 3)
   for tick in 0..24 { fire.tick(false, tick) }
   expect fire.stack.segment_at(6, 3)?.is_burning == true and fire.lit_match is not none
@@ -56,7 +64,8 @@ test "a match lights the wood that it's held to, and burns for two and a half se
 
 test "rain takes heat from the hearth's coals, unless they have a roof" {
   is_roofed = each(false, true)
-  var dry = if is_roofed { laid([7], [(:twig, 2), (:branch, 4)]) } else { laid([7], []) }
+  roof: List<(Kind, Column)> = if is_roofed { [(:twig, 2), (:branch, 4)] } else { [] }
+  var dry = ring_with([(7, 60)], roof)
   var wet = copy dry
   dry.tick(false, 1)
   wet.tick(true, 1)
@@ -65,7 +74,7 @@ test "rain takes heat from the hearth's coals, unless they have a roof" {
 }
 
 test "twigs light a log that's laid across them" {
-  var fire = laid([], [(:twig, 4), (:twig, 8), (:log, 5)])
+  var fire = ring_with(pieces: [(:twig, 4), (:twig, 8), (:log, 5)])
   fire.hold_match(4, 0)
   _ = fire.run(3)
   fire.hold_match(10, 0)
@@ -74,15 +83,15 @@ test "twigs light a log that's laid across them" {
 }
 
 test "a log laid flat on coals smothers them, but a gap beside it lets it catch" {
-  var smothered = laid([5, 6, 7, 8, 9], [(:log, 5)])
+  var smothered = ring_with(bed_across(5, 9), [(:log, 5)])
   expect smothered.run(60) == 0 and smothered.has_ember()
 
-  var vented = laid([5, 6, 7, 8, 9], [(:log, 2), (:log, 8)])
+  var vented = ring_with(bed_across(5, 9), [(:log, 2), (:log, 8)])
   expect vented.run(60) >= 4
 }
 
 test "one bundle of twigs can't dry a wet branch" {
-  var fire = laid([], [(:twig, 6)])
+  var fire = ring_with(pieces: [(:twig, 6)])
   fire.hold_match(7, 0)
   _ = fire.run(3)
   expect fire.drop(:branch, 4)
@@ -91,7 +100,7 @@ test "one bundle of twigs can't dry a wet branch" {
 }
 
 test "a wet branch over a good fire steams first, and then burns" {
-  var fire = laid([4, 5, 6, 7, 8, 9, 10], [(:log, 0), (:log, 10), (:log, 3), (:branch, 6)])
+  var fire = ring_with(bed_across(4, 10), [(:log, 0), (:log, 10), (:log, 3), (:branch, 6)])
   _ = fire.run(10)
   expect fire.count(segment => segment.kind == :branch and segment.is_steaming()) > 0
   expect fire.count(segment => segment.kind == :branch and segment.is_burning) == 0
@@ -100,7 +109,7 @@ test "a wet branch over a good fire steams first, and then burns" {
 }
 
 test "a wet branch that drops over the chimney puts the flames out" {
-  var fire = laid([5, 6, 7, 8, 9], [(:log, 2), (:log, 8)])
+  var fire = ring_with(bed_across(5, 9), [(:log, 2), (:log, 8)])
   expect fire.run(20) > 0
   expect fire.drop(:branch, 4)
   _ = fire.run(2)
@@ -199,7 +208,7 @@ fn Hearth.checked_tick(edit self, is_raining: Bool, tick: Size, gale: Side? = no
 
 test "a stack collapses in the very tick in which its props crumble" {
   var fire =
-    laid([4, 5, 6, 7, 8, 9, 10], [(:twig, 4), (:twig, 8), (:log, 5), (:twig, 6), (:branch, 4)])
+    ring_with(bed_across(4, 10), [(:twig, 4), (:twig, 8), (:log, 5), (:twig, 6), (:branch, 4)])
   var collapses = 0
   for tick in 0..2000 {
     if fire.checked_tick(false, tick) { collapses += 1 }
@@ -212,7 +221,7 @@ test "whatever the player does, every flame can breathe and nothing hangs in the
   moves: Moves,
   gale: Side?,
 ) {
-  var fire = laid([4, 5, 6, 7, 8, 9, 10], [(:twig, 5), (:log, 6)])
+  var fire = ring_with(bed_across(4, 10), [(:twig, 5), (:log, 6)])
   for move in moves {
     match move {
       :drop(kind, column) => _ = fire.drop(kind, column)

@@ -1,3 +1,5 @@
+import ./hearth { bed_across, ring_with }
+
 fn Night.wait_until(edit self, tick: Size) {
   while @tick < tick { @advance() }
 }
@@ -135,7 +137,7 @@ test "the story stops while anyone coughs or changes seats" {
 }
 
 test "a flame with no coals under it is an ember at dawn" {
-  var fire = Hearth.new(Coals.new())
+  var fire = ring_with()
   expect fire.drop(:twig, 6)
   fire.hold_match(6, 0)
   var night = Night { ..Night.new(1), tick: hours.dawn - 20, hearth: fire }
@@ -261,9 +263,7 @@ test "a player who does nothing meets no goal" {
 }
 
 test "coals that are left in the open don't last until dawn" {
-  var bed = Coals.new()
-  for column in 5..=9 { bed.add(column, 60) }
-  var night = Night { ..Night.new(1), tick: hours.bedtime - 1, hearth: Hearth.new(bed) }
+  var night = Night { ..Night.new(1), tick: hours.bedtime - 1, hearth: ring_with(bed_across(5, 9)) }
   is_banked = each(false, true)
   if is_banked { night.bank() }
   night.wait_until(hours.dawn)
@@ -293,7 +293,7 @@ test "a piece that's taken back adds one to its own kind's count, and leaves the
 }
 
 test "a match burns on where it was struck, after its wood is taken" {
-  var night = staged(:friday, 0, Hearth.new(Coals.new()))
+  var night = staged(:friday, 0, ring_with())
   night.act(:drop(:log, 0))
   night.wait_until(10)
   night.act(:strike_match(2, 0))

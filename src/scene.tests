@@ -1,8 +1,7 @@
+import ./hearth { ring_with }
 import ./hours
 import ./ring
 import ./wood { Kind }
-import ./hearth
-import ./coals
 
 test "without color, the letters show just the wood in the ring and in the hand" {
   (kind, letter) = each((Kind.twig, "x"), (Kind.log, "O"), (Kind.branch, "W"))
@@ -63,7 +62,7 @@ fn sent_color(frame: Frame, column: Size, row: Size) -> (Int, Int, Int)? {
 test "in 256 colors, the upper sky is blue, lit grass green and a wet branch blue-green" {
   var fire = Night.new(1).hearth
   expect fire.drop(:branch, 0)
-  fire = each(fire, hearth.Hearth.new(coals.Coals.new()))
+  fire = each(fire, ring_with())
   now = night.staged(:friday, each(0, 300, hours.at(23), hours.at(5), hours.dawn), fire)
   var frame = Frame.new((min_columns, min_rows))
   draw(edit frame, now, Hand.new(), :indexed)
@@ -79,7 +78,7 @@ test "in 256 colors, the upper sky is blue, lit grass green and a wet branch blu
 
 test "in 256 colors, the grass around a cold ring is nearly black all through the dark" {
   tick = each(hours.at(21), hours.at(0), hours.at(4, 30))
-  now = night.staged(:friday, tick, hearth.Hearth.new(coals.Coals.new()))
+  now = night.staged(:friday, tick, ring_with())
   var frame = Frame.new((min_columns, min_rows))
   draw(edit frame, now, Hand.new(), :indexed)
 

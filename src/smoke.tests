@@ -1,11 +1,10 @@
-import ./coals { Coals }
+import ./hearth { bed_across, ring_with }
 import ./wood { Kind }
 
 // Lays these pieces by a bed of coals, and adds up the smoke 25 pixels to the left and the right.
 fn smoke_from(pieces: [(Kind, ring.Column)], wind: F64, seed: u64) -> (Int, Int) {
-  var bed = Coals.new()
-  for column in 4..=10 { bed.add(column, 60) }
-  var fire = Hearth.new(bed), smoke = Smoke.new(), rng = random.new(seed), left = 0, right = 0
+  var fire = ring_with(bed_across(4, 10))
+  var smoke = Smoke.new(), rng = random.new(seed), left = 0, right = 0
   for (kind, column) in pieces { expect fire.drop(kind, column) }
   for tick in 0..400 {
     fire.tick(false, tick)

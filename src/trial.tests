@@ -1,4 +1,4 @@
-import ./coals { Coals }
+import ./hearth { ring_with }
 import ./wood { Kind }
 
 type Heaps = List<(Column, u8)> where it.size <= 5
@@ -6,9 +6,7 @@ type Pieces = List<(Kind, Column)> where it.size <= 8
 
 // A fire without flames, whose wood is still falling, and may have a match on it.
 fn unlit_fire(heaps: Heaps, pieces: Pieces, struck: (Column, Row)?) -> Hearth {
-  var bed = Coals.new()
-  for (column, heap) in heaps { bed.add(column, heap) }
-  var fire = Hearth.new(bed)
+  var fire = ring_with(heaps.map(((column, heap)) => (column, Size(heap))))
   for (kind, column) in pieces {
     fire.tick(false, 1)
     _ = fire.drop(kind, column)
