@@ -2,16 +2,11 @@ import random
 import ./hand { Hand }
 import ./hearth { Hearth, ring_with }
 import ./inspection { inspect }
+import ./night { Stores, untended_until, wait }
 import ./ring { Column }
 import ./stack
 import ./weather
 import ./wood { Segment }
-
-fn night_at(tick: Size) -> Night {
-  var now = Night.new(1)
-  while now.tick < tick { now.advance() }
-  now
-}
 
 fn poker_at(row: Int) -> Hand {
   var held = Hand.new()
@@ -21,16 +16,16 @@ fn poker_at(row: Int) -> Hand {
 }
 
 test "the advice follows an untended fire as it dies" {
-  expect next_step(night_at(10)).starts_with("The kettle is heating")
-  expect next_step(night_at(hours.at(21, 20))).starts_with("The kettle needs tall flames")
-  expect next_step(night_at(hours.at(23))).starts_with("The fire is out. Drop some twigs")
-  expect next_step(night_at(hours.at(3))) == "Everyone sleeps. The ring is cold."
+  expect next_step(untended_until(10)).starts_with("The kettle is heating")
+  expect next_step(untended_until(hours.at(21, 20))).starts_with("The kettle needs tall flames")
+  expect next_step(untended_until(hours.at(23))).starts_with("The fire is out. Drop some twigs")
+  expect next_step(untended_until(hours.at(3))) == "Everyone sleeps. The ring is cold."
 }
 
 test "it says when the coals are smothered" {
-  var now = night_at(hours.at(21, 20))
+  var now = untended_until(hours.at(21, 20))
   now.act(:drop(:branch, 4))
-  for _ in 0..10 { now.advance() }
+  wait(edit now, 10)
   expect next_step(now).starts_with("The coals are smothered")
   expect inspect(now, poker_at(-1)) is some(text) and text.ends_with("coals, banked")
   expect inspect(now, poker_at(0)) == "wet branch: steaming dry, 90 fuel"
@@ -77,34 +72,34 @@ test "a large heap isn't called lasting until it's covered" {
 }
 
 test "a dead fire is out for the night only once the last match has gone" {
-  var now = night_at(hours.at(23))
+  var now = untended_until(hours.at(23))
   now.act(:drop(:branch, 0))
   for _ in 0..3 {
-    for _ in 0..30 { now.advance() }
+    wait(edit now, 30)
     expect next_step(now).starts_with("The fire is out. Drop some twigs")
     now.act(:strike_match(0, 0))
   }
 
-  for _ in 0..30 { now.advance() }
+  wait(edit now, 30)
   expect next_step(now) == "The fire is out for tonight."
 }
 
 test "the fire isn't called out for good while the last match is still burning" {
-  var now = night_at(hours.at(23))
+  var now = untended_until(hours.at(23))
   now.act(:drop(:branch, 0))
   now.act(:drop(:twig, 10))
   for column in [0, 0, 10] {
-    for _ in 0..30 { now.advance() }
+    wait(edit now, 30)
     now.act(:strike_match(column, 0))
   }
 
   expect now.matches == 0 and next_step(now) == "The match is burning. Will it catch?"
-  for _ in 0..30 { now.advance() }
+  wait(edit now, 30)
   expect now.hearth.flame_count() > 0
 }
 
 test "in the rain, the hint for a dead fire asks for a roof" {
-  expect next_step(night_at(hours.at(0, 30))).contains("roof")
+  expect next_step(untended_until(hours.at(0, 30))).contains("roof")
 }
 
 // Presses each key that the hint names, in its order and a second and a half apart.
@@ -119,12 +114,12 @@ fn follow(edit now: Night, hint: Str) {
     })
 
     now.act(held.use_tool() else panic("it isn't the poker"))
-    for _ in 0..15 { now.advance() }
+    wait(edit now, 15)
   }
 }
 
 test "following the hint lights a dead fire with one match, in any weather" {
-  var idle = night_at(hours.at(23))
+  var idle = untended_until(hours.at(23))
   while idle.tick < hours.at(1, 55) {
     var tended = copy idle
     follow(edit tended, next_step(idle))
@@ -148,7 +143,7 @@ test "every piece of advice fits on a line" {
 test "the poker says whether a flame is exposed, but only on Sunday" {
   day = each(hours.Day.all)
   var now = night.staged(day, 0, Night.new(1).hearth), low = poker_at(0)
-  for _ in 0..30 { now.advance() }
+  wait(edit now, 30)
   low.move(:left)
   (twig, log) = (inspect(now, low) else "", inspect(now, poker_at(1)) else "")
   expect twig.starts_with("twig: burning") and log.starts_with("split log: burning")
@@ -157,15 +152,18 @@ test "the poker says whether a flame is exposed, but only on Sunday" {
 }
 
 // Every mix of what has run out and what hasn't.
-fn each_stores() -> [Size; 4] { [each(0, 1), each(0, 1), each(0, 1), each(0, 1)] }
+fn each_stores() -> Stores {
+  Stores { twigs: each(0, 1), logs: each(0, 1), branches: each(0, 1), matches: each(0, 1) }
+}
 
 test "with no logs, the kettle's hint asks for branches" {
-  now = night.staged(:friday, 0, ring_with([(5, 40)]), [16, 0, 8, 3])
+  now = night.staged(:friday, 0, ring_with([(5, 40)]), Stores { logs: 0 })
   expect next_step(now) == "The kettle needs tall flames right under it. Lay branches on twigs."
 }
 
 test "with no branches, the hint covers the heap with a log, which does keep it" {
-  var now = night.staged(:friday, hours.at(1, 20), ring_with([(5, lasting_heap)]), [16, 7, 0, 3])
+  var now =
+    night.staged(:friday, hours.at(1, 20), ring_with([(5, lasting_heap)]), Stores { branches: 0 })
   expect next_step(now).ends_with("and cover it (2).")
   now.act(:drop(:log, 3))
   while not now.is_over() { now.advance() }
@@ -176,13 +174,18 @@ test "with no twigs, the hint asks for a match only if the ring has dry wood" {
   var fire = ring_with()
   kind: Kind? = each(none, some(Kind.branch), some(Kind.twig))
   if kind is some(laid) { expect fire.drop(laid, 0) }
-  hint = next_step(night.staged(:friday, 0, fire, [0, 7, 8, 3]))
+  hint = next_step(night.staged(:friday, 0, fire, Stores { twigs: 0 }))
   expect hint.contains("Try a match (5) on whatever is dry") == (kind == :twig)
 }
 
 test "no hint asks for what has run out, and each fits on a line" {
   stores = each_stores()
-  words = [["twig", "(1"], ["log", "(2"], ["branch", "3)"], ["match", "(5"]]
+  mentions = [
+    (stores.twigs, ["twig", "(1"]),
+    (stores.logs, ["log", "(2"]),
+    (stores.branches, ["branch", "3)"]),
+    (stores.matches, ["match", "(5"]),
+  ]
   for fire in [
     ring_with(),
     ring_with([(5, 5)]),
@@ -197,11 +200,11 @@ test "no hint asks for what has run out, and each fits on a line" {
       for tick in 0..=hours.bedtime by 70 {
         hint = next_step(night.staged(day, tick, fire, stores))
         expect hint.char_count() < 80
-        for index, left in stores {
-          expect left > 0 or not words[index].any(word => hint.contains(word))
+        for (left, words) in mentions {
+          expect left > 0 or not words.any(word => hint.contains(word))
         }
 
-        expect stores[1] + stores[2] > 0 or not hint.contains("Wood on top")
+        expect stores.logs + stores.branches > 0 or not hint.contains("Wood on top")
       }
     }
   }
@@ -269,7 +272,7 @@ test "following the hint wakes the coals, or lights a dead fire, in Saturday's s
 }
 
 test "with no twigs, a log that has dried beside the coals takes one match" {
-  var now = night.staged(:saturday, 0, ring_with([(5, 66)]), [0, 7, 8, 3])
+  var now = night.staged(:saturday, 0, ring_with([(5, 66)]), Stores { twigs: 0 })
   expect next_step(now).contains("dry a log (2) beside them")
   now.act(:drop(:log, 6))
   expect not catches(edit now)
@@ -278,7 +281,13 @@ test "with no twigs, a log that has dried beside the coals takes one match" {
 }
 
 test "the hint still asks for the match once the last twigs or the last roof have been laid" {
-  var now = night.staged(:saturday, hours.at(21, 45), ring_with(), [each(1, 2), each(1, 2), 0, 1])
+  var now = night.staged(:saturday, hours.at(21, 45), ring_with(), Stores {
+    twigs: each(1, 2),
+    logs: each(1, 2),
+    branches: 0,
+    matches: 1,
+  })
+
   follow(edit now, "(1) (2)")
   expect next_step(now).contains("(5)")
   follow(edit now, "(5)")
@@ -320,12 +329,18 @@ fn muddled_moments(seed: Int) -> List<Night> {
   for _ in 0..4 {
     day = [hours.Day.friday, :saturday, :saturday, :sunday][rng.below(4)]
     tick = weather.shower_start(day) + rng.between(-500, 550)
-    stores: [Size; 4] = [rng.below(4), rng.below(4), rng.below(3), rng.below(4)]
+    stores = Stores {
+      twigs: rng.below(4),
+      logs: rng.below(4),
+      branches: rng.below(3),
+      matches: rng.below(4),
+    }
+
     fire = if rng.chance(0.2) { dried_wood(edit rng) } else { drawn_coals(edit rng) }
     var now = night.staged(day, tick, fire, stores)
     for _ in 0..8 {
       now.act(drawn_action(edit rng, now.hearth)) catch _ {}
-      for _ in 0..[0, 1, 3, 7, 15, 45][rng.below(6)] { now.advance() }
+      wait(edit now, [0, 1, 3, 7, 15, 45][rng.below(6)])
       moments.push(now)
     }
   }
@@ -420,11 +435,16 @@ test "the stub that a careful player banks with has to come off on Sunday" {
 }
 
 test "in the rain, a log that's dried beside the coals is to be roofed, and then takes one match" {
-  var now = night.staged(:saturday, hours.at(21, 35), ring_with([(5, 66)]), [0, 2, 0, 3])
+  var now = night.staged(:saturday, hours.at(21, 35), ring_with([(5, 66)]), Stores {
+    twigs: 0,
+    logs: 2,
+    branches: 0,
+  })
+
   recipe = "Bare the coals (4), dry a log (2) beside them, roof it (2), light it (5)."
   expect next_step(now) == recipe
   now.act(:drop(:log, 6))
-  for _ in 0..15 { now.advance() }
+  wait(edit now, 15)
   expect next_step(now)
     == "Bare the coals (4), add a roof (2) to the wood by them, dry it, light it (5)."
   now.act(:drop(:log, 5))
@@ -438,7 +458,7 @@ test "in the rain, a log that's dried beside the coals is to be roofed, and then
 // The same moments, each with its own stores and then with no twigs and a match.
 fn moments_without_twigs_too(seed: Int) -> List<Night> {
   muddled_moments(seed).flat_map(now => {
-    stores: [Size; 4] = [0, now.stock(:log), now.stock(:branch), 1]
+    stores = Stores { twigs: 0, logs: now.stock(:log), branches: now.stock(:branch), matches: 1 }
     [now, night.staged(now.day, now.tick, now.hearth, stores)]
   })
 }
@@ -541,7 +561,7 @@ test "under clouds, a hint asks for a match only with a roof, and for a roof if 
 test "a roof is asked for if it would brighten a few coals enough for a match to light a log" {
   var fire = ring_with([(5, 25)], [(:log, 6)])
   for tick in 0..190 { fire.tick(false, tick) }
-  var now = night.staged(:saturday, hours.at(21, 45), fire, [0, 7, 8, 3])
+  var now = night.staged(:saturday, hours.at(21, 45), fire, Stores { twigs: 0 })
   for _ in 0..20 {
     now.advance()
     expect next_step(now).contains("Add a roof (2 or 3)") == roof_and_match_light(now)
@@ -549,7 +569,7 @@ test "a roof is asked for if it would brighten a few coals enough for a match to
 }
 
 test "a match is to wait for twigs that are still falling" {
-  var now = night.staged(:friday, hours.at(23), ring_with(), [1, 7, 8, 3])
+  var now = night.staged(:friday, hours.at(23), ring_with(), Stores { twigs: 1 })
   now.act(:drop(:twig, 6))
   for _ in 0..6 {
     expect next_step(now) == "The fire is out. Try a match (5) on whatever is dry, once it lands."
@@ -565,7 +585,12 @@ test "with nothing left for a roof, the hint waits out the rain unless roofed tw
   for _ in 0..rain { fire.tick(true, 1) }
   if has_roof { hearth.lay(edit fire, :log, 5) }
 
-  hint = next_step(night.staged(:friday, hours.at(0, 30), fire, [1, 0, 0, 3]))
+  hint = next_step(night.staged(:friday, hours.at(0, 30), fire, Stores {
+    twigs: 1,
+    logs: 0,
+    branches: 0,
+  }))
+
   expect hint.ends_with(if has_roof and rain == 10 { "under the roof." } else { wait_out_rain })
 }
 
@@ -614,14 +639,18 @@ test "soaked twigs are worth taking back for live coals too, unless they've part
 
   for _ in 0..300 { fire.tick(true, 1) }
   expect fire.flame_count() == 0 and fire.stack.pieces.size == 1
-  hint = next_step(night.staged(:saturday, 0, fire, [0, 7, 8, 3]))
+  hint = next_step(night.staged(:saturday, 0, fire, Stores { twigs: 0 }))
   expect (hint == "The coals still glow. {take_back_twigs}") == not is_burned
 }
 
 test "in the rain, the last twigs on the coals are to be roofed, and then catch by themselves" {
-  var now = night.staged(:saturday, hours.at(21, 35), ring_with([(5, 66)]), [1, 7, 8, each(0, 3)])
+  var now = night.staged(:saturday, hours.at(21, 35), ring_with([(5, 66)]), Stores {
+    twigs: 1,
+    matches: each(0, 3),
+  })
+
   now.act(:drop(:twig, 4))
-  for _ in 0..15 { now.advance() }
+  wait(edit now, 15)
   expect next_step(now) == "Wake the coals: add a roof (2 or 3) over the twigs."
   now.act(:drop(:log, 3))
   expect catches(edit now)
@@ -629,8 +658,12 @@ test "in the rain, the last twigs on the coals are to be roofed, and then catch 
 
 test "in the rain, one log can't be both the fuel and its roof" {
   branches = each(0, 1)
-  hint =
-    next_step(night.staged(:saturday, hours.at(21, 35), ring_with([(5, 66)]), [0, 1, branches, 3]))
+  hint = next_step(night.staged(:saturday, hours.at(21, 35), ring_with([(5, 66)]), Stores {
+    twigs: 0,
+    logs: 1,
+    branches,
+  }))
+
   expect hint.ends_with(if branches == 0 { wait_out_rain } else { "roof it (3), light it (5)." })
 }
 
@@ -641,7 +674,13 @@ test "every drawn moment's hint fits on a line" (seed: u32) {
 // Whether fetching matches at dawn, and then doing as the hint says, lights the next night's fire.
 fn can_be_saved(now: Night) -> Bool {
   if now.day.next() is none { return false }
-  var later = night.staged(now.day, hours.dawn, ring_with(), [1, 0, 0, 0]).after_errand(:matches)
+  var later = night.staged(now.day, hours.dawn, ring_with(), Stores {
+    twigs: 1,
+    logs: 0,
+    branches: 0,
+    matches: 0,
+  }).after_errand(:matches)
+
   follow(edit later, next_step(later))
   catches(edit later)
 }

@@ -1,7 +1,6 @@
 // Draws what the current goal brings out: the kettle, the marshmallows or the story's ghost.
 import ./camper_art
 import ./campers
-import ./goals
 import ./night { Night }
 import ./picture { Picture, gradient, rgb, wave }
 import ./ring
@@ -95,16 +94,5 @@ fn stencil(
     for along, mark in line.bytes {
       if mark == '#' { canvas.paint(left + along, bottom + up, color, opacity) }
     }
-  }
-}
-
-test "the kettle hangs over the fire only while it's the goal" {
-  var now = Night.new(1)
-  light = Light { daylight: 0.0, firelight: 1.0 }
-  for tick in [0, goals.Goal.kettle.end(:friday) + 1] {
-    while now.tick < tick { now.advance() }
-    var canvas = Picture.new(80, 40, -6)
-    draw(edit canvas, now, light)
-    expect (canvas.get(0, kettle_bottom) != rgb(0)) == (tick == 0)
   }
 }

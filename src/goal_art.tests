@@ -1,4 +1,14 @@
+import ./goals
 import ./scene
+
+test "the kettle hangs over the fire only while it's the goal" {
+  light = Light { daylight: 0.0, firelight: 1.0 }
+  for tick in [0, goals.Goal.kettle.end(:friday) + 1] {
+    var canvas = Picture.new(80, 40, -6)
+    draw(edit canvas, night.untended_until(tick), light)
+    expect (canvas.get(0, kettle_bottom) != rgb(0)) == (tick == 0)
+  }
+}
 
 // How many of the ghost's pixels show in a picture that ends just below `top`.
 fn ghost_pixels(top: Size, tick: Size) -> Int {

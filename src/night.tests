@@ -1,13 +1,38 @@
 import ./hearth { bed_across, ring_with }
 
-fn Night.wait_until(edit self, tick: Size) {
-  while @tick < tick { @advance() }
+// What a night has in store. The defaults are what a trip starts with.
+pub data Stores { twigs: Size = 16, logs: Size = 7, branches: Size = 8, matches: Size = 3 }
+
+pub fn stores_of(night: Night) -> Stores {
+  [twigs, logs, branches] = night.woodpile
+  Stores { twigs, logs, branches, matches: night.matches }
+}
+
+// A night that's set up for a test, here or in another module.
+pub fn staged(day: Day, tick: Size, take fire: Hearth, stores: Stores = Stores {}) -> Night {
+  woodpile: Woodpile = [stores.twigs, stores.logs, stores.branches]
+  Night { day, tick, hearth: fire, woodpile, matches: stores.matches, rng: random.new(1) }
+}
+
+pub fn wait(edit night: Night, ticks: Size) {
+  for _ in 0..ticks { night.advance() }
+}
+
+pub fn wait_until(edit night: Night, tick: Size) {
+  while night.tick < tick { night.advance() }
+}
+
+// Friday at this tick, if nobody has touched the fire.
+pub fn untended_until(tick: Size) -> Night {
+  var night = Night.new(1)
+  wait_until(edit night, tick)
+  night
 }
 
 test "the night starts with a small fire, which dies if nobody tends it" {
   var night = Night.new(1)
   expect night.hearth.flame_count() > 0
-  night.wait_until(hours.at(23))
+  wait_until(edit night, hours.at(23))
   expect not night.hearth.has_ember()
 }
 
@@ -26,7 +51,7 @@ test "the camp starts with 16 bundles of twigs, 7 logs and 8 branches" {
 test "the poker says why it did nothing" {
   var night = Night.new(1)
   night.act(:drop(:twig, 0))
-  night.wait_until(10)
+  wait_until(edit night, 10)
   expect night.act(:nudge(0, 0, :left)) fails Refusal.wedged
   expect night.act(:nudge(0, 1, :left)) fails Refusal.nothing_to_poke
   expect night.act(:rake(0, :right)) fails Refusal.nothing_to_rake
@@ -34,8 +59,8 @@ test "the poker says why it did nothing" {
 
 test "nights differ in their wind, but not in their fire" {
   var first = Night.new(1), second = Night.new(2)
-  first.wait_until(300)
-  second.wait_until(300)
+  wait_until(edit first, 300)
+  wait_until(edit second, 300)
   expect first.wind.speed != second.wind.speed
   expect first.hearth.stack.pieces == second.hearth.stack.pieces
 }
@@ -44,7 +69,7 @@ test "the woodpile runs out" {
   var night = Night.new(1)
   for index in 0..7 {
     night.act(:drop(:log, index % 2 * 10))
-    night.wait_until(night.tick + 10)
+    wait(edit night, 10)
   }
 
   expect night.act(:drop(:log, 5)) fails Refusal.out_of_wood
@@ -53,12 +78,12 @@ test "the woodpile runs out" {
 test "there are three matches, and none is wasted on thin air or by a double press" {
   var night = Night.new(1)
   night.act(:drop(:twig, 0))
-  night.wait_until(10)
+  wait_until(edit night, 10)
   expect night.act(:strike_match(0, 3)) fails Refusal.nothing_to_light
   for _ in 0..3 {
     night.act(:strike_match(0, 0))
     expect night.act(:strike_match(0, 0)) fails Refusal.match_is_lit
-    night.wait_until(night.tick + 25)
+    wait(edit night, 25)
   }
 
   expect night.act(:strike_match(0, 0)) fails Refusal.out_of_matches
@@ -67,7 +92,7 @@ test "there are three matches, and none is wasted on thin air or by a double pre
 test "nothing can be done after bedtime, and time stops at dawn" (action: Action) {
   var night = Night { ..Night.new(1), tick: hours.dawn - 1 }
   expect night.act(action) fails Refusal.asleep
-  for _ in 0..3 { night.advance() }
+  wait(edit night, 3)
   expect night.is_over() and night.tick == hours.dawn
 }
 
@@ -83,12 +108,12 @@ test "the shower soaks wood that lies in the open, but not the wood under it" {
   var night = Night { ..Night.new(1), day, tick: weather.shower_start(day) - 20 }
   for _ in 0..2 {
     night.act(:drop(:twig, 0))
-    night.wait_until(night.tick + 3)
+    wait(edit night, 3)
     night.act(:drop(:log, 0))
-    night.wait_until(night.tick + 3)
+    wait(edit night, 3)
   }
 
-  night.wait_until(weather.shower_end(day))
+  wait_until(edit night, weather.shower_end(day))
   expect night.hearth.stack.segment_at(0, 3)?.water == 900
   expect night.hearth.stack.segment_at(0, 1)?.water == 100
 }
@@ -105,7 +130,7 @@ test "a flame counts toward the shower in its first and last ticks of rain, and 
 test "a wet branch on the fire drives campers to the upwind seats" {
   var night = Night.new(each(1..=4))
   night.act(:drop(:branch, 4))
-  night.wait_until(hours.at(20, 24))
+  wait_until(edit night, hours.at(20, 24))
   downwind =
     night.party.campers.count(camper => F64(campers.seat_x[camper.seat]) * night.wind.speed > 0.0)
   expect downwind == 1
@@ -114,7 +139,7 @@ test "a wet branch on the fire drives campers to the upwind seats" {
 test "sleepers stay where they are, however the fire smokes" {
   var night = Night { ..Night.new(each(1..=4)), tick: hours.bedtime - 1 }
   night.act(:drop(:branch, 4))
-  night.wait_until(hours.at(2, 24))
+  wait_until(edit night, hours.at(2, 24))
   expect night.party.campers == Party.new().campers
 }
 
@@ -141,7 +166,7 @@ test "a flame with no coals under it is an ember at dawn" {
   expect fire.drop(:twig, 6)
   fire.hold_match(6, 0)
   var night = Night { ..Night.new(1), tick: hours.dawn - 20, hearth: fire }
-  night.wait_until(hours.dawn)
+  wait_until(edit night, hours.dawn)
   expect night.hearth.coals.fuel() == 0 and night.progress.is_met(:ember)
 }
 
@@ -151,7 +176,7 @@ fn Night.goals_met(self) -> List<goals.Goal> {
 
 // Does it at a person's pace, and returns whether it could be done.
 fn Night.attempt(edit self, action: Action) -> Bool {
-  @wait_until(@tick + 3)
+  wait(edit self, 3)
   @act(action) catch _ { return false }
   true
 }
@@ -165,7 +190,7 @@ fn Night.feed(edit self) {
 
   is_crowded = @hearth.stack.landing_row(6, 9) > @hearth.stack.landing_row(7, 10)
   expect @attempt(:drop(:twig, if is_crowded { 7 } else { 6 }))
-  @wait_until(@tick + 10)
+  wait(edit self, 10)
   expect @attempt(:drop(:log, 5))
 }
 
@@ -183,10 +208,10 @@ pub fn tend_carefully(edit night: Night, until: Size) {
 
     if night.hearth.flame_count() < wanted {
       night.feed()
-      night.wait_until(night.tick + 130)
+      wait(edit night, 130)
     }
 
-    night.wait_until(night.tick + 10)
+    wait(edit night, 10)
   }
 }
 
@@ -211,7 +236,7 @@ const gale_plan: [(Size, Kind, Column)] = [
 fn Night.tend_in_gale(edit self) {
   while @hearth.air.is_solid[0][7] and @attempt(:nudge(7, 0, :left)) {}
   for (tick, kind, column) in gale_plan {
-    @wait_until(tick)
+    wait_until(edit self, tick)
     expect @attempt(:drop(kind, column))
   }
 }
@@ -237,10 +262,10 @@ fn Night.bank(edit self) {
 
 pub fn play_carefully(edit night: Night) {
   if night.day == :sunday { night.tend_in_gale() } else { tend_carefully(edit night, hours.at(1)) }
-  night.wait_until(hours.at(1))
+  wait_until(edit night, hours.at(1))
   while night.hearth.flame_count() > 0 and night.tick < hours.at(1, 50) { night.advance() }
   night.bank()
-  night.wait_until(hours.dawn)
+  wait_until(edit night, hours.dawn)
 }
 
 test "a careful player meets all fifteen goals" (seed: u32) {
@@ -257,7 +282,7 @@ test "a player who does nothing meets no goal" {
   var night = Night.new(1)
   for day in Day.all {
     if day != :friday { night = night.after_errand(:twigs) }
-    night.wait_until(hours.dawn)
+    wait_until(edit night, hours.dawn)
     expect night.goals_met().is_empty()
   }
 }
@@ -266,21 +291,19 @@ test "coals that are left in the open don't last until dawn" {
   var night = Night { ..Night.new(1), tick: hours.bedtime - 1, hearth: ring_with(bed_across(5, 9)) }
   is_banked = each(false, true)
   if is_banked { night.bank() }
-  night.wait_until(hours.dawn)
+  wait_until(edit night, hours.dawn)
   expect night.progress.is_met(:ember) == is_banked
 }
 
-fn Night.stores(self) -> List<Int> { [@stock(:twig), @stock(:log), @stock(:branch), @matches] }
-
-fn stores_after(chosen: Errand) -> List<Int> {
-  Night { ..Night.new(1), tick: hours.dawn }.after_errand(chosen).stores()
+fn stores_after(chosen: Errand) -> Stores {
+  stores_of(Night { ..Night.new(1), tick: hours.dawn }.after_errand(chosen))
 }
 
 test stores_after {
-  :twigs    => [22, 7, 8, 3]
-  :logs     => [16, 10, 8, 3]
-  :branches => [16, 7, 13, 3]
-  :matches  => [16, 7, 8, 5]
+  :twigs    => Stores { twigs: 22, logs: 7, branches: 8, matches: 3 }
+  :logs     => Stores { twigs: 16, logs: 10, branches: 8, matches: 3 }
+  :branches => Stores { twigs: 16, logs: 7, branches: 13, matches: 3 }
+  :matches  => Stores { twigs: 16, logs: 7, branches: 8, matches: 5 }
 }
 
 test "a piece that's taken back adds one to its own kind's count, and leaves the camp as it was" {
@@ -289,17 +312,17 @@ test "a piece that's taken back adds one to its own kind's count, and leaves the
   var night = copy before
   night.act(:drop(kind, 0))
   night.act(:take_back(kind.length - 1, ring.rows - 1))
-  expect night.stores() == [16, 7, 8, 3] and night.hearth == before.hearth
+  expect stores_of(night) == Stores {} and night.hearth == before.hearth
 }
 
 test "a match burns on where it was struck, after its wood is taken" {
   var night = staged(:friday, 0, ring_with())
   night.act(:drop(:log, 0))
-  night.wait_until(10)
+  wait_until(edit night, 10)
   night.act(:strike_match(2, 0))
   night.act(:take_back(2, 0))
   expect night.hearth.lit_match is some(lit) and (lit.column, lit.row) == (2, 0)
-  expect night.stores() == [16, 7, 8, 2]
+  expect stores_of(night) == Stores { matches: 2 }
 }
 
 // All the fuel in the camp, as if each piece in the woodpile were laid in the ring.
@@ -313,12 +336,12 @@ test "at no moment of a fire's life does taking wood bring fuel back" {
   var night = Night.new(1), refusals = List<Refusal>(), taken = 0
   night.act(:drop(:branch, 0))
   while night.tick < hours.at(23) {
-    night.wait_until(night.tick + 5)
+    wait(edit night, 5)
     for piece in night.hearth.stack.pieces {
       var tried = copy night
       tried.act(:take_back(piece.column, piece.row)) catch refusal {
         refusals.push_unique(refusal)
-        expect tried.hearth == night.hearth and tried.stores() == night.stores()
+        expect tried.hearth == night.hearth and stores_of(tried) == stores_of(night)
         continue
       }
 
@@ -333,14 +356,16 @@ test "at no moment of a fire's life does taking wood bring fuel back" {
 test "a day leaves the ring as it was, flames and all, and the goals and campers start afresh" {
   var night = Night { ..Night.new(1), day: each(Day.friday, Day.saturday) }
   night.act(:drop(:branch, 4))
-  night.wait_until(hours.at(20, 24))
+  wait_until(edit night, hours.at(20, 24))
   night = Night { ..night, tick: hours.dawn - 1 }
   night.advance()
   expect night.hearth.flame_count() > 0 and night.progress.is_met(:ember)
   expect night.party != Party.new()
 
   dusk = night.after_errand(:matches)
-  expect dusk.day == night.day.next() and dusk.tick == 0 and dusk.stores() == [16, 7, 7, 5]
+  expect dusk.day == night.day.next()
+    and dusk.tick == 0
+    and stores_of(dusk) == Stores { branches: 7, matches: 5 }
   expect dusk.hearth == night.hearth
   expect dusk.progress == Progress.new() and dusk.party == Party.new()
 }
@@ -349,15 +374,9 @@ test "only Sunday's wind eats the wood, and it leaves the heat and the coals alo
   day = each(Day.all)
   var friday = Night.new(1), night = Night { ..Night.new(1), day }
   expect night.gale() is none
-  friday.wait_until(30)
-  night.wait_until(30)
+  wait_until(edit friday, 30)
+  wait_until(edit night, 30)
   expect (night.hearth.stack.pieces != friday.hearth.stack.pieces) == (day == :sunday)
   expect night.hearth.escaping == friday.hearth.escaping
     and night.hearth.coals == friday.hearth.coals
-}
-
-// A night that's set up for a test, here or in another module. `stores` ends with the matches.
-pub fn staged(day: Day, tick: Size, take fire: Hearth, stores: [Size; 4] = [16, 7, 8, 3]) -> Night {
-  woodpile: Woodpile = [stores[0], stores[1], stores[2]]
-  Night { day, tick, hearth: fire, woodpile, matches: stores[3], rng: random.new(1) }
 }

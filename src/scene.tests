@@ -1,18 +1,19 @@
 import ./hearth { ring_with }
 import ./hours
+import ./night { untended_until, wait }
 import ./ring
 import ./wood { Kind }
 
 test "without color, the letters show just the wood in the ring and in the hand" {
   (kind, letter) = each((Kind.twig, "x"), (Kind.log, "O"), (Kind.branch, "W"))
-  var now = Night.new(1), held = Hand.new()
+  var held = Hand.new()
   held.pick_up(:wood(kind))
 
   // By now the ring is bare and cold, so each piece stays whole.
-  while now.tick < hours.at(23) { now.advance() }
+  var now = untended_until(hours.at(23))
   for dropped in 1..=now.stock(kind) {
     now.act(:drop(kind, dropped % (ring.columns / kind.length) * kind.length))
-    for _ in 0..ring.rows { now.advance() }
+    wait(edit now, ring.rows)
 
     var frame = Frame.new((min_columns, min_rows))
     draw(edit frame, now, held, :letters)

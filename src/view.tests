@@ -108,7 +108,7 @@ test "the top line follows the goals, and a miss is announced" {
   var player = Player.new()
   expect player.screen()
     .starts_with(" Friday  8:00 pm   · · · · ·   Boil the kettle by 9:30 pm  ░░░░░░░░░░░░")
-  for _ in 0..hours.at(21, 31) { player.game.beat() }
+  player.wait_until(hours.at(21, 31))
   expect player.screen()
     .starts_with(" Friday  9:31 pm   ✗ · · · ·   Toast marshmallows by 11:00 pm")
   expect player.screen().contains("The kettle never boiled.")
@@ -118,7 +118,7 @@ test "twigs and a log boil the kettle, which is announced" {
   var player = Player.new()
   for keys in ["1 ", "2 ", "1 ", "2 "] {
     player.press(keys)
-    for _ in 0..50 { player.game.beat() }
+    player.wait_until(player.game.night.tick + 50)
   }
 
   while not player.game.night.progress.is_met(:kettle) and player.game.night.tick < 900 {
@@ -160,7 +160,7 @@ test "f hurries time along, until the next goal begins" {
   player.press("f")
   player.wait(5)
   expect player.game.night.tick == 20
-  for _ in 0..230 { player.game.beat() }
+  player.wait(230)
   expect player.game.night.tick == hours.at(21, 31)
 }
 
@@ -174,7 +174,7 @@ test "hurrying stops on the dot, whenever it began" {
 
 test "from bedtime, time runs ten times as fast, hurried or not" {
   var player = Player.new()
-  for _ in 0..hours.at(2) { player.game.beat() }
+  player.wait_until(hours.at(2))
   player.press(each("", "f"))
   player.wait(3)
   expect player.game.night.tick == hours.at(2) + 30
@@ -197,7 +197,8 @@ test verdict {
 
 test "the night ends at dawn, with its results" {
   var player = Player.new()
-  for _ in 0..hours.bedtime + 240 { player.game.beat() }
+  player.wait_until(hours.bedtime)
+  player.wait(240)
   expect player.screen().contains("6:00 am")
     and player.screen().contains("✗ Keep one ember until dawn")
   expect player.screen().contains("A cold night.")
@@ -236,7 +237,7 @@ test "without color, the wood, the coals and the poker are drawn in letters" {
 
 test "without color, the hand is empty once the branches have run out" {
   var player = Player { game: App.new(1, :letters), session: ui.Session.new((80, 24)) }
-  for _ in 0..hours.at(23) { player.game.beat() }
+  player.wait_until(hours.at(23))
   player.press(" 3")
   for index in 0..8 {
     arrow = if index % 2 == 0 { left } else { right }
