@@ -1,4 +1,5 @@
 import random
+import ./careful_player
 import ./hand { Hand }
 import ./hearth { Hearth, ring_with }
 import ./inspection { inspect }
@@ -427,7 +428,7 @@ test "twigs that were dropped as the hint asked aren't called a cover" {
 test "the stub that a careful player banks with has to come off on Sunday" {
   var now = Night.new(1)
   for _ in 0..2 {
-    night.play_carefully(edit now)
+    careful_player.play_carefully(edit now)
     now = now.after_errand(:logs)
   }
 

@@ -1,3 +1,5 @@
+import ./careful_player
+
 // A Session runs the view with no terminal.
 const left = "\x1b[D"
 const right = "\x1b[C"
@@ -370,13 +372,13 @@ test "a match that's struck on nothing suggests twigs, until they run out" {
 
 test "Sunday's dawn shows which goals were met on each night, and n starts again" {
   var player = Player.new((80, 20)), friday = Night.new(1)
-  night.play_carefully(edit friday)
+  careful_player.play_carefully(edit friday)
   player.game = app.with_night(player.game, friday)
   player.wait(1)
   player.press("2 ")
 
   var saturday = player.game.night
-  night.tend_carefully(edit saturday, until: hours.at(23, 30))
+  careful_player.tend_carefully(edit saturday, until: hours.at(23, 30))
   player.game = app.with_night(player.game, saturday)
   player.skip_to(:sunday)
   player.wait_until(hours.dawn)
