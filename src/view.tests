@@ -1,85 +1,15 @@
 import ./careful_player
+import ./player { Player, down, escape, left, right, up }
 
-// A Session runs the view with no terminal.
-const left = "\x1b[D"
-const right = "\x1b[C"
-const up = "\x1b[A"
-const down = "\x1b[B"
-const escape = "\x1b"
+// --- The help, pausing and quitting ---
 
-type Player { game: App, session: ui.Session }
-
-// Starts a night, and closes the help that it opens with.
-fn Player.new(size: (Int, Int) = (80, 24)) -> Player {
-  var player = Player { game: App.new(1, :full), session: ui.Session.new(size) }
-  player.game.resume()
-  _ = player.screen()
-  player
-}
-
-fn Player.screen(edit self) -> Text {
-  @session.render((edit provider) => with ui.View = edit provider { show(edit @game) }).text()
-}
-
-fn Player.press(edit self, keys: Str) {
-  @session.send_keys(keys)
-  _ = @screen()
-}
-
-fn Player.wait(edit self, beats: Size) {
-  for _ in 0..beats {
-    @session.advance(100ms)
-    _ = @screen()
-  }
-}
-
-test "the clock gains a minute each second" {
-  var player = Player.new()
-  expect player.screen().contains("8:00 pm")
-  player.wait(10)
-  expect player.screen().contains("8:01 pm")
-}
-
-test "a piece that's dropped leaves the woodpile and falls where it was aimed" {
-  var player = Player.new()
-  player.press("1{left.repeat(9)} ")
-  player.wait(7)
-  expect player.screen().contains("twig ×15")
-  expect player.game.night.hearth.stack.segment_at(0, 0)?.kind == :twig
-}
-
-test "the poker follows the piece that it pushes" {
-  var player = Player.new()
-  player.press("{down}{left.repeat(3)}aaaa")
-  expect player.game.hand.column == 0
-  expect player.game.night.hearth.stack.segment_at(0, 0)?.kind == :twig
-}
-
-test "each number key takes its own tool" {
-  var player = Player.new()
-  in_order: [Tool; 5] = [:wood(:twig), :wood(:log), :wood(:branch), :poker, :matches]
-  for index, tool in reverse in_order {
-    player.press("{index + 1}")
-    expect player.game.hand.tool == tool
-  }
-}
-
-test "the first push only picks up the poker, and it stays put when a piece is wedged" {
-  var player = Player.new()
-  player.press("{right}d")
-  expect player.game.hand.tool == :poker and player.game.hand.column == 8
-  expect player.game.night.hearth.stack.segment_at(8, 0)?.kind == :twig
-
-  player.press("ddddd")
-  expect player.game.hand.column == 12 and player.screen().contains("That piece is wedged")
-  expect player.game.night.hearth.stack.segment_at(14, 0)?.kind == :twig
-}
-
-test "a match is aimed with the arrows, and struck where it's held" {
-  var player = Player.new()
-  player.press("5{up}{right} ")
-  expect player.game.night.hearth.lit_match is some(lit) and (lit.column, lit.row) == (8, 1)
-  expect player.screen().contains("match ×2")
+test "the game opens on its help, and the night waits until that's closed" {
+  var player = Player.at_help(:full, (80, 20))
+  player.wait(5)
+  expect help.lines().all(text => player.screen().contains(text)) and player.game.night.tick == 0
+  player.press(" ")
+  player.wait(5)
+  expect player.game.night.tick == 5 and player.game.night.stock(:twig) == 16
 }
 
 test "? shows the help again, and time stands still there" {
@@ -89,62 +19,44 @@ test "? shows the help again, and time stands still there" {
   expect player.screen().contains("Meet the goals on the top line") and player.game.night.tick == 0
 }
 
-test "a refusal is explained for a few seconds" {
-  var player = Player.new()
-  player.press("  ")
-  expect player.screen().contains("The stack is too high there.")
-  player.wait(31)
-  expect not player.screen().contains("too high")
-}
-
-test "the night waits while the terminal is too small" {
-  var player = Player.new(each((79, 24), (80, 19)))
+test "Enter or Escape closes the help, and Escape, Space or p ends a pause" {
+  var player = Player.at_help(:full)
+  player.wait(1)
+  player.press("\r")
   player.wait(5)
-  expect player.screen().contains("at least 80 by 20") and player.game.night.tick == 0
-  player.session.resize((80, 20))
+  expect player.game.night.tick == 5
+
+  player.press("?")
+  expect player.game.screen == :help
+  player.press(escape)
+  expect player.game.screen == :tending
+
+  player.press(escape)
+  player.expect_to_see(["Paused"])
+  player.press(each(escape, " ", "p"))
   player.wait(5)
-  expect player.game.night.tick > 0
+  expect player.game.night.tick == 10 and player.game.night.stock(:twig) == 16
 }
 
-test "the top line follows the goals, and a miss is announced" {
-  var player = Player.new()
-  expect player.screen()
-    .starts_with(" Friday  8:00 pm   · · · · ·   Boil the kettle by 9:30 pm  ░░░░░░░░░░░░")
-  player.wait_until(hours.at(21, 31))
-  expect player.screen()
-    .starts_with(" Friday  9:31 pm   ✗ · · · ·   Toast marshmallows by 11:00 pm")
-  expect player.screen().contains("The kettle never boiled.")
+test "the help explains the trip and the gale, and still has room for its keys" {
+  var player = Player.new((80, 20))
+  player.press("?")
+  player.expect_to_see(["Friday to Sunday", "errand", "gale", "tend the fire"])
 }
 
-test "twigs and a log boil the kettle, which is announced" {
-  var player = Player.new()
-  for keys in ["1 ", "2 ", "1 ", "2 "] {
-    player.press(keys)
-    player.wait_until(player.game.night.tick + 50)
-  }
-
-  while not player.game.night.progress.is_met(:kettle) and player.game.night.tick < 900 {
-    player.game.beat()
-  }
-
-  expect player.screen().contains("✓ · · · ·") and player.screen().contains("The kettle sings.")
-  player.wait(31)
-  expect player.screen().contains("Next, at 9:30 pm: Toast marshmallows.")
-}
-
-test "the poker says what it's touching" {
-  var player = Player.new()
-  player.press(down.repeat(2))
-  expect player.screen().contains("coals, in the open")
-}
-
-test "the game opens on its help, and the night waits until that's closed" {
-  var player = Player { game: App.new(1, :full), session: ui.Session.new((80, 20)) }
-  player.wait(5)
-  expect help.lines().all(text => player.screen().contains(text)) and player.game.night.tick == 0
-  player.press(" ")
-  player.wait(5)
-  expect player.game.night.tick == 5 and player.game.night.stock(:twig) == 16
+test "the help and the poker's line give t, in 80 by 20" {
+  var player = Player.new((80, 20))
+  player.press("4f")
+  player.expect_to_see([
+    " ←→↑↓ aim   a d push   t take back   f slow down   p pause   ? help   q quit",
+  ])
+  player.press("?")
+  player.expect_to_see([
+    "t       put the unburned piece",
+    "tend the fire",
+    "╭ Keep the Campfire",
+    "──╯",
+  ])
 }
 
 test "nothing moves during a pause, and n starts a new trip from there" {
@@ -155,6 +67,69 @@ test "nothing moves during a pause, and n starts a new trip from there" {
   player.press("n")
   player.wait(5)
   expect player.game.night.tick == 5 and player.screen().contains("twig ×16")
+}
+
+test "q quits from every screen" {
+  var player = Player.new(each((80, 24), (30, 5)))
+  player.press(each("", "p", "?"))
+  player.press("q")
+  expect player.session.has_quit()
+}
+
+// --- The terminal's size and colors ---
+
+test "the night waits while the terminal is too small" {
+  var player = Player.new(each((79, 24), (80, 19)))
+  player.wait(5)
+  expect player.screen().contains("at least 80 by 20") and player.game.night.tick == 0
+  player.session.resize((80, 20))
+  player.wait(5)
+  expect player.game.night.tick > 0
+}
+
+type Choices = List<u8> where it.size <= 40
+
+test "no keys or size of terminal break the screen" (choices: Choices, columns: u8, rows: u8) {
+  set_time_limit(120s)
+  var player = Player.new()
+  for choice in choices {
+    events = player.session.active_events()
+    player.session.send_event(events[choice % events.size])
+    player.wait(1)
+  }
+
+  player.session.resize((Int(columns), Int(rows)))
+  expect player.screen().contains(" pm ") == (columns >= 80 and rows >= 20)
+}
+
+test "without color, the wood, the coals and the poker are drawn in letters" {
+  var player = Player.at_help(:letters)
+  player.press(" 4")
+  expect player.screen().contains("OOOOOOOOOO") and player.screen().contains("xxxxxx[]xxxxxx")
+  expect player.screen().contains("__________oooooooooo__________")
+}
+
+test "without color, the hand is empty once the branches have run out" {
+  var player = Player.at_help(:letters)
+  player.wait_until(hours.at(23))
+  player.press(" 3")
+  for index in 0..8 {
+    arrow = if index % 2 == 0 { left } else { right }
+    player.press("{arrow.repeat(8)} ")
+    player.wait(7)
+  }
+
+  expect player.screen().contains("wet branch ×0")
+  expect player.screen().count("WWWWWWWWWWWWWW") == 8
+}
+
+// --- The clock ---
+
+test "the clock gains a minute each second" {
+  var player = Player.new()
+  expect player.screen().contains("8:00 pm")
+  player.wait(10)
+  expect player.screen().contains("8:01 pm")
 }
 
 test "f hurries time along, until the next goal begins" {
@@ -182,6 +157,256 @@ test "from bedtime, time runs ten times as fast, hurried or not" {
   expect player.game.night.tick == hours.at(2) + 30
 }
 
+// --- Wood, the poker and matches ---
+
+test "each number key takes its own tool" {
+  var player = Player.new()
+  in_order: [Tool; 5] = [:wood(:twig), :wood(:log), :wood(:branch), :poker, :matches]
+  for index, tool in reverse in_order {
+    player.press("{index + 1}")
+    expect player.game.hand.tool == tool
+  }
+}
+
+test "a piece that's dropped leaves the woodpile and falls where it was aimed" {
+  var player = Player.new()
+  player.press("1{left.repeat(9)} ")
+  player.wait(7)
+  expect player.screen().contains("twig ×15")
+  expect player.game.night.hearth.stack.segment_at(0, 0)?.kind == :twig
+}
+
+test "a refusal is explained for a few seconds" {
+  var player = Player.new()
+  player.press("  ")
+  expect player.screen().contains("The stack is too high there.")
+  player.wait(31)
+  expect not player.screen().contains("too high")
+}
+
+test "the poker follows the piece that it pushes" {
+  var player = Player.new()
+  player.press("{down}{left.repeat(3)}aaaa")
+  expect player.game.hand.column == 0
+  expect player.game.night.hearth.stack.segment_at(0, 0)?.kind == :twig
+}
+
+test "the first push only picks up the poker, and it stays put when a piece is wedged" {
+  var player = Player.new()
+  player.press("{right}d")
+  expect player.game.hand.tool == :poker and player.game.hand.column == 8
+  expect player.game.night.hearth.stack.segment_at(8, 0)?.kind == :twig
+
+  player.press("ddddd")
+  expect player.game.hand.column == 12 and player.screen().contains("That piece is wedged")
+  expect player.game.night.hearth.stack.segment_at(14, 0)?.kind == :twig
+}
+
+test "a match is aimed with the arrows, and struck where it's held" {
+  var player = Player.new()
+  player.press("5{up}{right} ")
+  expect player.game.night.hearth.lit_match is some(lit) and (lit.column, lit.row) == (8, 1)
+  expect player.screen().contains("match ×2")
+}
+
+test "Space doesn't push with the poker, or strike a match while the last one burns" {
+  var player = Player.new()
+  player.press("4 ")
+  player.expect_to_see(["Push with the poker by pressing a or d."])
+  player.press("5{up}  ")
+  player.expect_to_see(["The last match is still burning.", "match ×2"])
+}
+
+test "a match that's struck on nothing suggests twigs, until they run out" {
+  var player = Player.new()
+  player.wait_until(hours.at(23))
+  for index in 0..16 {
+    player.press("1{left.repeat(12)}{right.repeat(index % 4 * 3)} ")
+    player.wait_until(player.game.night.tick + 7)
+    player.press("5{up.repeat(6)} ")
+    expect player.screen().contains("Hold the match to some wood first.")
+    expect player.screen().contains("first. Twigs work best.") == (index < 15)
+  }
+}
+
+// --- Taking wood back ---
+
+// Presses t, which has to give this reason and change nothing.
+fn Player.expect_no_take(edit self, reason: Str) {
+  before = copy @game
+  @press("t")
+  @expect_to_see([reason])
+  expect @game.night.hearth == before.night.hearth and @game.hand == before.hand
+  expect @game.night.woodpile == before.night.woodpile
+    and @game.night.matches == before.night.matches
+}
+
+test "t takes a log back by either end or its middle, and the poker stays where it was" {
+  var player = Player.at_cold_ring()
+  player.lay("2")
+  player.expect_to_see(["log ×6"])
+  player.press("4{each(left, "", right).repeat(2)}")
+  held = player.game.hand
+  player.press("t")
+  player.expect_to_see([
+    "The log is back in the woodpile.",
+    "twig ×16",
+    "log ×7",
+    "branch ×8",
+    "match ×3",
+  ])
+  expect player.game.night.hearth.stack.pieces.is_empty() and player.game.hand == held
+  player.expect_no_take("The poker isn't touching any wood.")
+}
+
+test "taking the top log off a full stack makes room for twigs" {
+  var player = Player.at_cold_ring()
+  for _ in 0..7 { player.lay("2") }
+  player.lay("1")
+  player.expect_to_see(["The stack is too high there.", "twig ×16", "log ×0"])
+  lower = player.game.night.hearth.stack.pieces.filter(piece => piece.row < 6)
+
+  player.press("4{up.repeat(6)}t")
+  player.expect_to_see(["log ×1"])
+  expect lower.size == 6 and player.game.night.hearth.stack.pieces == lower
+  player.lay("1")
+  player.expect_to_see(["twig ×15"])
+  expect player.game.night.hearth.stack.segment_at(7, 6)?.kind == :twig
+}
+
+test "a burning log is too hot to take, and coals can't be taken" {
+  var player = Player.new((80, 20))
+  player.press("4{up}")
+  player.expect_no_take("too hot to take")
+  player.wait(5)
+  player.expect_to_see(["split log: burning", "log ×7"])
+  player.press(down.repeat(2))
+  player.expect_no_take("Coals and ash can't be taken.")
+}
+
+test "with wood or a match in hand, t only picks up the poker" {
+  var player = Player.at_cold_ring()
+  player.lay("1")
+  player.press("{each("", "5")}t")
+  expect player.game.hand.tool == :poker and player.game.night.hearth.stack.pieces.size == 1
+  player.expect_to_see(["twig ×15"])
+  player.press("t")
+  player.expect_to_see(["twig ×16", "The bundle of twigs is back in the woodpile."])
+}
+
+test "a log that the shower has soaked comes out of the woodpile only damp" {
+  var player = Player.at_cold_ring()
+  player.lay("2")
+  player.wait_until(hours.at(1, 30))
+  player.press("4")
+  player.expect_to_see(["split log: wet"])
+  player.press("t")
+  player.lay("2")
+  player.press("4")
+  player.expect_to_see(["split log: damp", "log ×6"])
+}
+
+test "nothing is taken from bedtime on, but Friday's branch can be taken on Saturday" {
+  var player = Player.at_cold_ring()
+  player.lay("3")
+  player.wait_until(hours.at(2))
+  player.press("4")
+  player.expect_no_take("You're asleep.")
+  player.press(down)
+  player.expect_no_take("You're asleep.")
+  player.expect_to_see(["branch ×7"])
+
+  player.wait_until(hours.dawn)
+  player.press("3 ")
+  player.expect_to_see([" Saturday  8:00 pm", "branch ×12"])
+  player.press("4t")
+  player.expect_to_see(["branch ×13", "The branch is back in the woodpile."])
+}
+
+test "a log that has charred and gone out can't be traded for a whole one" {
+  var player = Player.at_cold_ring()
+  player.lay("2")
+  for _ in 0..3 {
+    player.press("5 ")
+    player.wait_until(player.game.night.tick + 25)
+  }
+
+  player.wait_until(hours.at(23, 45))
+  player.press("4")
+  expect player.game.night.hearth.stack.segment_at(7, 0) is some(lit) and lit.fuel < 140
+  player.expect_no_take("That piece has partly burned, so it can't go back in the woodpile.")
+}
+
+// --- The goals ---
+
+test "the top line follows the goals, and a miss is announced" {
+  var player = Player.new()
+  expect player.screen()
+    .starts_with(" Friday  8:00 pm   · · · · ·   Boil the kettle by 9:30 pm  ░░░░░░░░░░░░")
+  player.wait_until(hours.at(21, 31))
+  expect player.screen()
+    .starts_with(" Friday  9:31 pm   ✗ · · · ·   Toast marshmallows by 11:00 pm")
+  expect player.screen().contains("The kettle never boiled.")
+}
+
+test "twigs and a log boil the kettle, which is announced" {
+  var player = Player.new()
+  for keys in ["1 ", "2 ", "1 ", "2 "] {
+    player.press(keys)
+    player.wait_until(player.game.night.tick + 50)
+  }
+
+  while not player.game.night.progress.is_met(:kettle) and player.game.night.tick < 900 {
+    player.game.beat()
+  }
+
+  expect player.screen().contains("✓ · · · ·") and player.screen().contains("The kettle sings.")
+  player.wait(31)
+  expect player.screen().contains("Next, at 9:30 pm: Toast marshmallows.")
+}
+
+test "each goal that's missed is announced as its time runs out" {
+  var player = Player.new()
+  for (tick, notice) in [
+    (hours.at(23), "The marshmallows are eaten raw."),
+    (hours.at(0, 15), "Nobody will ever know how the story ends."),
+    (hours.at(1), "The rain got the better of the fire."),
+  ] {
+    player.wait_until(tick)
+    player.expect_to_see([notice])
+  }
+}
+
+test "on Saturday, the top line and hurrying follow Saturday's timetable" {
+  var player = Player.new((80, 20))
+  player.skip_to(:saturday)
+  player.wait_until(hours.at(22))
+  player.expect_to_see(["Outlast the shower by 10:15 pm"])
+  player.press("f")
+  while player.game.is_hurrying { player.game.beat() }
+  expect player.game.night.tick == hours.at(22, 15)
+
+  player.wait(1)
+  player.expect_to_see([
+    " Saturday 10:15 pm   ✗ ✗ · · ·   Toast marshmallows by 11:45 pm  ░░░░░░░░░░░░",
+  ])
+  player.wait_until(hours.at(0, 30))
+  player.expect_to_see(["Tell a ghost story by 1:00 am", "Drop some twigs"])
+}
+
+// --- Dawn ---
+
+test "the night ends at dawn, with its results" {
+  var player = Player.new()
+  player.wait_until(hours.bedtime)
+  player.wait(240)
+  expect player.screen().contains("6:00 am")
+    and player.screen().contains("✗ Keep one ember until dawn")
+  expect player.screen().contains("A cold night.")
+  player.press("n")
+  expect player.screen().contains("8:00 pm")
+}
+
 test verdict {
   "night", 5, 5  => "A perfect night. You keep the fire."
   "night", 4, 5  => "A good night. They'll camp again."
@@ -195,78 +420,6 @@ test verdict {
   "trip", 7, 15  => "A smoky trip, but it had its moments."
   "trip", 1, 15  => "A smoky trip, but it had its moments."
   "trip", 0, 15  => "A cold trip. Try more twigs and gaps."
-}
-
-test "the night ends at dawn, with its results" {
-  var player = Player.new()
-  player.wait_until(hours.bedtime)
-  player.wait(240)
-  expect player.screen().contains("6:00 am")
-    and player.screen().contains("✗ Keep one ember until dawn")
-  expect player.screen().contains("A cold night.")
-  player.press("n")
-  expect player.screen().contains("8:00 pm")
-}
-
-test "q quits from every screen" {
-  var player = Player.new(each((80, 24), (30, 5)))
-  player.press(each("", "p", "?"))
-  player.press("q")
-  expect player.session.has_quit()
-}
-
-type Choices = List<u8> where it.size <= 40
-
-test "no keys or size of terminal break the screen" (choices: Choices, columns: u8, rows: u8) {
-  set_time_limit(120s)
-  var player = Player.new()
-  for choice in choices {
-    events = player.session.active_events()
-    player.session.send_event(events[choice % events.size])
-    player.wait(1)
-  }
-
-  player.session.resize((Int(columns), Int(rows)))
-  expect player.screen().contains(" pm ") == (columns >= 80 and rows >= 20)
-}
-
-test "without color, the wood, the coals and the poker are drawn in letters" {
-  var player = Player { game: App.new(1, :letters), session: ui.Session.new((80, 24)) }
-  player.press(" 4")
-  expect player.screen().contains("OOOOOOOOOO") and player.screen().contains("xxxxxx[]xxxxxx")
-  expect player.screen().contains("__________oooooooooo__________")
-}
-
-test "without color, the hand is empty once the branches have run out" {
-  var player = Player { game: App.new(1, :letters), session: ui.Session.new((80, 24)) }
-  player.wait_until(hours.at(23))
-  player.press(" 3")
-  for index in 0..8 {
-    arrow = if index % 2 == 0 { left } else { right }
-    player.press("{arrow.repeat(8)} ")
-    player.wait(7)
-  }
-
-  expect player.screen().contains("wet branch ×0")
-  expect player.screen().count("WWWWWWWWWWWWWW") == 8
-}
-
-fn Player.wait_until(edit self, tick: Size) {
-  while @game.night.tick < tick { @game.beat() }
-  _ = @screen()
-}
-
-// Does nothing until that day's dusk, but fetch twigs.
-fn Player.skip_to(edit self, day: Day) {
-  while @game.night.day != day {
-    @wait_until(hours.dawn)
-    @press("1 ")
-  }
-}
-
-fn Player.expect_to_see(edit self, texts: [Str]) {
-  screen = @screen()
-  for text in texts { expect screen.contains(text) }
 }
 
 test "Space does nothing at dawn until there's a pick, and only the last pick is fetched" {
@@ -323,23 +476,6 @@ test "the first two dawns show the goals, the stores and the next night, in 80 b
   expect player.game.results().is_empty() and player.game.picked is none
 }
 
-test "on Saturday, the top line and hurrying follow Saturday's timetable" {
-  var player = Player.new((80, 20))
-  player.skip_to(:saturday)
-  player.wait_until(hours.at(22))
-  player.expect_to_see(["Outlast the shower by 10:15 pm"])
-  player.press("f")
-  while player.game.is_hurrying { player.game.beat() }
-  expect player.game.night.tick == hours.at(22, 15)
-
-  player.wait(1)
-  player.expect_to_see([
-    " Saturday 10:15 pm   ✗ ✗ · · ·   Toast marshmallows by 11:45 pm  ░░░░░░░░░░░░",
-  ])
-  player.wait_until(hours.at(0, 30))
-  player.expect_to_see(["Tell a ghost story by 1:00 am", "Drop some twigs"])
-}
-
 test "Sunday's dawn ends the trip, and offers no errand" {
   var player = Player.new((80, 20))
   player.skip_to(:sunday)
@@ -350,24 +486,6 @@ test "Sunday's dawn ends the trip, and offers no errand" {
     "0 of 15 goals. A cold trip. Try more twigs and gaps.",
   ])
   expect not player.screen().contains("errand") and player.game.night.stock(:twig) == 28
-}
-
-test "the help explains the trip and the gale, and still has room for its keys" {
-  var player = Player.new((80, 20))
-  player.press("?")
-  player.expect_to_see(["Friday to Sunday", "errand", "gale", "tend the fire"])
-}
-
-test "a match that's struck on nothing suggests twigs, until they run out" {
-  var player = Player.new()
-  player.wait_until(hours.at(23))
-  for index in 0..16 {
-    player.press("1{left.repeat(12)}{right.repeat(index % 4 * 3)} ")
-    player.wait_until(player.game.night.tick + 7)
-    player.press("5{up.repeat(6)} ")
-    expect player.screen().contains("Hold the match to some wood first.")
-    expect player.screen().contains("first. Twigs work best.") == (index < 15)
-  }
 }
 
 test "Sunday's dawn shows which goals were met on each night, and n starts again" {
@@ -403,143 +521,68 @@ test "Sunday's dawn shows which goals were met on each night, and n starts again
   expect player.game.night.hearth == Night.new(1).hearth and player.game.results().is_empty()
 }
 
-// Left alone, Friday's ring is cold and empty by 11:00 pm.
-fn at_cold_ring() -> Player {
-  var player = Player.new((80, 20))
-  player.wait_until(hours.at(23))
-  expect player.game.night.hearth.stack.pieces.is_empty()
-    and not player.game.night.hearth.has_ember()
+// --- The hints, and what the poker says ---
+
+test "the poker says what it's touching" {
+  var player = Player.new()
+  player.press(down.repeat(2))
+  expect player.screen().contains("coals, in the open")
+}
+
+test "the poker finds cold ash, wood that has no air, and a sealed gap" {
+  var player = Player.at_cold_ring()
+  player.press("4{down}")
+  player.expect_to_see(["cold ash"])
+  player.press("d")
+  player.expect_to_see(["There are no coals to rake that way."])
+
+  for keys in ["1 ", "2{left.repeat(4)} ", "{right.repeat(8)} ", "{left.repeat(4)} "] {
+    player.press(keys)
+    player.wait(10)
+  }
+
+  player.press("4")
+  player.expect_to_see(["twig: dry, but it has no air, 36 fuel"])
+  player.press("t")
+  player.expect_to_see(["a sealed gap, with no air"])
+}
+
+test "the marshmallows' hint asks for coals, and then for lower flames" {
+  var player = Player.new()
+  player.wait_until(hours.at(22))
+  player.expect_to_see(["Toasting takes a wide, open bed of coals. Let some logs burn down."])
+  for keys in [" ", " ", " ", "5 "] {
+    player.press(keys)
+    player.wait(10)
+  }
+
+  player.wait_until(hours.at(22, 10))
+  player.expect_to_see(["The flames would scorch the marshmallows. Let them die down."])
+}
+
+// Leaves Friday alone until this tick, then drops one bundle, and lights it a second later.
+fn relit_at(tick: Size) -> Player {
+  var player = Player.new()
+  player.wait_until(tick)
+  player.press(" ")
+  player.wait(10)
+  player.press("5 ")
   player
 }
 
-// Drops the wood that has this key, and waits for it to land.
-fn Player.lay(edit self, key: Str) {
-  @press("{key} ")
-  @wait_until(@game.night.tick + 7)
+test "a fire that's lit just before bed is to be banked, and then glows while everyone sleeps" {
+  var player = relit_at(hours.at(1, 50))
+  player.wait_until(hours.at(1, 55))
+  player.expect_to_see(["Before bed at 2:00 am, rake 60 coals into a heap (4), and cover it (3)."])
+  player.wait_until(hours.at(2, 2))
+  player.expect_to_see(["Everyone sleeps. Something still glows."])
 }
 
-// Presses t, which has to give this reason and change nothing.
-fn Player.expect_no_take(edit self, reason: Str) {
-  before = copy @game
-  @press("t")
-  @expect_to_see([reason])
-  expect @game.night.hearth == before.night.hearth and @game.hand == before.hand
-  expect @game.night.woodpile == before.night.woodpile
-    and @game.night.matches == before.night.matches
+test "the story's hint asks for flames once one bundle has burned down" {
+  var player = relit_at(hours.at(23))
+  player.wait_until(hours.at(23, 20))
+  player.expect_to_see(["It's too dark for a story. Get some flames going."])
 }
-
-test "t takes a log back by either end or its middle, and the poker stays where it was" {
-  var player = at_cold_ring()
-  player.lay("2")
-  player.expect_to_see(["log ×6"])
-  player.press("4{each(left, "", right).repeat(2)}")
-  held = player.game.hand
-  player.press("t")
-  player.expect_to_see([
-    "The log is back in the woodpile.",
-    "twig ×16",
-    "log ×7",
-    "branch ×8",
-    "match ×3",
-  ])
-  expect player.game.night.hearth.stack.pieces.is_empty() and player.game.hand == held
-  player.expect_no_take("The poker isn't touching any wood.")
-}
-
-test "taking the top log off a full stack makes room for twigs" {
-  var player = at_cold_ring()
-  for _ in 0..7 { player.lay("2") }
-  player.lay("1")
-  player.expect_to_see(["The stack is too high there.", "twig ×16", "log ×0"])
-  lower = player.game.night.hearth.stack.pieces.filter(piece => piece.row < 6)
-
-  player.press("4{up.repeat(6)}t")
-  player.expect_to_see(["log ×1"])
-  expect lower.size == 6 and player.game.night.hearth.stack.pieces == lower
-  player.lay("1")
-  player.expect_to_see(["twig ×15"])
-  expect player.game.night.hearth.stack.segment_at(7, 6)?.kind == :twig
-}
-
-test "a burning log is too hot to take, and coals can't be taken" {
-  var player = Player.new((80, 20))
-  player.press("4{up}")
-  player.expect_no_take("too hot to take")
-  player.wait(5)
-  player.expect_to_see(["split log: burning", "log ×7"])
-  player.press(down.repeat(2))
-  player.expect_no_take("Coals and ash can't be taken.")
-}
-
-test "with wood or a match in hand, t only picks up the poker" {
-  var player = at_cold_ring()
-  player.lay("1")
-  player.press("{each("", "5")}t")
-  expect player.game.hand.tool == :poker and player.game.night.hearth.stack.pieces.size == 1
-  player.expect_to_see(["twig ×15"])
-  player.press("t")
-  player.expect_to_see(["twig ×16", "The bundle of twigs is back in the woodpile."])
-}
-
-test "a log that the shower has soaked comes out of the woodpile only damp" {
-  var player = at_cold_ring()
-  player.lay("2")
-  player.wait_until(hours.at(1, 30))
-  player.press("4")
-  player.expect_to_see(["split log: wet"])
-  player.press("t")
-  player.lay("2")
-  player.press("4")
-  player.expect_to_see(["split log: damp", "log ×6"])
-}
-
-test "nothing is taken from bedtime on, but Friday's branch can be taken on Saturday" {
-  var player = at_cold_ring()
-  player.lay("3")
-  player.wait_until(hours.at(2))
-  player.press("4")
-  player.expect_no_take("You're asleep.")
-  player.press(down)
-  player.expect_no_take("You're asleep.")
-  player.expect_to_see(["branch ×7"])
-
-  player.wait_until(hours.dawn)
-  player.press("3 ")
-  player.expect_to_see([" Saturday  8:00 pm", "branch ×12"])
-  player.press("4t")
-  player.expect_to_see(["branch ×13", "The branch is back in the woodpile."])
-}
-
-test "a log that has charred and gone out can't be traded for a whole one" {
-  var player = at_cold_ring()
-  player.lay("2")
-  for _ in 0..3 {
-    player.press("5 ")
-    player.wait_until(player.game.night.tick + 25)
-  }
-
-  player.wait_until(hours.at(23, 45))
-  player.press("4")
-  expect player.game.night.hearth.stack.segment_at(7, 0) is some(lit) and lit.fuel < 140
-  player.expect_no_take("That piece has partly burned, so it can't go back in the woodpile.")
-}
-
-test "the help and the poker's line give t, in 80 by 20" {
-  var player = Player.new((80, 20))
-  player.press("4f")
-  player.expect_to_see([
-    " ←→↑↓ aim   a d push   t take back   f slow down   p pause   ? help   q quit",
-  ])
-  player.press("?")
-  player.expect_to_see([
-    "t       put the unburned piece",
-    "tend the fire",
-    "╭ Keep the Campfire",
-    "──╯",
-  ])
-}
-
-fn Player.hint(self) -> Text { advice.next_step(@game.night) }
 
 test "coals under the end of a log have to be uncovered, and then light twigs without a match" {
   var player = Player.new((80, 20))
@@ -651,76 +694,6 @@ test "once the matches are gone, the fire is out for tonight, or on Sunday for g
   expect player.hint() == "The fire is out for {if day == :sunday { "good" } else { "tonight" }}."
 }
 
-test "Enter or Escape closes the help, and Escape, Space or p ends a pause" {
-  var player = Player { game: App.new(1, :full), session: ui.Session.new((80, 24)) }
-  player.wait(1)
-  player.press("\r")
-  player.wait(5)
-  expect player.game.night.tick == 5
-
-  player.press("?")
-  expect player.game.screen == :help
-  player.press(escape)
-  expect player.game.screen == :tending
-
-  player.press(escape)
-  player.expect_to_see(["Paused"])
-  player.press(each(escape, " ", "p"))
-  player.wait(5)
-  expect player.game.night.tick == 10 and player.game.night.stock(:twig) == 16
-}
-
-test "Space doesn't push with the poker, or strike a match while the last one burns" {
-  var player = Player.new()
-  player.press("4 ")
-  player.expect_to_see(["Push with the poker by pressing a or d."])
-  player.press("5{up}  ")
-  player.expect_to_see(["The last match is still burning.", "match ×2"])
-}
-
-test "the poker finds cold ash, wood that has no air, and a sealed gap" {
-  var player = at_cold_ring()
-  player.press("4{down}")
-  player.expect_to_see(["cold ash"])
-  player.press("d")
-  player.expect_to_see(["There are no coals to rake that way."])
-
-  for keys in ["1 ", "2{left.repeat(4)} ", "{right.repeat(8)} ", "{left.repeat(4)} "] {
-    player.press(keys)
-    player.wait(10)
-  }
-
-  player.press("4")
-  player.expect_to_see(["twig: dry, but it has no air, 36 fuel"])
-  player.press("t")
-  player.expect_to_see(["a sealed gap, with no air"])
-}
-
-test "each goal that's missed is announced as its time runs out" {
-  var player = Player.new()
-  for (tick, notice) in [
-    (hours.at(23), "The marshmallows are eaten raw."),
-    (hours.at(0, 15), "Nobody will ever know how the story ends."),
-    (hours.at(1), "The rain got the better of the fire."),
-  ] {
-    player.wait_until(tick)
-    player.expect_to_see([notice])
-  }
-}
-
-test "the marshmallows' hint asks for coals, and then for lower flames" {
-  var player = Player.new()
-  player.wait_until(hours.at(22))
-  player.expect_to_see(["Toasting takes a wide, open bed of coals. Let some logs burn down."])
-  for keys in [" ", " ", " ", "5 "] {
-    player.press(keys)
-    player.wait(10)
-  }
-
-  player.wait_until(hours.at(22, 10))
-  player.expect_to_see(["The flames would scorch the marshmallows. Let them die down."])
-}
-
 test "with no match left, a fire of a few coals is dying, and then out for tonight" {
   var player = Player.new()
   player.skip_to(:saturday)
@@ -735,28 +708,4 @@ test "with no match left, a fire of a few coals is dying, and then out for tonig
   player.expect_to_see(["Too few coals to wake. The fire is dying."])
   player.wait_until(hours.at(20, 30))
   player.expect_to_see(["The fire is out for tonight."])
-}
-
-// Leaves Friday alone until this tick, then drops one bundle, and lights it a second later.
-fn relit_at(tick: Size) -> Player {
-  var player = Player.new()
-  player.wait_until(tick)
-  player.press(" ")
-  player.wait(10)
-  player.press("5 ")
-  player
-}
-
-test "a fire that's lit just before bed is to be banked, and then glows while everyone sleeps" {
-  var player = relit_at(hours.at(1, 50))
-  player.wait_until(hours.at(1, 55))
-  player.expect_to_see(["Before bed at 2:00 am, rake 60 coals into a heap (4), and cover it (3)."])
-  player.wait_until(hours.at(2, 2))
-  player.expect_to_see(["Everyone sleeps. Something still glows."])
-}
-
-test "the story's hint asks for flames once one bundle has burned down" {
-  var player = relit_at(hours.at(23))
-  player.wait_until(hours.at(23, 20))
-  player.expect_to_see(["It's too dark for a story. Get some flames going."])
 }
