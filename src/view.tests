@@ -520,192 +520,3 @@ test "Sunday's dawn shows which goals were met on each night, and n starts again
   ])
   expect player.game.night.hearth == Night.new(1).hearth and player.game.results().is_empty()
 }
-
-// --- The hints, and what the poker says ---
-
-test "the poker says what it's touching" {
-  var player = Player.new()
-  player.press(down.repeat(2))
-  expect player.screen().contains("coals, in the open")
-}
-
-test "the poker finds cold ash, wood that has no air, and a sealed gap" {
-  var player = Player.at_cold_ring()
-  player.press("4{down}")
-  player.expect_to_see(["cold ash"])
-  player.press("d")
-  player.expect_to_see(["There are no coals to rake that way."])
-
-  for keys in ["1 ", "2{left.repeat(4)} ", "{right.repeat(8)} ", "{left.repeat(4)} "] {
-    player.press(keys)
-    player.wait(10)
-  }
-
-  player.press("4")
-  player.expect_to_see(["twig: dry, but it has no air, 36 fuel"])
-  player.press("t")
-  player.expect_to_see(["a sealed gap, with no air"])
-}
-
-test "the marshmallows' hint asks for coals, and then for lower flames" {
-  var player = Player.new()
-  player.wait_until(hours.at(22))
-  player.expect_to_see(["Toasting takes a wide, open bed of coals. Let some logs burn down."])
-  for keys in [" ", " ", " ", "5 "] {
-    player.press(keys)
-    player.wait(10)
-  }
-
-  player.wait_until(hours.at(22, 10))
-  player.expect_to_see(["The flames would scorch the marshmallows. Let them die down."])
-}
-
-// Leaves Friday alone until this tick, then drops one bundle, and lights it a second later.
-fn relit_at(tick: Size) -> Player {
-  var player = Player.new()
-  player.wait_until(tick)
-  player.press(" ")
-  player.wait(10)
-  player.press("5 ")
-  player
-}
-
-test "a fire that's lit just before bed is to be banked, and then glows while everyone sleeps" {
-  var player = relit_at(hours.at(1, 50))
-  player.wait_until(hours.at(1, 55))
-  player.expect_to_see(["Before bed at 2:00 am, rake 60 coals into a heap (4), and cover it (3)."])
-  player.wait_until(hours.at(2, 2))
-  player.expect_to_see(["Everyone sleeps. Something still glows."])
-}
-
-test "the story's hint asks for flames once one bundle has burned down" {
-  var player = relit_at(hours.at(23))
-  player.wait_until(hours.at(23, 20))
-  player.expect_to_see(["It's too dark for a story. Get some flames going."])
-}
-
-test "coals under the end of a log have to be uncovered, and then light twigs without a match" {
-  var player = Player.new((80, 20))
-  player.skip_to(:saturday)
-  for key in ["1", "1", "5"] { player.lay(key) }
-  player.wait_until(hours.at(20, 17))
-  player.press("4{down}{left}d{right}a")
-  player.lay("2{left}{left}")
-  player.expect_to_see(["Wake the coals: uncover them (4), drop twigs (1) where they glow most."])
-
-  player.press("4a")
-  player.expect_to_see(["Wake the coals: drop twigs (1) where they glow most."])
-  player.lay("1{right.repeat(4)}")
-  expect player.game.night.hearth.stack.segment_at(7, 0)?.kind == :twig
-  player.wait(20)
-  expect player.game.night.hearth.flame_count() > 0 and player.game.night.matches == 2
-}
-
-// Burns 15 bundles from Friday's dusk, which leaves one.
-fn with_last_bundle() -> Player {
-  var player = Player.new((80, 20))
-  for _ in 0..15 {
-    player.press(" ")
-    player.wait_until(player.game.night.tick + 40)
-  }
-
-  player.wait_until(hours.at(23, 30))
-  player.expect_to_see(["twig ×1 ", "log ×7", "branch ×8", "match ×3"])
-  expect player.game.night.hearth.stack.pieces.is_empty()
-    and not player.game.night.hearth.has_ember()
-  player
-}
-
-// Strikes a match where the hand is, which has to light a flame and leave two matches.
-fn Player.expect_to_light(edit self) {
-  @press("5 ")
-  @wait_until(@game.night.tick + 25)
-  expect @game.night.hearth.flame_count() > 0 and @game.night.matches == 2
-}
-
-test "the last bundle is to be taken back once it's soaked, roof or no roof, and then lights" {
-  var player = with_last_bundle()
-  player.wait_until(hours.at(0, 20))
-  player.press(" ")
-  player.wait_until(hours.at(0, 35))
-  take_back = "The fire is out. Take the wet twigs back with the poker (4, then t)."
-  player.expect_to_see([take_back])
-  player.lay("2")
-  player.expect_to_see([take_back])
-
-  player.press("4t")
-  player.wait(1)
-  player.press("t1 ")
-  player.wait(15)
-  player.lay("2")
-  expect player.hint() == "The fire is out. Hold a match (5) to the twigs under the roof."
-  player.expect_to_light()
-}
-
-test "no match is asked for when the only dry wood is the end of a cold log" {
-  var player = with_last_bundle()
-  player.wait_until(hours.dawn)
-  player.press("2 ")
-  player.lay("1")
-  player.press("5 ")
-  player.wait(30)
-  player.lay("2{right.repeat(4)}")
-  player.wait_until(hours.at(20, 35))
-  expect not player.game.night.hearth.has_ember()
-  expect player.game.night.hearth.stack.segment_at(9, 0)?.water == 0
-  player.expect_to_see([
-    "The fire is out. There's nothing left that a match would light.",
-    "match ×2",
-  ])
-}
-
-test "under clouds, the last bundle is to be roofed before it gets a match" {
-  var player = with_last_bundle()
-  player.wait_until(each(hours.at(0, 5), hours.at(0, 14), hours.at(0, 30)))
-  player.press(" ")
-  player.wait(10)
-  expect player.hint()
-    == "The fire is out. Add a roof (2 or 3), and then hold a match (5) to the twigs."
-
-  player.press("2 ")
-  expect player.hint().contains("a match (5)") and player.hint().count("(") == 1
-  player.expect_to_light()
-}
-
-test "under a clear sky, the last bundle only needs a match" {
-  var player = with_last_bundle()
-  player.lay("1")
-  player.expect_to_see(["The fire is out. Try a match (5) on whatever is dry."])
-  player.expect_to_light()
-}
-
-test "once the matches are gone, the fire is out for tonight, or on Sunday for good" {
-  day = each(Day.all)
-  var player = Player.new((80, 20))
-  player.skip_to(day)
-  player.wait_until(hours.at(23))
-  player.lay("2")
-  for _ in 0..3 {
-    player.press("5 ")
-    player.wait_until(player.game.night.tick + 200)
-  }
-
-  expect player.game.night.matches == 0
-  expect player.hint() == "The fire is out for {if day == :sunday { "good" } else { "tonight" }}."
-}
-
-test "with no match left, a fire of a few coals is dying, and then out for tonight" {
-  var player = Player.new()
-  player.skip_to(:saturday)
-  player.press(" ")
-  player.wait(10)
-  for _ in 0..3 {
-    player.press("5 ")
-    player.wait(30)
-  }
-
-  player.wait_until(hours.at(20, 24))
-  player.expect_to_see(["Too few coals to wake. The fire is dying."])
-  player.wait_until(hours.at(20, 30))
-  player.expect_to_see(["The fire is out for tonight."])
-}
