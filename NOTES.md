@@ -25,9 +25,11 @@ These hold on every night, gale or not.
 ## Other rules
 
 ### The fire
-- Wood dries and catches by segment, so one end of a branch can flame while the other is soaked.
+- Wood dries and catches by segment, which is one column's length of a piece. So one end of a
+  branch can flame while the other is soaked.
 - A flame survives 30 degrees below the heat at which its wood catches.
-- Pieces lie flat and never tip, so one segment with wood under it holds up a whole piece.
+- Pieces lie flat and never tip, so one segment with wood under it holds up a whole piece. A stack
+  comes down a layer at a time.
 - A segment that burns through trickles down to the coals, even past other wood.
 - Air doesn't pass between corners.
 - Coals take up no room. They're banked when the cell above them has no air, and then they give less
@@ -37,18 +39,20 @@ These hold on every night, gale or not.
 - Rain reaches whatever has no log or branch above it. It wets and cools wood, and halves the glow
   of open coals. Wood that it reaches can go on burning, but never catches.
 - In the gale, shelter is judged once in each tick, after wood has fallen and before any catches or
-  goes out.
+  goes out. An exposed flame still takes one unit of fuel at a time, but twice as often.
 - The gale has no lull. It goes straight from one side to the other as it turns, and the air is only
   still at dusk.
 
 ### Matches and the poker
 - A match needs no air, and stays where it was struck, even if that wood falls, or is pushed or
   taken away. Its flame doesn't make the wood too hot to take.
+- The poker can't push a piece into other wood or the stones.
 - One match can't light a log, but three in a row light one segment for a few seconds.
-- Wood can be taken back even while it's falling or hot, and it comes out of the woodpile cold.
+- Wood can be taken back even while it's falling or hot, and it comes out of the woodpile cold. The
+  poker stays where it was.
 - When `t` takes nothing, the notice gives the first reason that holds: you're asleep, the poker is
-  in the coals or touches no wood, the piece has a flame, or it has partly burned. When `t` only
-  picks up the poker, there's no notice.
+  in the coals or touches no wood, the piece has a flame, or it has partly burned. With anything else in
+  the hand, `t` only picks up the poker, and there's no notice.
 
 ### The hints
 - Under clouds, a hint that asks for a match asks for a roof too, unless the wood has one. With
@@ -83,7 +87,8 @@ These hold on every night, gale or not.
   in the help, in a pause, at dawn and while the terminal is too small.
 - A trip starts with 16 bundles of twigs, 7 logs, 8 branches and 3 matches. Trips differ only in
   their wind and smoke, and nothing is saved.
-- Each dusk begins in still, clear air, with twigs in the hand. Each dawn begins with no errand picked.
+- Each dusk begins in still, clear air, with the campers in their first seats and twigs in the hand.
+  Each dawn begins with no errand picked.
 
 ### The picture
 - Held wood is in a red glove, and a blue box shows where it would land. Without color it's in

@@ -349,20 +349,24 @@ test "the top line follows the goals, and a miss is announced" {
   expect player.screen().contains("The kettle never boiled.")
 }
 
+// This is README.md's example, at the paces that a reader might follow it.
 test "twigs and a log boil the kettle, which is announced" {
+  (delay, pause) = (each(0, 100), each(20, 30, 50))
   var player = Player.new()
+  player.wait_until(delay)
   for keys in ["1 ", "2 ", "1 ", "2 "] {
     player.press(keys)
-    player.wait_until(player.game.night.tick + 50)
+    player.wait_until(player.game.night.tick + pause)
   }
 
   while not player.game.night.progress.is_met(:kettle) and player.game.night.tick < 900 {
     player.game.beat()
   }
 
-  expect player.screen().contains("✓ · · · ·") and player.screen().contains("The kettle sings.")
+  expect hours.at(21) <= player.game.night.tick <= hours.at(21, 20)
+  player.expect_to_see(["✓ · · · ·", "The kettle sings. Cocoa all round!"])
   player.wait(31)
-  expect player.screen().contains("Next, at 9:30 pm: Toast marshmallows.")
+  player.expect_to_see(["Next, at 9:30 pm: Toast marshmallows. Don't let the fire go out."])
 }
 
 test "each goal that's missed is announced as its time runs out" {
