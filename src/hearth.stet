@@ -3,7 +3,7 @@ import ./air { Air }
 import ./coals { Coals }
 import ./heat { Heat }
 import ./ring { Column, Grid, Row, Side }
-import ./stack { TakeBack, Nudge, Piece, Stack }
+import ./stack { Nudge, Piece, Stack, TakeBack }
 import ./wood { Kind }
 
 // A match is enough to light a twig, but not to dry a log.

@@ -153,7 +153,7 @@ fn has_soaked_bundle(fire: Hearth, tinder: [Tinder]) -> Bool {
 fn waking(now: Night) -> Waking? {
   would_catch = hot_columns(now.hearth.coals, now.tick)
   is_scattered = not would_catch.has(true)
-  if is_scattered and not would_do_in_one_heap(now) { return none }
+  if is_scattered and not are_enough_in_one_heap(now) { return none }
   if now.stock(:twig) == 0 { return waking_without_twigs(now, would_catch) }
 
   roof = roof_for(now) else return :wait_out_rain
@@ -173,7 +173,7 @@ fn hot_columns(bed: Coals, tick: Size) -> [Bool; ring.columns] {
   trial.kindling_columns(Hearth.new(bed), side_by_side, tick)
 }
 
-fn would_do_in_one_heap(now: Night) -> Bool {
+fn are_enough_in_one_heap(now: Night) -> Bool {
   var heaped = Coals.new()
   heaped.add(ring.columns / 2, now.hearth.coals.fuel())
   hot_columns(heaped, now.tick).has(true)
